@@ -1,0 +1,22 @@
+# Notes
+
+## Open questions
+- **What is the shop's drill format?** SPEC.md names it but doesn't give it. The program writes a
+  plain format of its own, which has to be checked against what the shop reads.
+- **What is the table of probe sizes?** SPEC.md doesn't give that either. The program uses the usual
+  39, 50, 75 and 100 mil probes, and takes a pad under 400 µm to be too small for any of them.
+- **Does every keep-out need the clearance around it?** SPEC.md asks for a clearance from tall parts,
+  and only that no site is inside a keep-out. The program takes every keep-out to be a tall part's
+  outline, which is the safer reading.
+- **Should the clearance depend on the probe's size?** SPEC.md has one clearance, so it's measured
+  between the sites' centres whatever their size. The engineer has to choose one that suits the
+  largest probe, or its holes could run into each other.
+
+## Rules that must always hold
+1. No two sites are closer than the clearance, even across a seam.
+2. No site is inside a keep-out, or closer to one than the clearance.
+3. Every test point gets exactly one site, or is in the report with the true reason.
+4. A site is on its test point's own pad, or on a nearby via of the same net.
+5. However many workers run, the plan is one that assigning the tiles one at a time could give.
+6. A site's probe size is the one that the table gives for the pad or via that it lands on.
+7. A drill file is never half written, and never beside another run's report.

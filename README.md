@@ -1,0 +1,3 @@
+# probeplan
+
+Chooses the probe sites for a panel's bed-of-nails fixture. SPEC.md describes it.
