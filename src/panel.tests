@@ -1,0 +1,64 @@
+const netlist = "net,name,role\nGND,TP1,test\nGND,V1,via\nCLK,U1.3,other\n"
+const pads = "name,x,y,diameter\nV1,-5,6,600\nTP1,1,2,1000\nUNUSED,0,0,1\n"
+const keep_outs = "name,x1,y1,x2,y2\nU1,30,10,20,40\n"
+
+const sample = Panel {
+  nets: ["GND", "CLK"],
+  test_points: [Land { name: "TP1", net: "GND", at: Point { x: 1, y: 2 }, diameter: 1000 }],
+  vias: [Land { name: "V1", net: "GND", at: Point { x: -5, y: 6 }, diameter: 600 }],
+  keep_outs: [
+    KeepOut {
+      name: "U1",
+      area: Rect { low: Point { x: 20, y: 10 }, high: Point { x: 30, y: 40 } },
+    },
+  ],
+}
+
+fn problem(
+  netlist_text: Str = netlist,
+  pad_text: Str = pads,
+  keep_out_text: Str = keep_outs,
+) -> Text {
+  _ = parse(netlist_text, pad_text, keep_out_text) catch e { return "{e.source}: {e.message}" }
+  "accepted"
+}
+
+test "the three files are joined by name" { expect parse(netlist, pads, keep_outs) == sample }
+
+test "columns are found by name, in a file as a spreadsheet saves it" {
+  saved = "\u{feff}y, x, side, name, diameter\r\n6, -5, top, V1, 600\r\n\r\n2,1,top,\"TP1\",1000"
+  expect parse(netlist, saved, keep_outs) == sample
+}
+
+test "files that disagree, or repeat a name, are refused" {
+  expect problem(netlist + "GND,TP2,test\n") == "netlist: TP2 isn't in the pad file, on line 5"
+  expect problem(netlist + "GND,V2,via\n") == "netlist: V2 isn't in the pad file, on line 5"
+  expect problem(netlist + "CLK,V1,via\n") == "netlist: V1 is listed twice, on line 5"
+  expect problem(pad_text: pads + "V1,0,0,600\n") == "pads: V1 is listed twice, on line 5"
+  expect problem(keep_out_text: keep_outs + "U1,0,0,5,5\n") == "accepted"
+}
+
+test "a keep-out file needs its header, even if it has no rows" {
+  missing = `keep_outs: the header has no column "name", on line 1`
+  expect problem(keep_out_text: "") == missing
+  expect problem(keep_out_text: "U1,30,10,20,40\n") == missing
+  expect problem(keep_out_text: "name,x1,y1,x2,y2\n") == "accepted"
+}
+
+test "a bad cell is refused, with its line" {
+  (row, expected) = each(
+    ("A,1.5,0,600", "x: must be a whole number"),
+    ("A,1000000001,0,600", "x: must be -1000000000 to 1000000000"),
+    ("A,0,0,0", "diameter: must be 1 to 1000000000"),
+    ("A,0,0", "a row has a different number of cells than the header"),
+    (" ,0,0,600", "name: can't be blank"),
+    ("A\tB,0,0,600", "name: can't have control characters"),
+    ("\"A\nB\",0,0,600", "name: can't have control characters"),
+  )
+  expect problem(pad_text: pads + row) == "pads: {expected}, on line 5"
+}
+
+test "a misspelled role is refused, so that no test point is overlooked" {
+  expect problem(netlist + "GND,UNUSED,tset\n")
+    == "netlist: role: must be one of the allowed values (test, via, other), on line 5"
+}
