@@ -58,6 +58,29 @@ pub fn Rect.is_closer_than(self, distance: Length, point: Point) -> Bool {
   point.is_closer_than(distance, nearest)
 }
 
+// Returns the smallest rectangle that holds all the points.
+pub fn Rect.around(points: [Point]) -> Rect {
+  require not points.is_empty()
+  claim every point in points { is_inside(point, result) }
+
+  var low = points[0], high = points[0]
+  for point in points {
+    low = Point { x: min(low.x, point.x), y: min(low.y, point.y) }
+    high = Point { x: max(high.x, point.x), y: max(high.y, point.y) }
+  }
+
+  Rect { low, high }
+}
+
+// Returns whether the gap between the rectangles is less than `margin` on both axes. That's a quick
+// way to rule out what's far away, and may be true of corners that are a little farther apart.
+pub fn Rect.is_near(self, other: Rect, margin: Int) -> Bool {
+  other.low.x - @high.x < margin
+    and @low.x - other.high.x < margin
+    and other.low.y - @high.y < margin
+    and @low.y - other.high.y < margin
+}
+
 // A square of a grid that has a corner at the origin. It includes its low edges.
 pub data Cell { column: Int, row: Int }
 
@@ -89,4 +112,35 @@ pub fn Cell.neighbourhood(self) -> [Cell; 9] {
 pub proof fn near_points_have_touching_cells(a: Point, b: Point, side: PositiveLength) {
   require -side <= a.x - b.x <= side, -side <= a.y - b.y <= side
   claim are_touching(a.cell(side), b.cell(side))
+}
+
+pub proof fn within_on_each_axis(a: Point, b: Point, distance: Length) {
+  require are_within(a, b, distance)
+  claim -distance <= a.x - b.x <= distance and -distance <= a.y - b.y <= distance
+}
+
+proof fn apart_on_one_axis(a: Point, b: Point, distance: Length) {
+  require not (-distance < a.x - b.x < distance and -distance < a.y - b.y < distance)
+  claim are_apart(a, b, distance)
+}
+
+// What isn't near an area is clear of everything within reach of it.
+pub proof fn far_is_clear(
+  area: Rect,
+  start: Point,
+  moved: Point,
+  far: Rect,
+  reach: Length,
+  clearance: Length,
+) {
+  require is_inside(start, area), are_within(start, moved, reach)
+  require not area.is_near(far, reach + clearance)
+  claim is_clear_of(moved, far, clearance)
+
+  within_on_each_axis(start, moved, reach)
+  prove every other: Point {
+    if is_inside(other, far) { are_apart(moved, other, clearance) }
+  } by {
+    apart_on_one_axis(moved, other, clearance)
+  }
 }

@@ -1,0 +1,171 @@
+// Finds where each test point could be probed, leaving aside the other probes.
+import ./geometry { Point, PositiveLength, Rect, are_within, is_clear_of, is_inside }
+import ./grid { Grid }
+import ./panel { KeepOut, Land, Name, Panel }
+import ./probes { ProbeSize }
+
+pub data Spacing {
+  clearance: PositiveLength,  // From a site to another site, or to a keep-out.
+  // The farthest that a via may be from the test point that it stands in for.
+  reach: PositiveLength,
+}
+
+// Something at least this far from a test point can't be in the way of any of its sites.
+pub fn Spacing.influence(self) -> Int { @reach + @clearance }
+
+// The test point's own pad, or a via by its index in the panel.
+pub type Target = pad | via(Size)
+
+pub data Site { at: Point, size: ProbeSize }
+pub type Verdict = usable(Site) | too_small | kept_out(Name)
+pub data Spot { target: Target, verdict: Verdict }
+
+// A test point, by its index in the panel, and all of its spots, with the preferred ones first.
+pub data Survey { test_point: Size, spots: List<Spot> }
+
+pub fn land_of(panel: Panel, test_point: Size, target: Target) -> read Land {
+  match target {
+    :pad => panel.test_points[test_point]
+    :via(index) => panel.vias[index]
+  }
+}
+
+pub spec fn can_stand_in(via: Land, pad: Land, spacing: Spacing) -> Bool {
+  via.net == pad.net and are_within(pad.at, via.at, spacing.reach)
+}
+
+pub spec fn is_true_of(
+  verdict: Verdict,
+  land: Land,
+  keep_outs: [KeepOut],
+  spacing: Spacing,
+) -> Bool {
+  match verdict {
+    :usable(site) => site.at == land.at
+      and probes.size_for(land.diameter) == site.size
+      and every keep_out in keep_outs { is_clear_of(site.at, keep_out.area, spacing.clearance) }
+    :too_small => probes.size_for(land.diameter) is none
+    :kept_out(name) => any keep_out in keep_outs {
+      keep_out.name == name and not is_clear_of(land.at, keep_out.area, spacing.clearance)
+    }
+  }
+}
+
+// Whether the spot is the pad or a via that can stand in for it, and its verdict is true.
+pub spec fn is_sound(spot: Spot, pad: Land, panel: Panel, spacing: Spacing) -> Bool {
+  match spot.target {
+    :pad => is_true_of(spot.verdict, pad, panel.keep_outs, spacing)
+    :via(index) => index < panel.vias.size
+      and can_stand_in(panel.vias[index], pad, spacing)
+      and is_true_of(spot.verdict, panel.vias[index], panel.keep_outs, spacing)
+  }
+}
+
+// Whether the spots leave out neither the pad nor any via that can stand in for it.
+pub spec fn is_complete(spots: [Spot], pad: Land, panel: Panel, spacing: Spacing) -> Bool {
+  spots.size > 0 and spots[0].target is :pad and every index, via in panel.vias {
+    if can_stand_in(via, pad, spacing) {
+      any spot in spots { spot.target is :via(i) and i == index }
+    }
+  }
+}
+
+pub type Surveyor { pub readonly panel: read Panel, pub readonly spacing: Spacing, vias: Grid }
+  claim @vias.radius == @spacing.reach and @vias.points == @panel.vias.map(via => via.at)
+
+pub fn Surveyor.new(panel: Panel, spacing: Spacing) -> Surveyor {
+  Surveyor { panel, spacing, vias: Grid.of(panel.vias.map(via => via.at), spacing.reach) }
+}
+
+pub spec fn is_right(survey: Survey, panel: Panel, spacing: Spacing) -> Bool {
+  survey.test_point < panel.test_points.size
+    and is_complete(survey.spots, panel.test_points[survey.test_point], panel, spacing)
+    and every spot in survey.spots {
+      is_sound(spot, panel.test_points[survey.test_point], panel, spacing)
+    }
+}
+
+// Surveys these test points. It's quickest if they're close together.
+pub fn Surveyor.survey(self, test_points: [Size]) -> List<Survey> {
+  require not test_points.is_empty()
+  claim result.size == test_points.size
+  claim every i, survey in result {
+    survey.test_point == test_points[i] and is_right(survey, @panel, @spacing)
+  }
+
+  area = Rect.around(test_points.map(index => @panel.test_points[index].at))
+  nearby = Nearby {
+    area,
+    keep_outs: @panel.keep_outs.filter(
+      keep_out => area.is_near(keep_out.area, @spacing.influence())
+    ),
+  }
+
+  test_points.map(test_point => @survey_one(test_point, nearby))
+}
+
+// The only keep-outs that can matter to the test points in an area.
+data Nearby { area: Rect, keep_outs: List<KeepOut> }
+
+spec fn is_enough(nearby: Nearby, pad: Land, panel: Panel, spacing: Spacing) -> Bool {
+  is_inside(pad.at, nearby.area)
+    and nearby.keep_outs
+      == panel.keep_outs.filter(keep_out => nearby.area.is_near(keep_out.area, spacing.influence()))
+}
+
+fn Surveyor.survey_one(self, test_point: Size, nearby: Nearby) -> Survey {
+  proved require test_point < @panel.test_points.size
+  proved require is_enough(nearby, @panel.test_points[test_point], @panel, @spacing)
+  claim result.test_point == test_point and is_right(result, @panel, @spacing)
+
+  pad = @panel.test_points[test_point]
+  var spots: List<Spot> = [Spot { target: :pad, verdict: @judge(pad, pad, nearby) }]
+  vias = @vias_for(pad)
+  for done, index in vias {
+    invariant spots.size == done + 1 and spots[0].target is :pad
+    invariant every k in 0..done { spots[k + 1].target == :via(vias[k]) }
+    invariant every spot in spots { is_sound(spot, pad, @panel, @spacing) }
+
+    spots.push(Spot { target: :via(index), verdict: @judge(@panel.vias[index], pad, nearby) })
+  }
+
+  Survey { test_point, spots }
+}
+
+// Returns the nearest via first, and breaks ties by the netlist's order.
+fn Surveyor.vias_for(self, pad: Land) -> List<Size> {
+  claim every i in result {
+    i < @panel.vias.size and can_stand_in(@panel.vias[i], pad, @spacing)
+  }
+
+  claim every i, via in @panel.vias {
+    if can_stand_in(via, pad, @spacing) { result.has(i) }
+  }
+
+  var found = @vias.within_radius(pad.at).filter(i => @panel.vias[i].net == pad.net)
+  found.sort_by(i => (pad.at.squared_distance(@panel.vias[i].at), i))
+  found
+}
+
+fn Surveyor.judge(self, land: Land, pad: Land, nearby: Nearby) -> Verdict {
+  proved require is_enough(nearby, pad, @panel, @spacing),
+    are_within(pad.at, land.at, @spacing.reach)
+  claim is_true_of(result, land, @panel.keep_outs, @spacing)
+
+  prove every keep_out in @panel.keep_outs {
+    if not nearby.area.is_near(keep_out.area, @spacing.influence()) {
+      is_clear_of(land.at, keep_out.area, @spacing.clearance)
+    }
+  } by {
+    geometry.far_is_clear(
+      nearby.area, pad.at, land.at, keep_out.area, @spacing.reach, @spacing.clearance,
+    )
+  }
+
+  size = probes.size_for(land.diameter) else return :too_small
+  for keep_out in nearby.keep_outs {
+    if keep_out.area.is_closer_than(@spacing.clearance, land.at) { return :kept_out(keep_out.name) }
+  }
+
+  :usable(Site { at: land.at, size })
+}

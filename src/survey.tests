@@ -1,0 +1,47 @@
+const spacing = Spacing { clearance: 1000, reach: 500 }
+
+fn land(net: Name, x: Int, y: Int, diameter: Int = 1000) -> Land {
+  Land { name: "land", net, at: Point { x, y }, diameter }
+}
+
+fn wall_from(x: Int) -> KeepOut {
+  KeepOut { name: "wall", area: Rect.between(Point { x, y: -9000 }, Point { x: 9000, y: 9000 }) }
+}
+
+fn first_spots(panel: Panel) -> List<Spot> { Surveyor.new(panel, spacing).survey([0])[0].spots }
+
+test "the pad comes first, and then its net's vias within reach, nearest first" {
+  panel = Panel {
+    test_points: [land("A", 0, 0)],
+    vias: [
+      land("A", 300, 400),
+      land("B", 1, 0),
+      land("A", 301, 400),
+      land("A", 0, -500),
+      land("A", 9, 0),
+    ],
+  }
+
+  expect first_spots(panel).map(spot => spot.target) == [:pad, :via(4), :via(0), :via(3)]
+}
+
+test "a via's probe is sized by the via, and not by the test point's pad" {
+  panel = Panel { test_points: [land("A", 0, 0, 399)], vias: [land("A", 100, 0, 600)] }
+  expect first_spots(panel).map(spot => spot.verdict)
+    == [:too_small, :usable(Site { at: Point { x: 100, y: 0 }, size: :p50 })]
+}
+
+test "a keep-out that's far from the pad can still rule out a via" {
+  var panel = Panel { test_points: [land("A", 0, 0)], vias: [land("A", 500, 0)] }
+  panel.keep_outs = [wall_from(1500)]
+  expect first_spots(panel).all(spot => spot.verdict is :usable(_))
+
+  panel.keep_outs = [wall_from(1499)]
+  expect first_spots(panel)[0].verdict is :usable(_)
+  expect first_spots(panel)[1].verdict == :kept_out("wall")
+}
+
+test "a pad deep inside a keep-out is ruled out" {
+  panel = Panel { test_points: [land("A", 0, 0)], keep_outs: [wall_from(-9000)] }
+  expect first_spots(panel) == [Spot { target: :pad, verdict: :kept_out("wall") }]
+}
