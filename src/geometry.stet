@@ -119,7 +119,7 @@ pub proof fn within_on_each_axis(a: Point, b: Point, distance: Length) {
   claim -distance <= a.x - b.x <= distance and -distance <= a.y - b.y <= distance
 }
 
-proof fn apart_on_one_axis(a: Point, b: Point, distance: Length) {
+pub proof fn apart_on_one_axis(a: Point, b: Point, distance: Length) {
   require not (-distance < a.x - b.x < distance and -distance < a.y - b.y < distance)
   claim are_apart(a, b, distance)
 }
