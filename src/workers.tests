@@ -1,0 +1,102 @@
+import concurrency_check
+import sim
+import ./model { Hole }
+import ./panel { Land }
+import ./survey { Spacing }
+
+fn holes_of(outcomes: [Outcome], panel: Panel) -> List<Hole> {
+  outcomes.filter_map(outcome => {
+    probe = try outcome.probe
+    Hole {
+      test_point: panel.test_points[outcome.survey.test_point].name,
+      target: survey.land_of(panel, outcome.survey.test_point, probe.target).name,
+      x: probe.site.at.x,
+      y: probe.site.at.y,
+      size: probe.site.size.label,
+    }
+  })
+}
+
+test "one worker gives the model's plan for the tiles in rows" (seed: Int) {
+  (panel, layout) = model.crowded_panel(seed, 16)
+  cores.at_most(1)
+  outcomes = assign(panel, layout)
+  expect outcomes.size == panel.test_points.size
+  expect holes_of(outcomes, panel) == model.assign_by_rows(panel, layout)
+}
+
+fn claimed_sites_are_apart(tile_count: Int, clearance: Int) -> Bool {
+  origin = Point { x: 0, y: 0 }
+  var seen = List<Point>()
+  for tile in 0..tile_count {
+    for site in Claims.sites_near(tile, Rect { low: origin, high: origin }, 1_000_000) {
+      if seen.any(
+        other => model.squared(site.x - other.x, site.y - other.y) < clearance * clearance
+      ) {
+        return false
+      }
+
+      seen.push(site)
+    }
+  }
+
+  true
+}
+
+// Gives each tile a worker of its own. No two claimed sites may clash at any step, and the model
+// has to give every tile's holes for some order of the tiles.
+fn race_tiles(panel: Panel, layout: Layout) {
+  all_tiles = tiles.split(panel, layout.tile_side)
+  if all_tiles.is_empty() { return }
+
+  surveyor = Surveyor.new(panel, layout.spacing)
+  with Claims = List.filled_by(all_tiles.size, _ => TileClaims {}) {
+    calls = always(
+      () => claimed_sites_are_apart(all_tiles.size, layout.spacing.clearance),
+      () => {
+        simulate(only: [], () => cores.map(all_tiles, tile => {
+          square = model.square_of(panel.test_points[tile.test_points[0]], layout)
+          concurrency_check.call(
+            square,
+            concurrency_check.Timing {},
+            _ => holes_of(assign_tile(surveyor, tile), panel),
+          )
+        }))
+      },
+    )
+
+    history = concurrency_check.merge([calls])
+    expect history.all(call => call.result is not none)
+    expect concurrency_check.find_violation(List<Hole>(), history, (edit plate, call) => {
+      call.result == model.assign_square(edit plate, call.request, panel, layout)
+    }) is none
+  }
+}
+
+test "racing workers match some order of the tiles, and never claim sites that clash" {
+  (panel, layout) = model.crowded_panel(each(0..12), 6)
+  race_tiles(panel, layout)
+}
+
+fn pads_at(places: [(Int, Int)]) -> Panel {
+  test_points = places.map(((x, y)) => Land {
+    name: "at {x},{y}",
+    net: "N",
+    at: Point { x, y },
+    diameter: 1000,
+  })
+
+  Panel { test_points }
+}
+
+const wide_tiles = Layout { spacing: Spacing { clearance: 10, reach: 1 }, tile_side: 100 }
+
+test "four tiles race for their shared corner" {
+  race_tiles(pads_at([(0, 0), (-1, 0), (0, -1), (-1, -1)]), wide_tiles)
+}
+
+test "of two tiles that clash twice, one wins both times" {
+  panel = pads_at([(-1, 0), (-1, 50), (0, 50), (0, 0)])
+  holes = holes_of(simulate(only: [], () => assign(panel, wide_tiles)), panel)
+  expect holes.size == 2 and holes[0].x == holes[1].x
+}
