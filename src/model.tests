@@ -23,12 +23,15 @@ fn size_of(land: Land) -> Text {
   if land.diameter >= 600 { "P50" } else { "P39" }
 }
 
+pub fn is_too_close(land: Land, keep_out: KeepOut, clearance: Int) -> Bool {
+  dx = max(0, max(keep_out.area.low.x - land.at.x, land.at.x - keep_out.area.high.x))
+  dy = max(0, max(keep_out.area.low.y - land.at.y, land.at.y - keep_out.area.high.y))
+  squared(dx, dy) < clearance * clearance
+}
+
 fn is_usable(land: Land, panel: Panel, clearance: Int) -> Bool {
-  land.diameter >= 400 and panel.keep_outs.all(keep_out => {
-    dx = max(0, max(keep_out.area.low.x - land.at.x, land.at.x - keep_out.area.high.x))
-    dy = max(0, max(keep_out.area.low.y - land.at.y, land.at.y - keep_out.area.high.y))
-    squared(dx, dy) >= clearance * clearance
-  })
+  land.diameter >= 400
+    and not panel.keep_outs.any(keep_out => is_too_close(land, keep_out, clearance))
 }
 
 fn usable_lands(pad: Land, panel: Panel, spacing: Spacing) -> List<Land> {

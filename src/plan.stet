@@ -1,0 +1,96 @@
+// Gathers the tiles' outcomes into one plan. That's also a check of the whole panel, which knows
+// nothing of tiles or locks, so a slip in those stops the program before it writes a wrong plan.
+import ./draft { Probe }
+import ./geometry { Point, PositiveLength, are_apart }
+import ./grid { Grid }
+import ./panel { Name, Panel }
+import ./survey { Spot, Target }
+import ./tiles { Layout }
+import ./workers { Outcome }
+
+// Why a pad or a via has no probe. `crowded_by` has the test point whose site is in the way.
+pub type Reason = too_small | kept_out(Name) | crowded_by(Size)
+pub data Refusal { target: Target, reason: Reason }
+
+pub type Plan {
+  pub readonly clearance: PositiveLength,
+  pub readonly outcomes: List<Outcome>,  // One for each test point, in the netlist's order.
+  sites: Grid,
+  owners: List<Size>,  // The test point of each of `sites`.
+}
+  claim every i, outcome in @outcomes { outcome.survey.test_point == i }
+  claim keeps_clearance(@outcomes, @clearance)
+
+pub spec fn keeps_clearance(outcomes: [Outcome], clearance: Int) -> Bool {
+  every i in 0..outcomes.size {
+    every j in 0..i {
+      if outcomes[i].probe is some(a) and outcomes[j].probe is some(b) {
+        are_apart(a.site.at, b.site.at, clearance)
+      }
+    }
+  }
+}
+
+pub fn make(panel: Panel, layout: Layout) -> Plan {
+  claim result.clearance == layout.spacing.clearance
+  claim result.outcomes.size == panel.test_points.size
+  claim every outcome in result.outcomes { workers.is_sound(outcome, panel, layout.spacing) }
+
+  var outcomes = workers.assign(panel, layout)
+  if outcomes.size != panel.test_points.size { panic("each test point is in one tile") }
+  outcomes.sort_by_int(outcome => outcome.survey.test_point)
+  Plan.checked(outcomes, layout.spacing.clearance)
+}
+
+fn Plan.checked(take outcomes: List<Outcome>, clearance: PositiveLength) -> Plan {
+  claim result.outcomes == old outcomes and result.clearance == clearance
+
+  var sites = Grid.of([], clearance), owners = List<Size>()
+  for i, outcome in outcomes {
+    invariant sites.radius == clearance
+    invariant every j in 0..i { outcomes[j].survey.test_point == j }
+    invariant every j in 0..i {
+      if outcomes[j].probe is some(probe) { sites.points.has(probe.site.at) }
+    }
+
+    invariant keeps_clearance(outcomes[..i], clearance)
+
+    if outcome.survey.test_point != i { panic("each test point has one outcome") }
+    probe = outcome.probe else continue
+    if not sites.has_room_at(probe.site.at) { panic("the tiles' sites keep the clearance") }
+    sites.add(probe.site.at)
+    owners.push(i)
+  }
+
+  Plan { clearance, outcomes, sites, owners }
+}
+
+pub fn Plan.probe_count(self) -> Int { @owners.size }
+
+pub fn Plan.is_complete(self) -> Bool { @probe_count() == @outcomes.size }
+
+// Returns the reason against each spot of a test point that has no probe.
+pub fn Plan.refusals(self, test_point: Size) -> List<Refusal> {
+  require @outcomes[test_point].probe is none
+
+  @outcomes[test_point].survey.spots.map(spot => Refusal {
+    target: spot.target,
+    reason: @reason_against(spot),
+  })
+}
+
+fn Plan.reason_against(self, spot: Spot) -> Reason {
+  match spot.verdict {
+    :too_small => :too_small
+    :kept_out(name) => :kept_out(name)
+    :usable(site) => :crowded_by(@owner_in_the_way(site.at))
+  }
+}
+
+// Returns the test point whose site is nearest, or the first in the netlist if there's a tie.
+fn Plan.owner_in_the_way(self, at: Point) -> Size {
+  in_the_way = @sites.within_radius(at).filter(i => at.is_closer_than(@clearance, @sites.points[i]))
+  nearest = in_the_way.min_by(i => (at.squared_distance(@sites.points[i]), i))
+    else panic("a usable spot is only passed over if a site is in its way")
+  @owners[nearest]
+}

@@ -1,0 +1,58 @@
+import sim
+import tasks
+import ./model
+import ./panel { Land }
+import ./survey { Site, Spacing, Survey }
+
+fn distance_squared(a: Point, b: Point) -> Int { model.squared(a.x - b.x, a.y - b.y) }
+
+test "each test point has a probe, or a true reason against each of its spots" (seed: Int) {
+  (panel, layout) = model.crowded_panel(seed, 16)
+  plan = make(panel, layout)
+  expect plan.probe_count() == plan.outcomes.count(outcome => outcome.probe is not none)
+  for test_point in 0..panel.test_points.size {
+    if plan.outcomes[test_point].probe is not none { continue }
+    expect not plan.is_complete()
+    refusals = plan.refusals(test_point)
+    expect refusals[0].target == :pad
+    for refusal in refusals {
+      land = survey.land_of(panel, test_point, refusal.target)
+      match refusal.reason {
+        :too_small => expect land.diameter < 400
+        :kept_out(name) => expect panel.keep_outs.any(
+          keep_out => keep_out.name == name and model.is_too_close(land, keep_out, plan.clearance)
+        )
+        :crowded_by(other) => expect plan.outcomes[other].probe is some(probe)
+          and distance_squared(probe.site.at, land.at) < plan.clearance * plan.clearance
+      }
+    }
+  }
+}
+
+test "the nearest site is the one that's blamed" {
+  test_points =
+    [0, 10, 6, 5].map(x => Land { name: "TP{x}", net: "N", at: Point { x, y: 0 }, diameter: 1000 })
+  plan = make(
+    Panel { test_points },
+    Layout { spacing: Spacing { clearance: 10, reach: 1 }, tile_side: 100 },
+  )
+  expect plan.refusals(2) == [Refusal { target: :pad, reason: :crowded_by(1) }]
+  expect plan.refusals(3) == [Refusal { target: :pad, reason: :crowded_by(0) }]
+}
+
+// Takes each outcome's test point, and the x of its site.
+fn passes_check(probed: [(Size, Int)]) -> Bool {
+  outcomes = probed.map(((test_point, x)) => Outcome {
+    survey: Survey { test_point, spots: [] },
+    probe: Probe { target: :pad, site: Site { at: Point { x, y: 0 }, size: :p100 } },
+  })
+
+  tasks.isolated(() => Plan.checked(outcomes, 10).is_complete()) catch _ { false }
+}
+
+test "the last check stops sites that clash, and a test point that has two" {
+  sim.allow_panics(2)
+  expect passes_check([(0, 0), (1, 10)])
+  expect not passes_check([(0, 0), (1, 9)])
+  expect not passes_check([(0, 0), (0, 10)])
+}
