@@ -1,0 +1,72 @@
+// Writes a plan as a drill file and as a report. README.md describes both.
+import ./panel { Name, Panel }
+import ./plan { Plan, Refusal }
+import ./survey
+
+pub fn drill_file(panel: Panel, plan: Plan) -> Text {
+  var text = "PROBE-PLATE\t1\nUNITS\tum\nCLEARANCE\t{plan.clearance}\n"
+  for test_point, outcome in plan.outcomes {
+    probe = outcome.probe else continue
+    pad = panel.test_points[test_point]
+    target = survey.land_of(panel, test_point, probe.target)
+    site = probe.site
+    text.add(
+      "HOLE\t{site.at.x}\t{site.at.y}\t{site.size.label}\t{pad.net}\t{pad.name}\t{target.name}\n"
+    )
+  }
+
+  text.add("END\t{plan.probe_count()}\n")
+  text
+}
+
+pub fn summary(plan: Plan) -> Text {
+  "Test points probed: {plan.probe_count()} of {plan.outcomes.size}"
+}
+
+// Lists each net that has no probe, or has a test point without one.
+pub fn report(panel: Panel, plan: Plan) -> Text {
+  var test_points_by_net = Map<Name, List<Size>>()
+  for net in panel.nets { test_points_by_net[net] = [] }
+  for index, pad in panel.test_points { test_points_by_net[pad.net].push(index) }
+
+  var text = "{summary(plan)}\n"
+  for net, test_points in test_points_by_net {
+    missed = test_points.filter(index => plan.outcomes[index].probe is none)
+    if test_points.is_empty() {
+      text.add("\nNet {net} has no probe, as it has no test point.\n")
+    } else if missed.size == test_points.size {
+      text.add("\nNet {net} has no probe.\n")
+    } else if not missed.is_empty() {
+      text.add(
+        "\nNet {net} is probed at {test_points.size - missed.size} of its {test_points.size} test points.\n"
+      )
+    }
+
+    for test_point in missed { text.add("  {explain_miss(panel, plan, test_point)}\n") }
+  }
+
+  text
+}
+
+fn explain_miss(panel: Panel, plan: Plan, test_point: Size) -> Text {
+  refusals = plan.refusals(test_point)
+  var clauses = refusals.map(refusal => explain_refusal(panel, refusal))
+  if refusals.all(refusal => refusal.target is :pad) {
+    clauses.push("no via of its net is within reach")
+  }
+
+  "{panel.test_points[test_point].name}: {clauses.join("; ")}"
+}
+
+fn explain_refusal(panel: Panel, refusal: Refusal) -> Text {
+  subject = match refusal.target {
+    :pad => "its pad"
+    :via(index) => "via {panel.vias[index].name}"
+  }
+
+  match refusal.reason {
+    :too_small => "{subject} is too small for any probe"
+    :kept_out(name) => "{subject} is in or too close to keep-out {name}"
+    :crowded_by(other) => "{subject} is too close to the site of {panel.test_points[other].name}"
+  }
+}
