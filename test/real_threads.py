@@ -1,0 +1,136 @@
+#!/usr/bin/env python3
+"""Runs the built program, $PROGRAM, on large crowded panels with real threads."""
+import os
+import random
+import subprocess
+from collections import defaultdict
+
+CLEARANCE, REACH = 2000, 2500
+
+
+def write_panel(test_point_count):
+    """Returns the test points and vias as (name, net, x, y, diameter), and the keep-outs."""
+    rng = random.Random(test_point_count)
+    half = int(test_point_count**0.5 * 1200)
+    points, vias, keep_outs = [], [], []
+    for i in range(test_point_count):
+        x, y = rng.randint(-half, half), rng.randint(-half, half)
+        net = "GND" if i % 4 == 0 else f"N{i}"
+        points.append((f"TP{i}", net, x, y, rng.randint(300, 1200)))
+        for k in range(rng.randint(0, 3)):
+            dx, dy = rng.randint(-REACH, REACH), rng.randint(-REACH, REACH)
+            vias.append((f"V{i}.{k}", net, x + dx, y + dy, rng.randint(300, 700)))
+        if i % 100 == 0:
+            keep_outs.append((x, y, x + rng.randint(0, 8000), y + rng.randint(0, 8000)))
+
+    with open("netlist.csv", "w") as netlist, open("pads.csv", "w") as pads:
+        netlist.write("net,name,role\n")
+        pads.write("name,x,y,diameter\n")
+        for role, lands in [("test", points), ("via", vias)]:
+            for name, net, x, y, diameter in lands:
+                netlist.write(f"{net},{name},{role}\n")
+                pads.write(f"{name},{x},{y},{diameter}\n")
+    with open("keep-outs.csv", "w") as file:
+        file.write("name,x1,y1,x2,y2\n")
+        file.writelines("U,%d,%d,%d,%d\n" % keep_out for keep_out in keep_outs)
+    return points, vias, keep_outs
+
+
+class Plate:
+    """The sites so far, by squares that are a clearance wide."""
+
+    def __init__(self):
+        self.squares = defaultdict(list)
+
+    def add(self, x, y):
+        self.squares[x // CLEARANCE, y // CLEARANCE].append((x, y))
+
+    def has_room(self, x, y):
+        return all(
+            (x - a) ** 2 + (y - b) ** 2 >= CLEARANCE**2
+            for dx in (-1, 0, 1)
+            for dy in (-1, 0, 1)
+            for a, b in self.squares.get((x // CLEARANCE + dx, y // CLEARANCE + dy), ())
+        )
+
+
+def run(points, folder, *options):
+    """Checks the clearance and that nothing is left out. Returns each probed test point's site."""
+    files = ["netlist.csv", "pads.csv", "keep-outs.csv", "--out", folder]
+    command = [os.environ["PROGRAM"], *files, "--clearance", str(CLEARANCE), *options]
+    assert subprocess.run(command, timeout=120).returncode == 1
+
+    with open(f"{folder}/drill.txt") as drill:
+        holes = [line.split("\t") for line in drill if line.startswith("HOLE")]
+    with open(f"{folder}/report.txt") as report:
+        missed = [line.strip().split(":")[0] for line in report if line.startswith("  ")]
+    assert sorted([hole[5] for hole in holes] + missed) == sorted(point[0] for point in points)
+
+    sites, plate = {hole[5]: (int(hole[1]), int(hole[2])) for hole in holes}, Plate()
+    for name, site in sites.items():
+        assert plate.has_room(*site), f"{name} is too close to another site"
+        plate.add(*site)
+    return sites
+
+
+def list_options(points, vias, keep_outs):
+    """Returns each test point's usable places, with the preferred ones first."""
+
+    def is_usable(x, y, diameter):
+        return diameter >= 400 and all(
+            max(x1 - x, x - x2, 0) ** 2 + max(y1 - y, y - y2, 0) ** 2 >= CLEARANCE**2
+            for x1, y1, x2, y2 in keep_outs
+        )
+
+    vias_by_net, options = defaultdict(list), {}
+    for _, net, x, y, diameter in vias:
+        if is_usable(x, y, diameter):
+            vias_by_net[net].append((x, y))
+    for name, net, x, y, diameter in points:
+        near = [(a, b) for a, b in vias_by_net[net] if (a - x) ** 2 + (b - y) ** 2 <= REACH**2]
+        near.sort(key=lambda via: (via[0] - x) ** 2 + (via[1] - y) ** 2)
+        options[name] = ([(x, y)] if is_usable(x, y, diameter) else []) + near
+    return options
+
+
+def check_some_order(points, options, sites, side):
+    """Finds an order of the tiles that gives these sites.
+
+    A tile that gives its own sites now can always go next. They're clear of all the other tiles'
+    sites, so they can't change what those choose.
+    """
+    tiles, plate = defaultdict(list), Plate()
+    for name, _, x, y, _ in sorted(points, key=lambda point: len(options[point[0]])):
+        tiles[y // side, x // side].append(name)
+
+    def can_go_next(names):
+        own = Plate()
+        for name in names:
+            free = (at for at in options[name] if plate.has_room(*at) and own.has_room(*at))
+            site = next(free, None)
+            if site != sites.get(name):
+                return False
+            if site:
+                own.add(*site)
+        return True
+
+    while tiles:
+        count = len(tiles)
+        for tile in sorted(tiles):
+            if can_go_next(tiles[tile]):
+                for name in tiles.pop(tile):
+                    if name in sites:
+                        plate.add(*sites[name])
+        assert len(tiles) < count, f"no order explains {count} of the tiles"
+
+
+points, vias, keep_outs = write_panel(10_000)
+options = list_options(points, vias, keep_outs)
+for side in [CLEARANCE + 2 * REACH, 50_000]:
+    for workers in [1, 2, 8]:
+        sites = run(points, f"plate-{side}-{workers}", "--tile", str(side), "--workers", str(workers))
+        check_some_order(points, options, sites, side)
+
+# This is far larger than any real panel.
+points, _, _ = write_panel(int(os.environ.get("TEST_POINTS", 200_000)))
+run(points, "plate-large")
