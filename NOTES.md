@@ -2,7 +2,7 @@
 
 ## Open questions
 - **What is the shop's drill format?** SPEC.md names it but doesn't give it. The program writes a
-  plain format of its own, which has to be checked against what the shop reads.
+  plain format of its own (see README.md), which has to be checked against what the shop reads.
 - **What is the table of probe sizes?** SPEC.md doesn't give that either. The program uses the usual
   39, 50, 75 and 100 mil probes, and takes a pad under 400 µm to be too small for any of them.
 - **Does every keep-out need the clearance around it?** SPEC.md asks for a clearance from tall parts,
@@ -20,3 +20,21 @@
 5. However many workers run, the plan is one that assigning the tiles one at a time could give.
 6. A site's probe size is the one that the table gives for the pad or via that it lands on.
 7. A drill file is never half written, and never beside another run's report.
+
+## Other rules
+- A site at exactly the clearance is allowed, and so is a via at exactly the reach.
+- Every `test` row is a required test point, even if its net has others. Two never share a site.
+- A net with no test point is in the report, but doesn't change the exit code.
+- A test point belongs to the tile that its pad is in, even if its site is over the seam. Tiles are
+  laid out from the origin, and one worker takes them row by row from the lowest y and x.
+- Ties between test points, or between vias, go to the one that's first in the netlist. Holes and
+  the report follow the netlist's order too.
+- The report gives one reason for each pad or via: too small, or else the first keep-out in the file
+  that's too close, or else the nearest site.
+- Names are compared exactly, apart from spaces around them, and can't be blank or have control
+  characters. A pad's or via's name is unique on the panel, so each board needs its own prefix, and
+  so do its nets, or a via on the next board could stand in for a test point.
+- A `test` or `via` row that isn't in the pad file is refused. A pad that isn't in the netlist is
+  ignored.
+- A file needs its header even if it has no rows. Coordinates may be up to a kilometre from the
+  origin.
