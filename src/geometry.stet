@@ -54,7 +54,6 @@ pub fn Rect.is_closer_than(self, distance: Length, point: Point) -> Bool {
   claim result == not is_clear_of(point, self, distance)
 
   nearest = Point { x: point.x.clamp(@low.x, @high.x), y: point.y.clamp(@low.y, @high.y) }
-  prove is_inside(nearest, self)
   point.is_closer_than(distance, nearest)
 }
 

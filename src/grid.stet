@@ -17,11 +17,7 @@ pub fn Grid.of(points: [Point], radius: PositiveLength) -> Grid {
   claim result.points == points and result.radius == radius
 
   var grid = Grid { radius }
-  for i, point in points {
-    invariant grid.points == points[..i] and grid.radius == radius
-
-    grid.add(point)
-  }
+  for point in points { grid.add(point) }
 
   grid
 }

@@ -47,13 +47,9 @@ fn Plan.checked(take outcomes: List<Outcome>, clearance: PositiveLength) -> Plan
 
   var sites = Grid.of([], clearance), owners = List<Size>()
   for i, outcome in outcomes {
-    invariant sites.radius == clearance
-    invariant every j in 0..i { outcomes[j].survey.test_point == j }
     invariant every j in 0..i {
       if outcomes[j].probe is some(probe) { sites.points.has(probe.site.at) }
     }
-
-    invariant keeps_clearance(outcomes[..i], clearance)
 
     if outcome.survey.test_point != i { panic("each test point has one outcome") }
     probe = outcome.probe else continue

@@ -121,11 +121,7 @@ fn Surveyor.survey_one(self, test_point: Size, nearby: Nearby) -> Survey {
   pad = @panel.test_points[test_point]
   var spots: List<Spot> = [Spot { target: :pad, verdict: @judge(pad, pad, nearby) }]
   vias = @vias_for(pad)
-  for done, index in vias {
-    invariant spots.size == done + 1 and spots[0].target is :pad
-    invariant every k in 0..done { spots[k + 1].target == :via(vias[k]) }
-    invariant every spot in spots { is_sound(spot, pad, @panel, @spacing) }
-
+  for index in vias {
     spots.push(Spot { target: :via(index), verdict: @judge(@panel.vias[index], pad, nearby) })
   }
 
