@@ -34,6 +34,18 @@ pub spec fn can_stand_in(via: Land, pad: Land, spacing: Spacing) -> Bool {
   via.net == pad.net and are_within(pad.at, via.at, spacing.reach)
 }
 
+// Whether the keep-out at `index` is the first in the file that's too close to the point.
+pub spec fn is_first_too_close(
+  index: Int,
+  keep_outs: [KeepOut],
+  at: Point,
+  clearance: Int,
+) -> Bool {
+  0 <= index < keep_outs.size
+    and not is_clear_of(at, keep_outs[index].area, clearance)
+    and every earlier in 0..index { is_clear_of(at, keep_outs[earlier].area, clearance) }
+}
+
 pub spec fn is_true_of(
   verdict: Verdict,
   land: Land,
@@ -45,9 +57,10 @@ pub spec fn is_true_of(
       and probes.size_for(land.diameter) == site.size
       and every keep_out in keep_outs { is_clear_of(site.at, keep_out.area, spacing.clearance) }
     :too_small => probes.size_for(land.diameter) is none
-    :kept_out(name) => any keep_out in keep_outs {
-      keep_out.name == name and not is_clear_of(land.at, keep_out.area, spacing.clearance)
-    }
+    :kept_out(name) => probes.size_for(land.diameter) is not none
+      and any index, keep_out in keep_outs {
+        keep_out.name == name and is_first_too_close(index, keep_outs, land.at, spacing.clearance)
+      }
   }
 }
 

@@ -45,3 +45,16 @@ test "a pad deep inside a keep-out is ruled out" {
   panel = Panel { test_points: [land("A", 0, 0)], keep_outs: [wall_from(-9000)] }
   expect first_spots(panel) == [Spot { target: :pad, verdict: :kept_out("wall") }]
 }
+
+test "the first keep-out in the file that's too close is named, even if another is nearer" {
+  keep_outs = [("clear", 1000), ("first", 900), ("nearest", 0), ("last", 800)].map(
+    ((name, x)) => KeepOut { ..wall_from(x), name }
+  )
+  panel = Panel { test_points: [land("A", 0, 0)], keep_outs }
+  expect first_spots(panel) == [Spot { target: :pad, verdict: :kept_out("first") }]
+}
+
+test "a pad that's too small is reported as that, even inside a keep-out" {
+  panel = Panel { test_points: [land("A", 0, 0, 399)], keep_outs: [wall_from(-9000)] }
+  expect first_spots(panel) == [Spot { target: :pad, verdict: :too_small }]
+}
