@@ -1,5 +1,5 @@
-// A slow, plain version of the assignment, written from the spec's words, and small crowded panels
-// to try it on. It shares only its records with the real code.
+// A slow, plain version of the assignment and the report, written from the spec's words, and small
+// crowded panels to try it on. It shares only its records with the real code.
 import random
 import ./geometry { Point, Rect }
 import ./panel { KeepOut, Land, Panel }
@@ -34,14 +34,19 @@ fn is_usable(land: Land, panel: Panel, clearance: Int) -> Bool {
     and not panel.keep_outs.any(keep_out => is_too_close(land, keep_out, clearance))
 }
 
-fn usable_lands(pad: Land, panel: Panel, spacing: Spacing) -> List<Land> {
+// Returns the pad, and then the vias that may stand in for it, nearest first.
+fn lands_for(pad: Land, panel: Panel, spacing: Spacing) -> List<Land> {
   var lands = panel.vias.filter(
     via => via.net == pad.net
       and squared(via.at.x - pad.at.x, via.at.y - pad.at.y) <= spacing.reach * spacing.reach
   )
   lands.sort_by(via => squared(via.at.x - pad.at.x, via.at.y - pad.at.y))
   lands.insert(0, pad)
-  lands.filter(land => is_usable(land, panel, spacing.clearance))
+  lands
+}
+
+fn usable_lands(pad: Land, panel: Panel, spacing: Spacing) -> List<Land> {
+  lands_for(pad, panel, spacing).filter(land => is_usable(land, panel, spacing.clearance))
 }
 
 // Assigns one tile, given every hole so far on the whole panel, and returns the tile's holes.
@@ -85,6 +90,59 @@ pub fn assign_by_rows(panel: Panel, layout: Layout) -> List<Hole> {
   }
 
   plate
+}
+
+// Returns the report that goes with these holes, which are in the netlist's order.
+pub fn report(holes: [Hole], panel: Panel, spacing: Spacing) -> Text {
+  var text = "Test points probed: {holes.size} of {panel.test_points.size}\n"
+  for net in panel.nets {
+    pads = panel.test_points.filter(pad => pad.net == net)
+    probed = holes.count(hole => pads.any(pad => pad.name == hole.test_point))
+    if pads.size == 0 {
+      text.add("\nNet {net} has no probe, as it has no test point.\n")
+    } else if probed == 0 {
+      text.add("\nNet {net} has no probe.\n")
+    } else if probed < pads.size {
+      text.add("\nNet {net} is probed at {probed} of its {pads.size} test points.\n")
+    }
+
+    for pad in pads {
+      if holes.any(hole => hole.test_point == pad.name) { continue }
+      lands = lands_for(pad, panel, spacing)
+      text.add("  {pad.name}: its pad {fault_of(pad, holes, panel, spacing.clearance)}")
+      for via in lands[1..] {
+        text.add("; via {via.name} {fault_of(via, holes, panel, spacing.clearance)}")
+      }
+
+      text.add(if lands.size == 1 { "; no via of its net is within reach\n" } else { "\n" })
+    }
+  }
+
+  text
+}
+
+fn fault_of(land: Land, holes: [Hole], panel: Panel, clearance: Int) -> Text {
+  if land.diameter < 400 { return "is too small for any probe" }
+  for keep_out in panel.keep_outs {
+    if is_too_close(land, keep_out, clearance) {
+      return "is in or too close to keep-out {keep_out.name}"
+    }
+  }
+
+  var fault = "could have been probed", least = clearance * clearance
+  for hole in holes {
+    distance = squared(hole.x - land.at.x, hole.y - land.at.y)
+    if distance < least {
+      (fault, least) = ("is too close to the site of {hole.test_point}", distance)
+    }
+  }
+
+  fault
+}
+
+// Returns the holes in the order of their test points.
+pub fn in_netlist_order(holes: [Hole], panel: Panel) -> List<Hole> {
+  panel.test_points.flat_map(pad => holes.filter(hole => hole.test_point == pad.name))
 }
 
 // Returns a panel that reaches `extent` each way from the origin, where four tiles meet.

@@ -1,5 +1,8 @@
+import cores
 import ./example
+import ./geometry { Point }
 import ./model
+import ./panel { Land }
 import ./survey { Spacing }
 import ./tiles { Layout }
 
@@ -35,4 +38,24 @@ test "each test point is in the drill file or the report, exactly once" (seed: I
   for pad in board.test_points {
     expect drilled.count("\t{pad.net}\t{pad.name}\t") + reported.count("\n  {pad.name}: ") == 1
   }
+}
+
+test "a partly probed net's line counts the test points that have a probe" {
+  test_points = [(0, 1000), (5000, 300), (10_000, 1000)].map(((x, diameter)) => Land {
+    name: "TP{x}",
+    net: "GND",
+    at: Point { x, y: 0 },
+    diameter,
+  })
+
+  board = Panel { nets: ["GND"], test_points }
+  expect report(board, plan.make(board, layout_with(2000)))
+    .contains("\nNet GND is probed at 2 of its 3 test points.\n")
+}
+
+test "one worker gives the model's report, word for word" (seed: Int) {
+  (board, layout) = model.crowded_panel(seed, 16)
+  cores.at_most(1)
+  holes = model.in_netlist_order(model.assign_by_rows(board, layout), board)
+  expect report(board, plan.make(board, layout)) == model.report(holes, board, layout.spacing)
 }
