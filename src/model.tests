@@ -17,7 +17,7 @@ pub fn square_of(pad: Land, layout: Layout) -> Square {
 
 pub fn squared(dx: Int, dy: Int) -> Int { dx * dx + dy * dy }
 
-fn size_of(land: Land) -> Text {
+pub fn size_of(land: Land) -> Text {
   if land.diameter >= 1000 { return "P100" }
   if land.diameter >= 800 { return "P75" }
   if land.diameter >= 600 { "P50" } else { "P39" }

@@ -54,17 +54,30 @@ class Plate:
         )
 
 
-def run(points, folder, *options):
-    """Checks the clearance and that nothing is left out. Returns each probed test point's site."""
+def size_of(diameter):
+    sizes = [(1000, "P100"), (800, "P75"), (600, "P50"), (400, "P39")]
+    return next((size for least, size in sizes if diameter >= least), None)
+
+
+def run(points, vias, folder, *options):
+    """Checks each hole against the pad or via that it names, the clearance, and that nothing is
+    left out. Returns each probed test point's site.
+    """
     files = ["netlist.csv", "pads.csv", "keep-outs.csv", "--out", folder]
     command = [os.environ["PROGRAM"], *files, "--clearance", str(CLEARANCE), *options]
     assert subprocess.run(command, timeout=120).returncode == 1
 
     with open(f"{folder}/drill.txt") as drill:
-        holes = [line.split("\t") for line in drill if line.startswith("HOLE")]
+        holes = [line.rstrip("\n").split("\t") for line in drill if line.startswith("HOLE")]
     with open(f"{folder}/report.txt") as report:
         missed = [line.strip().split(":")[0] for line in report if line.startswith("  ")]
     assert sorted([hole[5] for hole in holes] + missed) == sorted(point[0] for point in points)
+
+    lands = {name: land for name, *land in points + vias}
+    for _, x, y, size, net, test_point, target in holes:
+        land_net, land_x, land_y, diameter = lands[target]
+        assert (net, int(x), int(y), size) == (land_net, land_x, land_y, size_of(diameter)), target
+        assert net == lands[test_point][0], test_point
 
     sites, plate = {hole[5]: (int(hole[1]), int(hole[2])) for hole in holes}, Plate()
     for name, site in sites.items():
@@ -128,9 +141,10 @@ points, vias, keep_outs = write_panel(10_000)
 options = list_options(points, vias, keep_outs)
 for side in [CLEARANCE + 2 * REACH, 50_000]:
     for workers in [1, 2, 8]:
-        sites = run(points, f"plate-{side}-{workers}", "--tile", str(side), "--workers", str(workers))
+        folder = f"plate-{side}-{workers}"
+        sites = run(points, vias, folder, "--tile", str(side), "--workers", str(workers))
         check_some_order(points, options, sites, side)
 
 # This is far larger than any real panel.
-points, _, _ = write_panel(int(os.environ.get("TEST_POINTS", 200_000)))
-run(points, "plate-large")
+points, vias, _ = write_panel(int(os.environ.get("TEST_POINTS", 200_000)))
+run(points, vias, "plate-large")
