@@ -40,19 +40,36 @@ test "the nearest site is the one that's blamed" {
   expect plan.refusals(3) == [Refusal { target: :pad, reason: :crowded_by(0) }]
 }
 
-// Takes each outcome's test point, and the x of its site.
-fn passes_check(probed: [(Size, Int)]) -> Bool {
-  outcomes = probed.map(((test_point, x)) => Outcome {
-    survey: Survey { test_point, spots: [] },
-    probe: Probe { target: :pad, site: Site { at: Point { x, y: 0 }, size: :p100 } },
-  })
+fn site_at(x: Int) -> Site { Site { at: Point { x, y: 0 }, size: :p100 } }
 
-  tasks.isolated(() => Plan.checked(outcomes, 10).is_complete()) catch _ { false }
+fn probed(test_point: Size, x: Int) -> Outcome {
+  Outcome {
+    survey: Survey { test_point, spots: [] },
+    probe: Probe { target: :pad, site: site_at(x) },
+  }
+}
+
+// Takes the x of each of the test point's usable spots.
+fn missed(test_point: Size, usable: [Int]) -> Outcome {
+  spots = usable.map(x => Spot { target: :pad, verdict: :usable(site_at(x)) })
+  Outcome { survey: Survey { test_point, spots }, probe: none }
+}
+
+// Returns the number of probes, or none if the check stops the plan.
+fn count_if_passed(outcomes: [Outcome]) -> Int? {
+  tasks.isolated(() => Plan.checked(outcomes, 10).probe_count()) catch _ { none }
 }
 
 test "the last check stops sites that clash, and a test point that has two" {
   sim.allow_panics(2)
-  expect passes_check([(0, 0), (1, 10)])
-  expect not passes_check([(0, 0), (1, 9)])
-  expect not passes_check([(0, 0), (0, 10)])
+  expect count_if_passed([probed(0, 0), probed(1, 10)]) == 2
+  expect count_if_passed([probed(0, 0), probed(1, 9)]) is none
+  expect count_if_passed([probed(0, 0), probed(0, 10)]) is none
+}
+
+test "the last check stops a plan that leaves out a test point which had room" {
+  sim.allow_panics(2)
+  expect count_if_passed([missed(0, [9, -9]), probed(1, 0), missed(2, [])]) == 1
+  expect count_if_passed([missed(0, [9, -10]), probed(1, 0)]) is none
+  expect count_if_passed([missed(0, [0])]) is none
 }
