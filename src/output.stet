@@ -15,12 +15,12 @@ pub fn drill_file(panel: Panel, plan: Plan) -> Text {
     )
   }
 
-  text.add("END\t{plan.probe_count()}\n")
+  text.add("END\t{plan.probe_count}\n")
   text
 }
 
 pub fn summary(plan: Plan) -> Text {
-  "Test points probed: {plan.probe_count()} of {plan.outcomes.size}"
+  "Test points probed: {plan.probe_count} of {plan.outcomes.size}"
 }
 
 // Lists each net that has no probe, or has a test point without one.
@@ -49,7 +49,7 @@ pub fn report(panel: Panel, plan: Plan) -> Text {
 }
 
 fn explain_miss(panel: Panel, plan: Plan, test_point: Size) -> Text {
-  refusals = plan.refusals(test_point)
+  refusals = plan.refusals[test_point]
   var clauses = refusals.map(refusal => explain_refusal(panel, refusal))
   if refusals.all(refusal => refusal.target is :pad) {
     clauses.push("no via of its net is within reach")

@@ -15,13 +15,15 @@ pub data Refusal { target: Target, reason: Reason }
 
 pub type Plan {
   pub readonly clearance: PositiveLength,
-  pub readonly outcomes: List<Outcome>,  // One for each test point, in the netlist's order.
-  sites: Grid,
-  owners: List<Size>,  // The test point of each of `sites`.
+  pub readonly outcomes: List<Outcome>,        // One for each test point, in the netlist's order.
+  pub readonly refusals: List<List<Refusal>>,  // For each test point. Empty if it has a probe.
+  pub readonly probe_count: Size,
 }
   claim every i, outcome in @outcomes { outcome.survey.test_point == i }
   claim keeps_clearance(@outcomes, @clearance)
-  claim every outcome in @outcomes { is_excused(outcome, @outcomes, @clearance) }
+  claim @probe_count == @outcomes.count(outcome => outcome.probe is not none)
+  claim @refusals.size == @outcomes.size
+  claim every i, outcome in @outcomes { explains(@refusals[i], outcome, @outcomes, @clearance) }
 
 pub spec fn keeps_clearance(outcomes: [Outcome], clearance: Int) -> Bool {
   every i in 0..outcomes.size {
@@ -33,17 +35,33 @@ pub spec fn keeps_clearance(outcomes: [Outcome], clearance: Int) -> Bool {
   }
 }
 
-// Whether some test point's site is closer to `at` than the clearance.
-pub spec fn is_crowded(at: Point, outcomes: [Outcome], clearance: Int) -> Bool {
-  any outcome in outcomes {
-    outcome.probe is some(probe) and not are_apart(at, probe.site.at, clearance)
+// Whether a test point that has no probe has the true reason against each of its spots.
+pub spec fn explains(
+  refusals: [Refusal],
+  outcome: Outcome,
+  outcomes: [Outcome],
+  clearance: Int,
+) -> Bool {
+  if outcome.probe is not none { return refusals.size == 0 }
+  refusals.size == outcome.survey.spots.size and every i, spot in outcome.survey.spots {
+    refusals[i].target == spot.target
+      and is_reason_against(refusals[i].reason, spot, outcomes, clearance)
   }
 }
 
-// Whether the test point has a probe, or else each of its usable spots has a site in the way.
-pub spec fn is_excused(outcome: Outcome, outcomes: [Outcome], clearance: Int) -> Bool {
-  outcome.probe is not none or every spot in outcome.survey.spots {
-    if spot.verdict is :usable(site) { is_crowded(site.at, outcomes, clearance) }
+pub spec fn is_reason_against(
+  reason: Reason,
+  spot: Spot,
+  outcomes: [Outcome],
+  clearance: Int,
+) -> Bool {
+  match reason {
+    :too_small => spot.verdict is :too_small
+    :kept_out(name) => spot.verdict == :kept_out(name)
+    :crowded_by(other) => spot.verdict is :usable(site)
+      and other < outcomes.size
+      and outcomes[other].probe is some(probe)
+      and not are_apart(site.at, probe.site.at, clearance)
   }
 }
 
@@ -53,7 +71,9 @@ pub spec fn is_free(land: Land, outcomes: [Outcome], panel: Panel, spacing: Spac
     and (every keep_out in panel.keep_outs {
       is_clear_of(land.at, keep_out.area, spacing.clearance)
     })
-    and not is_crowded(land.at, outcomes, spacing.clearance)
+    and every outcome in outcomes {
+      if outcome.probe is some(probe) { are_apart(land.at, probe.site.at, spacing.clearance) }
+    }
 }
 
 pub fn make(panel: Panel, layout: Layout) -> Plan {
@@ -81,50 +101,48 @@ pub fn make(panel: Panel, layout: Layout) -> Plan {
 fn Plan.checked(take outcomes: List<Outcome>, clearance: PositiveLength) -> Plan {
   claim result.outcomes == old outcomes and result.clearance == clearance
 
-  var sites = Grid.of([], clearance), owners = List<Size>()
+  var plate = Plate { sites: Grid.of([], clearance), owners: [] }
   for i, outcome in outcomes {
+    invariant is_from(plate, outcomes, clearance)
+    invariant plate.owners.size == outcomes[..i].count(other => other.probe is not none)
     invariant every j in 0..i {
-      if outcomes[j].probe is some(probe) { sites.points.has(probe.site.at) }
-    }
-
-    invariant every point in sites.points {
-      any other in outcomes { other.probe is some(probe) and probe.site.at == point }
+      if outcomes[j].probe is some(probe) { plate.sites.points.has(probe.site.at) }
     }
 
     if outcome.survey.test_point != i { panic("each test point has one outcome") }
     probe = outcome.probe else continue
-    if not sites.has_room_at(probe.site.at) { panic("the tiles' sites keep the clearance") }
-    sites.add(probe.site.at)
-    owners.push(i)
+    if not plate.sites.has_room_at(probe.site.at) { panic("the tiles' sites keep the clearance") }
+    plate.sites.add(probe.site.at)
+    plate.owners.push(i)
   }
 
-  for outcome in outcomes {
-    if outcome.probe is none
-        and outcome.survey.spots.any(
-          spot => spot.verdict is :usable(site) and sites.has_room_at(site.at)
-        ) {
-      panic("a usable spot is only passed over if a site is in its way")
+  refusals = outcomes.map(outcome => plate.refusals(outcome))
+  Plan { clearance, outcomes, refusals, probe_count: plate.owners.size }
+}
+
+pub fn Plan.is_complete(self) -> Bool {
+  claim result == every outcome in @outcomes { outcome.probe is not none }
+
+  @probe_count == @outcomes.size
+}
+
+// The chosen sites, and the test point of each.
+data Plate { sites: Grid, owners: List<Size> }
+
+spec fn is_from(plate: Plate, outcomes: [Outcome], clearance: Int) -> Bool {
+  plate.sites.radius == clearance
+    and plate.owners.size == plate.sites.points.size
+    and every i, owner in plate.owners {
+      owner < outcomes.size and outcomes[owner].probe?.site.at == plate.sites.points[i]
     }
-  }
-
-  Plan { clearance, outcomes, sites, owners }
 }
 
-pub fn Plan.probe_count(self) -> Int { @owners.size }
-
-pub fn Plan.is_complete(self) -> Bool { @probe_count() == @outcomes.size }
-
-// Returns the reason against each spot of a test point that has no probe.
-pub fn Plan.refusals(self, test_point: Size) -> List<Refusal> {
-  require @outcomes[test_point].probe is none
-
-  @outcomes[test_point].survey.spots.map(spot => Refusal {
-    target: spot.target,
-    reason: @reason_against(spot),
-  })
+fn Plate.refusals(self, outcome: Outcome) -> List<Refusal> {
+  if outcome.probe is not none { return [] }
+  outcome.survey.spots.map(spot => Refusal { target: spot.target, reason: @reason_against(spot) })
 }
 
-fn Plan.reason_against(self, spot: Spot) -> Reason {
+fn Plate.reason_against(self, spot: Spot) -> Reason {
   match spot.verdict {
     :too_small => :too_small
     :kept_out(name) => :kept_out(name)
@@ -133,8 +151,13 @@ fn Plan.reason_against(self, spot: Spot) -> Reason {
 }
 
 // Returns the test point whose site is nearest, or the first in the netlist if there's a tie.
-fn Plan.owner_in_the_way(self, at: Point) -> Size {
-  in_the_way = @sites.within_radius(at).filter(i => at.is_closer_than(@clearance, @sites.points[i]))
+fn Plate.owner_in_the_way(self, at: Point) -> Size {
+  claim any i, point in @sites.points {
+    @owners.get(i) == result and not are_apart(at, point, @sites.radius)
+  }
+
+  in_the_way =
+    @sites.within_radius(at).filter(i => at.is_closer_than(@sites.radius, @sites.points[i]))
   nearest = in_the_way.min_by(i => (at.squared_distance(@sites.points[i]), i))
     else panic("a usable spot is only passed over if a site is in its way")
   @owners[nearest]

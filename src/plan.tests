@@ -9,11 +9,11 @@ fn distance_squared(a: Point, b: Point) -> Int { model.squared(a.x - b.x, a.y - 
 test "each test point has a probe, or a true reason against each of its spots" (seed: Int) {
   (panel, layout) = model.crowded_panel(seed, 16)
   plan = make(panel, layout)
-  expect plan.probe_count() == plan.outcomes.count(outcome => outcome.probe is not none)
+  expect plan.probe_count == plan.outcomes.count(outcome => outcome.probe is not none)
   for test_point in 0..panel.test_points.size {
     if plan.outcomes[test_point].probe is not none { continue }
     expect not plan.is_complete()
-    refusals = plan.refusals(test_point)
+    refusals = plan.refusals[test_point]
     expect refusals[0].target == :pad
     for refusal in refusals {
       land = survey.land_of(panel, test_point, refusal.target)
@@ -36,8 +36,8 @@ test "the nearest site is the one that's blamed" {
     Panel { test_points },
     Layout { spacing: Spacing { clearance: 10, reach: 1 }, tile_side: 100 },
   )
-  expect plan.refusals(2) == [Refusal { target: :pad, reason: :crowded_by(1) }]
-  expect plan.refusals(3) == [Refusal { target: :pad, reason: :crowded_by(0) }]
+  expect plan.refusals[2] == [Refusal { target: :pad, reason: :crowded_by(1) }]
+  expect plan.refusals[3] == [Refusal { target: :pad, reason: :crowded_by(0) }]
 }
 
 fn site_at(x: Int) -> Site { Site { at: Point { x, y: 0 }, size: :p100 } }
@@ -57,7 +57,7 @@ fn missed(test_point: Size, usable: [Int]) -> Outcome {
 
 // Returns the number of probes, or none if the check stops the plan.
 fn count_if_passed(outcomes: [Outcome]) -> Int? {
-  tasks.isolated(() => Plan.checked(outcomes, 10).probe_count()) catch _ { none }
+  tasks.isolated(() => Plan.checked(outcomes, 10).probe_count) catch _ { none }
 }
 
 test "the last check stops sites that clash, and a test point that has two" {
