@@ -8,7 +8,7 @@ import ./survey { Spacing }
 pub data Layout { spacing: Spacing, tile_side: PositiveLength }
   where tile_side >= spacing.clearance + 2 * spacing.reach
 
-pub proof fn only_neighbours_clash(
+proof fn only_neighbours_clash(
   layout: Layout,
   pad: Point,
   site: Point,
@@ -37,18 +37,125 @@ pub data Tile {
   neighbourhood: List<Int>,
 }
 
+// Whether the point is within reach of one of the tile's test points, as all of its sites are.
+pub spec fn Tile.reaches(self, site: Point, panel: Panel, spacing: Spacing) -> Bool {
+  any index in @test_points {
+    index < panel.test_points.size and are_within(panel.test_points[index].at, site, spacing.reach)
+  }
+}
+
+// Whether the tile's neighbourhood has every tile that could want a site in the way of one of its
+// own.
+pub spec fn Tile.knows_its_rivals(self, tiles: [Tile], panel: Panel, spacing: Spacing) -> Bool {
+  every index, other in tiles {
+    @neighbourhood.has(index) or every site: Point, other_site: Point {
+      if @reaches(site, panel, spacing) and other.reaches(other_site, panel, spacing) {
+        are_apart(site, other_site, spacing.clearance)
+      }
+    }
+  }
+}
+
 // Returns the tiles that have test points, row by row from the lowest y and x.
-pub fn split(panel: Panel, side: PositiveLength) -> List<Tile> {
-  var members = Map<Cell, List<Size>>()
-  for index, pad in panel.test_points { members.get_or_insert(pad.at.cell(side), []).push(index) }
+pub fn split(panel: Panel, layout: Layout) -> List<Tile> {
+  claim every i, tile in result { tile.index == i and tile.neighbourhood.has(i) }
+  claim every tile in result { tile.knows_its_rivals(result, panel, layout.spacing) }
 
+  // No test point is left out, or is in two tiles.
+  claim every index in 0..panel.test_points.size {
+    any tile in result { tile.test_points.has(index) }
+  }
+
+  claim every i, tile in result {
+    every j in 0..i {
+      every index in tile.test_points { not result[j].test_points.has(index) }
+    }
+  }
+
+  side = layout.tile_side
+  members = group_by_cell(panel, side)
   cells = members.keys().sorted_by(cell => (cell.row, cell.column))
-  var indexes = Map<Cell, Int>()
-  for index, cell in cells { indexes[cell] = index }
-
-  List.filled_by(cells.size, index => Tile {
+  indexes = index_by_cell(cells)
+  tiles = List.filled_by(cells.size, index => Tile {
     index,
     test_points: members[cells[index]],
     neighbourhood: cells[index].neighbourhood().filter_map(cell => indexes.get(cell)),
   })
+
+  prove every i, tile in tiles {
+    every index in tile.test_points {
+      index < panel.test_points.size and panel.test_points[index].at.cell(side) == cells[i]
+    }
+  }
+
+  prove every i, tile in tiles {
+    every j in 0..tiles.size {
+      if are_touching(cells[i], cells[j]) { tile.neighbourhood.has(j) }
+    }
+  }
+
+  prove every i, tile in tiles { tile.knows_its_rivals(tiles, panel, layout.spacing) } by {
+    touching_tiles_are_enough(i, tiles, cells, panel, layout)
+  }
+
+  tiles
+}
+
+fn group_by_cell(panel: Panel, side: PositiveLength) -> Map<Cell, List<Size>> {
+  claim every index, pad in panel.test_points {
+    result.get(pad.at.cell(side)) is some(held) and held.has(index)
+  }
+
+  claim every cell, held in result {
+    every index in held {
+      index < panel.test_points.size and panel.test_points[index].at.cell(side) == cell
+    }
+  }
+
+  var members = Map<Cell, List<Size>>()
+  for index, pad in panel.test_points { members.get_or_insert(pad.at.cell(side), []).push(index) }
+
+  members
+}
+
+fn index_by_cell(cells: [Cell]) -> Map<Cell, Int> {
+  proved require cells.all_distinct(cell => cell)
+  claim every index, cell in cells { result.get(cell) == index }
+
+  var indexes = Map<Cell, Int>()
+  for index, cell in cells { indexes[cell] = index }
+
+  indexes
+}
+
+proof fn touching_tiles_are_enough(
+  i: Int,
+  tiles: [Tile],
+  cells: [Cell],
+  panel: Panel,
+  layout: Layout,
+) {
+  require 0 <= i < tiles.size, cells.size == tiles.size
+  require every j, tile in tiles {
+    every index in tile.test_points {
+      index < panel.test_points.size
+        and panel.test_points[index].at.cell(layout.tile_side) == cells[j]
+    }
+  }
+
+  require every j in 0..tiles.size {
+    if are_touching(cells[i], cells[j]) { tiles[i].neighbourhood.has(j) }
+  }
+
+  claim tiles[i].knows_its_rivals(tiles, panel, layout.spacing)
+
+  prove every pad: Point, site: Point, other_pad: Point, other_site: Point {
+    if are_within(pad, site, layout.spacing.reach)
+        and are_within(other_pad, other_site, layout.spacing.reach)
+        and not are_touching(pad.cell(layout.tile_side), other_pad.cell(layout.tile_side)) {
+      are_apart(site, other_site, layout.spacing.clearance)
+    }
+  } by {
+    only_neighbours_clash(layout, pad, site, other_pad, other_site)
+  }
 }

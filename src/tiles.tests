@@ -3,7 +3,10 @@ import ./panel { Land }
 fn split_pads(pads: [(Int, Int)]) -> List<Tile> {
   test_points =
     pads.map(((x, y)) => Land { name: "TP", net: "N", at: Point { x, y }, diameter: 1000 })
-  split(Panel { test_points }, 10)
+  split(
+    Panel { test_points },
+    Layout { spacing: Spacing { clearance: 4, reach: 3 }, tile_side: 10 },
+  )
 }
 
 test "tiles come row by row, and know the tiles that they touch" {

@@ -42,7 +42,7 @@ TileClaims is Claims {
 pub fn assign(panel: Panel, layout: Layout) -> List<Outcome> {
   claim every outcome in result { is_sound(outcome, panel, layout.spacing) }
 
-  all_tiles = tiles.split(panel, layout.tile_side)
+  all_tiles = tiles.split(panel, layout)
   if all_tiles.is_empty() { return [] }
 
   surveyor = Surveyor.new(panel, layout.spacing)

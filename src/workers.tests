@@ -46,7 +46,7 @@ fn claimed_sites_are_apart(tile_count: Int, clearance: Int) -> Bool {
 // Gives each tile a worker of its own. No two claimed sites may clash at any step, and the model
 // has to give every tile's holes for some order of the tiles.
 fn race_tiles(panel: Panel, layout: Layout) {
-  all_tiles = tiles.split(panel, layout.tile_side)
+  all_tiles = tiles.split(panel, layout)
   if all_tiles.is_empty() { return }
 
   surveyor = Surveyor.new(panel, layout.spacing)
