@@ -27,9 +27,10 @@ test "one worker gives the model's plan for the tiles in rows" (seed: Int) {
 
 fn claimed_sites_are_apart(tile_count: Int, clearance: Int) -> Bool {
   origin = Point { x: 0, y: 0 }
+  far = Spacing { clearance: 1_000_000, reach: 1 }
   var seen = List<Point>()
   for tile in 0..tile_count {
-    for site in Claims.sites_near(tile, Rect { low: origin, high: origin }, 1_000_000) {
+    for site in Claims.sites_near(tile, Rect { low: origin, high: origin }, far) {
       if seen.any(
         other => model.squared(site.x - other.x, site.y - other.y) < clearance * clearance
       ) {
