@@ -9,12 +9,15 @@ pub data Probe { target: Target, site: Site }
 // The probes that would do for one test point, with the preferred ones first.
 pub type Options = List<Probe>
 
+pub spec fn has_room(at: Point, taken: [Point], clearance: Int) -> Bool {
+  every point in taken { are_apart(at, point, clearance) }
+}
+
 // Whether a probe keeps the clearance from the sites of other tiles, and from earlier choices.
 pub spec fn fits(probe: Probe, taken: [Point], earlier: [Probe?], clearance: Int) -> Bool {
-  (every point in taken { are_apart(probe.site.at, point, clearance) })
-    and every choice in earlier {
-      if choice is some(other) { are_apart(probe.site.at, other.site.at, clearance) }
-    }
+  has_room(probe.site.at, taken, clearance) and every choice in earlier {
+    if choice is some(other) { are_apart(probe.site.at, other.site.at, clearance) }
+  }
 }
 
 // The rule for assigning a tile: each test point in turn gets its first option that fits, if any
@@ -28,6 +31,23 @@ pub spec fn follows_rule(
   choices.size == wanted.size and every i, choice in choices {
     choice == wanted[i].first_where(probe => fits(probe, taken, choices[..i], clearance))
   }
+}
+
+pub proof fn same_room_gives_same_choices(
+  choices: [Probe?],
+  wanted: [Options],
+  taken: [Point],
+  others: [Point],
+  clearance: Int,
+) {
+  require follows_rule(choices, wanted, taken, clearance)
+  require every options in wanted {
+    every probe in options {
+      has_room(probe.site.at, taken, clearance) == has_room(probe.site.at, others, clearance)
+    }
+  }
+
+  claim follows_rule(choices, wanted, others, clearance)
 }
 
 pub type Draft {

@@ -3,6 +3,8 @@
 // A worker surveys and drafts its tile without any lock. It then holds the tile and its neighbours
 // while it settles the draft and claims the sites. So the whole tile takes effect at that moment,
 // and the plan is that of assigning the tiles one at a time, in the order in which they settled.
+part proofs/workers
+
 import cores
 import ./draft { Draft, Options, Probe }
 import ./geometry { Point, Rect, are_apart, are_within, is_inside }
@@ -43,26 +45,6 @@ spec fn is_out_of_the_way(site: Point, area: Rect, spacing: Spacing) -> Bool {
   }
 }
 
-proof fn far_is_out_of_the_way(site: Point, area: Rect, spacing: Spacing) {
-  require not area.is_near(Rect { low: site, high: site }, spacing.influence())
-  claim is_out_of_the_way(site, area, spacing)
-
-  prove every pad: Point, own_site: Point {
-    if is_inside(pad, area) and are_within(pad, own_site, spacing.reach) {
-      are_apart(own_site, site, spacing.clearance)
-    }
-  } by {
-    geometry.far_is_clear(
-      area,
-      pad,
-      own_site,
-      Rect { low: site, high: site },
-      spacing.reach,
-      spacing.clearance,
-    )
-  }
-}
-
 locked type TileClaims { sites: List<Point> = [] }
 
 TileClaims is Claims {
@@ -96,33 +78,125 @@ pub fn assign(panel: Panel, layout: Layout) -> List<Outcome> {
 
   surveyor = Surveyor.new(panel, layout.spacing)
   with Claims = List.filled_by(all_tiles.size, _ => TileClaims {}) {
-    cores.map(all_tiles, tile => assign_tile(surveyor, tile)).flatten()
+    cores.map(all_tiles, tile => assign_tile(surveyor, tile, all_tiles)).flatten()
   }
 }
 
-fn assign_tile(surveyor: Surveyor, tile: Tile) -> List<Outcome> {
+// Whether each tile's claimed sites are within reach of its test points.
+spec fn are_in_reach(claimed: [List<Point>], all_tiles: [Tile], surveyor: Surveyor) -> Bool {
+  claimed.size == all_tiles.size and every i, sites in claimed {
+    every site in sites { all_tiles[i].reaches(site, surveyor.panel, surveyor.spacing) }
+  }
+}
+
+// Whether every read so far was answered from `claimed`, which has each tile's sites.
+spec fn was_read_from(claimed: [List<Point>]) -> Bool {
+  every Claims.sites_near(tile, area, spacing) returned found {
+    0 <= tile < claimed.size and has_all_near(found, claimed[tile], area, spacing)
+  }
+}
+
+// Only the claims read `_all_tiles`. They take `claimed` to be every tile's sites while the atomic
+// block runs. That no worker changes the neighbourhood's meanwhile is only tested.
+fn assign_tile(surveyor: Surveyor, tile: Tile, _all_tiles: [Tile]) -> List<Outcome> {
+  proved require _all_tiles.get(tile.index) == tile
+  proved require tile.knows_its_rivals(_all_tiles, surveyor.panel, surveyor.spacing)
   claim every outcome in result { is_sound(outcome, surveyor.panel, surveyor.spacing) }
+
+  // The test points' turns don't depend on what other workers do.
+  claim result.map(outcome => outcome.survey) == survey_in_turn(surveyor, tile)
+
+  // It looks only at nearby sites, but chooses as if it had seen every site on the panel.
+  claim every claimed: List<List<Point>> {
+    if was_read_from(claimed) and are_in_reach(claimed, _all_tiles, surveyor) {
+      draft.follows_rule(
+        result.map(outcome => outcome.probe),
+        result.map(outcome => options_of(outcome.survey)),
+        claimed.flatten(),
+        surveyor.spacing.clearance,
+      )
+    }
+  }
+
+  // It then claims just the sites that it chose, once, which keeps `are_in_reach` true.
+  claim before Claims.sites_near(_, _, _) { Claims.claim_sites never called }
+  claim Claims.claim_sites.calls.size == 1
+  claim every Claims.claim_sites(index, sites) returned _ {
+    index == tile.index
+      and sites == result.map(outcome => outcome.probe).filter_map(probe => probe?.site.at)
+      and every site in sites { tile.reaches(site, surveyor.panel, surveyor.spacing) }
+  }
 
   spacing = surveyor.spacing
   area = Rect.around(tile.test_points.map(index => surveyor.panel.test_points[index].at))
 
-  // Test points with the fewest options go first, so that one with a via to spare gives way.
-  var surveys = surveyor.survey(tile.test_points)
-  surveys.sort_by(survey => survey.spots.count(spot => spot.verdict is :usable(_)))
+  surveys = survey_in_turn(surveyor, tile)
   tile_draft = Draft.new(surveys.map(options_of), spacing.clearance)
+  prove every options in tile_draft.wanted {
+    every probe in options { tile.reaches(probe.site.at, surveyor.panel, spacing) }
+  }
 
   // Claiming the sites one by one would keep the clearance too. But two tiles could then each win
   // a different clash, which no order of the tiles would give.
-  probes = atomic Claims[..tile.neighbourhood] {
-    taken = tile.neighbourhood.flat_map(other => Claims.sites_near(other, area, spacing))
+  (probes, _taken) = atomic Claims[..tile.neighbourhood] {
+    taken = sites_around(tile, area, spacing)
     settled = tile_draft.settle(taken)
 
     // allow(slow-guard): it looks for this tile among the nine at most that are held.
     Claims.claim_sites(tile.index, settled.filter_map(probe => probe?.site.at))
-    settled
+    (settled, taken)
   }
 
-  List.filled_by(surveys.size, i => Outcome { survey: surveys[i], probe: probes[i] })
+  prove every claimed: List<List<Point>> {
+    if was_read_from(claimed) and are_in_reach(claimed, _all_tiles, surveyor) {
+      draft.follows_rule(probes, tile_draft.wanted, claimed.flatten(), spacing.clearance)
+    }
+  } by {
+    nearby_sites_are_enough(
+      probes, tile_draft.wanted, _taken, claimed, tile, _all_tiles, area, surveyor,
+    )
+  }
+
+  outcomes = List.filled_by(surveys.size, i => Outcome { survey: surveys[i], probe: probes[i] })
+  prove outcomes.map(outcome => outcome.probe) == probes
+  prove outcomes.map(outcome => options_of(outcome.survey)) == tile_draft.wanted
+  outcomes
+}
+
+// Test points with the fewest options go first, so that one with a via to spare gives way.
+fn survey_in_turn(surveyor: Surveyor, tile: Tile) -> List<Survey> {
+  claim is_permutation(result.map(surveyed => surveyed.test_point), tile.test_points)
+  claim every surveyed in result {
+    tile.test_points.has(surveyed.test_point)
+      and survey.is_right(surveyed, surveyor.panel, surveyor.spacing)
+  }
+
+  var surveys = surveyor.survey(tile.test_points)
+  prove surveys.map(surveyed => surveyed.test_point) == tile.test_points
+  surveys.sort_by(survey => survey.spots.count(spot => spot.verdict is :usable(_)))
+  surveys
+}
+
+// Returns the sites that the tile's neighbours have claimed near the area.
+fn sites_around(tile: Tile, area: Rect, spacing: Spacing) -> List<Point> {
+  claim every claimed: List<List<Point>> {
+    if was_read_from(claimed) {
+      has_all_around(result, claimed, tile.neighbourhood, area, spacing)
+    }
+  }
+
+  var taken = List<Point>()
+  for done, other in tile.neighbourhood {
+    invariant every claimed: List<List<Point>> {
+      if was_read_from(claimed) {
+        has_all_around(taken, claimed, tile.neighbourhood[..done], area, spacing)
+      }
+    }
+
+    taken.append(Claims.sites_near(other, area, spacing))
+  }
+
+  taken
 }
 
 fn options_of(survey: Survey) -> Options {
@@ -130,6 +204,10 @@ fn options_of(survey: Survey) -> Options {
     any spot in survey.spots {
       spot.target == probe.target and spot.verdict == :usable(probe.site)
     }
+  }
+
+  claim every spot in survey.spots {
+    if spot.verdict is :usable(site) { result.has(Probe { target: spot.target, site }) }
   }
 
   survey.spots.filter_map(spot => {

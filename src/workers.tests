@@ -60,7 +60,7 @@ fn race_tiles(panel: Panel, layout: Layout) {
           concurrency_check.call(
             square,
             concurrency_check.Timing {},
-            _ => holes_of(assign_tile(surveyor, tile), panel),
+            _ => holes_of(assign_tile(surveyor, tile, all_tiles), panel),
           )
         }))
       },

@@ -1,0 +1,81 @@
+// Why a tile can leave out the sites that aren't near it.
+part of workers
+
+proof fn far_is_out_of_the_way(site: Point, area: Rect, spacing: Spacing) {
+  require not area.is_near(Rect { low: site, high: site }, spacing.influence())
+  claim is_out_of_the_way(site, area, spacing)
+
+  prove every pad: Point, own_site: Point {
+    if is_inside(pad, area) and are_within(pad, own_site, spacing.reach) {
+      are_apart(own_site, site, spacing.clearance)
+    }
+  } by {
+    geometry.far_is_clear(
+      area,
+      pad,
+      own_site,
+      Rect { low: site, high: site },
+      spacing.reach,
+      spacing.clearance,
+    )
+  }
+}
+
+// Whether `taken` has only claimed sites, and has all of the neighbourhood's that could be in the
+// way.
+spec fn has_all_around(
+  taken: [Point],
+  claimed: [List<Point>],
+  neighbourhood: [Int],
+  area: Rect,
+  spacing: Spacing,
+) -> Bool {
+  (every site in taken {
+    any sites in claimed { sites.has(site) }
+  })
+    and every other in neighbourhood {
+      0 <= other < claimed.size and every site in claimed[other] {
+        taken.has(site) or is_out_of_the_way(site, area, spacing)
+      }
+    }
+}
+
+// A site that wasn't taken into account is either too far from the tile's area, or belongs to a
+// tile that's too far away.
+proof fn nearby_sites_are_enough(
+  choices: [Probe?],
+  wanted: [Options],
+  taken: [Point],
+  claimed: [List<Point>],
+  tile: Tile,
+  all_tiles: [Tile],
+  area: Rect,
+  surveyor: Surveyor,
+) {
+  spec panel = surveyor.panel
+  spec spacing = surveyor.spacing
+
+  require every options in wanted {
+    every probe in options { tile.reaches(probe.site.at, panel, spacing) }
+  }
+
+  require every index in tile.test_points {
+    index < panel.test_points.size and is_inside(panel.test_points[index].at, area)
+  }
+
+  require tile.knows_its_rivals(all_tiles, panel, spacing)
+  require are_in_reach(claimed, all_tiles, surveyor)
+  require has_all_around(taken, claimed, tile.neighbourhood, area, spacing)
+  require draft.follows_rule(choices, wanted, taken, spacing.clearance)
+
+  claim draft.follows_rule(choices, wanted, claimed.flatten(), spacing.clearance)
+
+  prove every site: Point {
+    if tile.reaches(site, panel, spacing) {
+      draft.has_room(site, taken, spacing.clearance)
+        == draft.has_room(site, claimed.flatten(), spacing.clearance)
+    }
+  }
+
+  draft.same_room_gives_same_choices(choices, wanted, taken, claimed.flatten(), spacing.clearance)
+}
