@@ -44,6 +44,12 @@ pub fn Point.is_closer_than(self, distance: Length, other: Point) -> Bool {
 
 // Returns the rectangle that has these opposite corners.
 pub fn Rect.between(a: Point, b: Point) -> Rect {
+  claim every point: Point {
+    is_inside(point, result)
+      == ((a.x <= point.x <= b.x or b.x <= point.x <= a.x)
+        and (a.y <= point.y <= b.y or b.y <= point.y <= a.y))
+  }
+
   Rect {
     low: Point { x: min(a.x, b.x), y: min(a.y, b.y) },
     high: Point { x: max(a.x, b.x), y: max(a.y, b.y) },

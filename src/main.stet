@@ -78,6 +78,18 @@ fn save(folder: cli.File, drill_file: Str, report: Str) {
 }
 
 fn run(options: Options) -> Exit {
+  // The drill file is that of the plan for the loaded panel, at the spacing that was asked for.
+  claim before save(_, drill_file, _) {
+    last load returned loaded and any plan.make(planned, layout) returned made {
+      planned == loaded
+        and layout.spacing.clearance == options.clearance
+        and layout.spacing.reach == options.reach
+        and drill_file.bytes == output.drill_text(loaded, made.outcomes, options.clearance)
+    }
+  }
+
+  claim never uses files except [files.read, save]
+
   if options.workers is some(count) { cores.at_most(count) }
   loaded = load(options)
   spacing = Spacing { clearance: options.clearance, reach: options.reach }

@@ -1,11 +1,40 @@
 // Writes a plan as a drill file and as a report. README.md describes both.
+import ./geometry { Length }
 import ./panel { Name, Panel }
 import ./plan { Plan, Refusal }
-import ./survey
+import ./probes
+import ./survey { Spacing }
+import ./workers { Outcome }
+
+// The drill file for these outcomes. Each hole's position and size come from the panel's pad or via
+// that it names, and not from the plan's site.
+pub spec fn drill_text(panel: Panel, outcomes: [Outcome], clearance: Length) -> [u8] {
+  "PROBE-PLATE\t1\nUNITS\tum\nCLEARANCE\t{clearance}\n".bytes
+    + outcomes.flat_map(outcome => hole_text(panel, outcome))
+    + "END\t{outcomes.count(outcome => outcome.probe is not none)}\n".bytes
+}
+
+spec fn hole_text(panel: Panel, outcome: Outcome) -> [u8] {
+  probe = outcome.probe else return []
+  pad = panel.test_points.get(outcome.survey.test_point) else return []
+  land = (if probe.target is :via(index) { panel.vias.get(index) } else { pad }) else return []
+  size = probes.size_for(land.diameter) else return []
+  "HOLE\t{land.at.x}\t{land.at.y}\t{size.label}\t{land.net}\t{pad.name}\t{land.name}\n".bytes
+}
 
 pub fn drill_file(panel: Panel, plan: Plan) -> Text {
+  proved require any spacing: Spacing {
+    every outcome in plan.outcomes { workers.is_sound(outcome, panel, spacing) }
+  }
+
+  claim result.bytes == drill_text(panel, plan.outcomes, plan.clearance)
+
   var text = "PROBE-PLATE\t1\nUNITS\tum\nCLEARANCE\t{plan.clearance}\n"
   for test_point, outcome in plan.outcomes {
+    invariant text.bytes
+      == "PROBE-PLATE\t1\nUNITS\tum\nCLEARANCE\t{plan.clearance}\n".bytes
+        + plan.outcomes[..test_point].flat_map(done => hole_text(panel, done))
+
     probe = outcome.probe else continue
     pad = panel.test_points[test_point]
     target = survey.land_of(panel, test_point, probe.target)
