@@ -61,6 +61,18 @@ test "--tile decides where the seams are" with scenarios {
   })
 }
 
+test "by default, the reach is 2500 and there's a seam at 50000" with scenarios {
+  // The lower tile goes first. Without the seam, A would win by being first in the netlist.
+  (via_x, expected) = each((52_500, "2 of 2"), (52_501, "1 of 2"))
+  with_example(() => {
+    write_file("netlist.csv", "net,name,role\nA,A,test\nB,B,test\nA,V,via\n")
+    write_file("pads.csv", "name,x,y,diameter\nA,50000,0,900\nB,49999,0,900\nV,{via_x},0,900\n")
+    expect run_command("{command} --clearance 2000 --workers 1").stdout
+      == "Test points probed: {expected}\n"
+    expect (read_file("plate/drill.txt") else "").contains("HOLE\t49999\t0\tP75\tB\tB\tB\n")
+  })
+}
+
 test "bad options and bad files exit with 2, and save nothing" with scenarios {
   with_example(() => {
     expect run_command(command) == refused(2, "--clearance is needed (see --help)")

@@ -34,8 +34,18 @@ test "files that disagree, or repeat a name, are refused" {
   expect problem(netlist + "GND,TP2,test\n") == "netlist: TP2 isn't in the pad file, on line 5"
   expect problem(netlist + "GND,V2,via\n") == "netlist: V2 isn't in the pad file, on line 5"
   expect problem(netlist + "CLK,V1,via\n") == "netlist: V1 is listed twice, on line 5"
+  expect problem(netlist + "CLK,TP1,other\n") == "netlist: TP1 is listed twice, on line 5"
   expect problem(pad_text: pads + "V1,0,0,600\n") == "pads: V1 is listed twice, on line 5"
   expect problem(keep_out_text: keep_outs + "U1,0,0,5,5\n") == "accepted"
+}
+
+test "names are compared exactly, apart from spaces around them" {
+  expect parse(netlist.replace("GND,V1", " GND , V1 "), pads, keep_outs) == sample
+  expect parse(netlist.replace("GND,V1", "gnd,V1"), pads, keep_outs).nets == ["GND", "gnd", "CLK"]
+  expect problem(netlist + "GND,unused,test\n")
+    == "netlist: unused isn't in the pad file, on line 5"
+  expect problem(netlist + "GND,TP2,test\n", pads + "tp2,0,0,600\n")
+    == "netlist: TP2 isn't in the pad file, on line 5"
 }
 
 test "a keep-out file needs its header, even if it has no rows" {

@@ -106,8 +106,8 @@ def list_options(points, vias, keep_outs):
     return options
 
 
-def check_some_order(points, options, sites, side):
-    """Finds an order of the tiles that gives these sites.
+def check_some_order(points, options, sites, side, must_be_by_rows):
+    """Finds an order of the tiles that gives these sites, trying them row by row.
 
     A tile that gives its own sites now can always go next. They're clear of all the other tiles'
     sites, so they can't change what those choose.
@@ -135,6 +135,7 @@ def check_some_order(points, options, sites, side):
                     if name in sites:
                         plate.add(*sites[name])
         assert len(tiles) < count, f"no order explains {count} of the tiles"
+        assert not (tiles and must_be_by_rows), "one worker didn't go row by row"
 
 
 points, vias, keep_outs = write_panel(10_000)
@@ -143,7 +144,7 @@ for side in [CLEARANCE + 2 * REACH, 50_000]:
     for workers in [1, 2, 8]:
         folder = f"plate-{side}-{workers}"
         sites = run(points, vias, folder, "--tile", str(side), "--workers", str(workers))
-        check_some_order(points, options, sites, side)
+        check_some_order(points, options, sites, side, must_be_by_rows=workers == 1)
 
 # This is far larger than any real panel.
 points, vias, _ = write_panel(int(os.environ.get("TEST_POINTS", 200_000)))
