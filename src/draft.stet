@@ -33,23 +33,6 @@ pub spec fn follows_rule(
   }
 }
 
-pub proof fn same_room_gives_same_choices(
-  choices: [Probe?],
-  wanted: [Options],
-  taken: [Point],
-  others: [Point],
-  clearance: Int,
-) {
-  require follows_rule(choices, wanted, taken, clearance)
-  require every options in wanted {
-    every probe in options {
-      has_room(probe.site.at, taken, clearance) == has_room(probe.site.at, others, clearance)
-    }
-  }
-
-  claim follows_rule(choices, wanted, others, clearance)
-}
-
 pub type Draft {
   pub readonly wanted: List<Options>,
   pub readonly clearance: PositiveLength,

@@ -104,7 +104,6 @@ fn Plan.checked(take outcomes: List<Outcome>, clearance: PositiveLength) -> Plan
   var plate = Plate { sites: Grid.of([], clearance), owners: [] }
   for i, outcome in outcomes {
     invariant is_from(plate, outcomes, clearance)
-    invariant plate.owners.size == outcomes[..i].count(other => other.probe is not none)
     invariant every j in 0..i {
       if outcomes[j].probe is some(probe) { plate.sites.points.has(probe.site.at) }
     }

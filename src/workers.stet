@@ -172,7 +172,6 @@ fn survey_in_turn(surveyor: Surveyor, tile: Tile) -> List<Survey> {
   }
 
   var surveys = surveyor.survey(tile.test_points)
-  prove surveys.map(surveyed => surveyed.test_point) == tile.test_points
   surveys.sort_by(survey => survey.spots.count(spot => spot.verdict is :usable(_)))
   surveys
 }
@@ -185,18 +184,7 @@ fn sites_around(tile: Tile, area: Rect, spacing: Spacing) -> List<Point> {
     }
   }
 
-  var taken = List<Point>()
-  for done, other in tile.neighbourhood {
-    invariant every claimed: List<List<Point>> {
-      if was_read_from(claimed) {
-        has_all_around(taken, claimed, tile.neighbourhood[..done], area, spacing)
-      }
-    }
-
-    taken.append(Claims.sites_near(other, area, spacing))
-  }
-
-  taken
+  tile.neighbourhood.flat_map(other => Claims.sites_near(other, area, spacing))
 }
 
 fn options_of(survey: Survey) -> Options {

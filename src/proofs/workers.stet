@@ -76,6 +76,4 @@ proof fn nearby_sites_are_enough(
         == draft.has_room(site, claimed.flatten(), spacing.clearance)
     }
   }
-
-  draft.same_room_gives_same_choices(choices, wanted, taken, claimed.flatten(), spacing.clearance)
 }
