@@ -69,27 +69,48 @@ point, it says what ruled out the pad and each via within reach.
 
 ## How sure it is
 
-**Proved,** of the plan that's made from a loaded panel:
-- Every site is on its test point's own pad, or on a via of the same net within reach.
-- Every site is outside every keep-out, and at least the clearance from it.
-- Every site has the probe size that the table gives for its pad or via, and a larger pad never gets
-  a smaller probe. The table's own numbers are only tested.
-- No via within reach is overlooked, and a pad or via that's ruled out as too small, or as too close
-  to a keep-out, really is.
-- Settling a tile gives just the sites that it would have chosen if it had known from the start of
-  the neighbours' sites that it's given. Tiles that don't touch can't want sites that clash. Finding
-  the neighbours' sites is only tested.
+The proofs start at the panel as it was loaded, and stop at the text that's handed over to be saved
+as drill.txt.
 
-**Checked on every run,** before anything is saved:
+**Proved,** of the drill file:
+- It has one `HOLE` for each probe of the plan, in the netlist's order, and `END` counts them.
+- Each hole is at the centre of the pad or via that it names, which is its test point's own pad, or
+  a via of the same net within `--reach`.
+- Each hole is outside every keep-out, and at least `--clearance` from it.
+- Each hole has the probe size that the table gives for its pad or via, and a larger pad never gets
+  a smaller probe. The table's own numbers are only tested.
+
+**Proved,** of the plan's reasons for a test point that has no probe:
+- There's one for its pad, and for each via of its net within reach.
+- What's ruled out as too small really is. Otherwise, a keep-out that's blamed is the first in the
+  file that's too close.
+
+**Proved,** of the tiles:
+- Each test point is in just one tile. A tile's neighbours include every tile that could want a site
+  in the way of its own, and asking one for its nearby sites gives all that could be in the way.
+- A tile's test points take turns that don't depend on other workers, and each gets its first usable
+  place that has room. That's room among every site claimed on the whole panel, though the tile only
+  looks at those nearby. It then claims just the sites that it chose.
+- That proof is about one tile, and supposes that its neighbours' sites stay as they are from its
+  first look until its claim. The lock that sees to that is only tested, and so is the step from
+  there to the whole run.
+
+**Checked on every run.** These checks are proved to let no breach through. If one failed, the
+program would stop and save nothing.
 - No two sites on the panel are closer than the clearance, and each test point has exactly one
-  outcome. This check is proved to let no breach through.
-- A pad or via that's reported as too close to another site does have one in its way.
+  outcome.
+- A test point goes without only if its pad, and each via that could stand in for it, is too small,
+  is too close to a keep-out or has a site in the way. The site that's blamed is in the way.
 
 **Only tested:**
-- The plan is one that assigning the tiles one at a time could give. It's compared with a plain
-  model under simulated races, where no two claimed sites may clash at any step, and with real
+- The whole plan is one that assigning the tiles one at a time could give. It's compared with a
+  plain model under simulated races, where no two claimed sites may clash at any step, and with real
   threads on 10,000 test points.
-- Reading the three files, the order of preference, and the text of the drill file and the report.
+- Reading the three files. The command is run on random ones, and each saved `HOLE` is checked
+  against their rows.
+- The order of preference, and that the site that's blamed is the nearest.
+- The report's text, its counts for each net and the exit code, which are compared with a plain
+  model's on those random files.
 - Both files are saved or neither is, despite a kill, a power cut, a failing disk or a second run.
 
 On four cores, a million test points take about 7 seconds and 1 GB. Most of that is reading, checking

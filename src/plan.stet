@@ -82,6 +82,7 @@ pub fn make(panel: Panel, layout: Layout) -> Plan {
   claim every outcome in result.outcomes { workers.is_sound(outcome, panel, layout.spacing) }
 
   // No test point goes without while its pad, or a via that could stand in for it, is free.
+  // Like the clearance between sites, this rests on the check in `Plan.checked`.
   claim every i, pad in panel.test_points {
     if result.outcomes[i].probe is none {
       not is_free(pad, result.outcomes, panel, layout.spacing) and every via in panel.vias {
