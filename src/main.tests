@@ -96,6 +96,25 @@ test "bad options and bad files exit with 2, and save nothing" with scenarios {
   })
 }
 
+test "ditto marks in a column of notes don't hide a keep-out" with scenarios {
+  // As CSV, the two marks make one cell of all that's between them. TP1 is inside C3.
+  with_example(() => {
+    write_file(
+      "keep-outs.csv",
+      """
+        name,x1,y1,x2,y2,note
+        C1,70000,9000,72000,11000,electrolytic
+        C2,80000,9000,82000,11000,"
+        C3,9000,9000,12000,11000,"
+        """,
+    )
+    ran = run_command("{command} --clearance 2000")
+    expect read_file("plate/drill.txt") is none
+    expect ran
+      == refused(2, "keep-outs.csv: a quoted cell takes in what looks like another row, on line 3")
+  })
+}
+
 test "an earlier plan or an input is never replaced" with scenarios {
   with_example(() => {
     _ = run_command("{command} --clearance 2000")
