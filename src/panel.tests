@@ -1,3 +1,6 @@
+import random
+import ./drawing { Drawing }
+
 const netlist = "net,name,role\nGND,TP1,test\nGND,V1,via\nCLK,U1.3,other\n"
 const pads = "name,x,y,diameter\nV1,-5,6,600\nTP1,1,2,1000\nUNUSED,0,0,1\n"
 const keep_outs = "name,x1,y1,x2,y2\nU1,30,10,20,40\n"
@@ -71,4 +74,40 @@ test "a bad cell is refused, with its line" {
 test "a misspelled role is refused, so that no test point is overlooked" {
   expect problem(netlist + "GND,UNUSED,tset\n")
     == "netlist: role: must be one of the allowed values (test, via, other), on line 5"
+}
+
+// Reads a drawn panel's files, each with a column of notes put in somewhere. `note` gets a line's
+// index, which is 0 for the header. Returns none if the files are refused.
+fn parse_with_notes(drawn: Drawing, column: Size, note: fn(Int) -> Text) -> Panel? {
+  var texts = List<Text>()
+  for (_, plain) in drawn.files() {
+    var text = ""
+    for index, line in plain.lines() {
+      var cells: List<Text> = line.split(',').map(cell => "{cell}")
+      cells.insert(min(column, cells.size), note(index))
+      text.add("{cells.join(",")}\n")
+    }
+
+    texts.push(text)
+  }
+
+  parse(texts[0], texts[1], texts[2]) catch _ { none }
+}
+
+test "wherever stray quotes are typed in notes, every row is read or the files are refused" (
+  seed: Int,
+) {
+  drawn = Drawing.new(seed)
+  var rng = random.new(seed +% 1)
+  var strays = Map<Int, Text>()
+  for _ in 0..rng.between(1, 4) { strays[rng.below(8)] = [`"`, `"tall`, `0.5"`][rng.below(3)] }
+
+  loaded = parse_with_notes(drawn, rng.below(6), index => strays.get(index) else "")
+  expect loaded is none or loaded == drawn.panel()
+}
+
+test "notes as a spreadsheet saves them change nothing" (seed: Int) {
+  drawn = Drawing.new(seed)
+  notes = ["note", `"0.5"" tall"`, `"1, 2, 3, 4, 5, 6, 7"`, "\"tall,\r\nsee page 2, top\"", `""""`]
+  expect parse_with_notes(drawn, each(0..6), index => notes[index % notes.size]) == drawn.panel()
 }
