@@ -36,5 +36,7 @@
   so do its nets, or a via on the next board could stand in for a test point.
 - A `test` or `via` row that isn't in the pad file is refused. A pad that isn't in the netlist is
   ignored.
+- A quoted cell may have line breaks, but is then refused if it has as many commas as a row. That's
+  what two stray quotes, such as ditto marks, make of the rows between them.
 - A file needs its header even if it has no rows. Coordinates may be up to a kilometre from the
   origin.

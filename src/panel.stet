@@ -84,6 +84,7 @@ fn each_row<Row: csv.Csv + Owned>(
   handle: fn(Int, Row) fails InvalidInput,
 ) {
   var reader = csv.named_reader(text, ',') catch e { fail InvalidInput { source, message: "{e}" } }
+  reject_hidden_rows(source, 1, reader.names)  // Before trimming, which could drop a line break.
   reader.rename_columns(name => name.trim()) catch e {
     fail InvalidInput { source, message: "{e}" }
   }
@@ -94,11 +95,20 @@ fn each_row<Row: csv.Csv + Owned>(
   }
 
   while reader.next() catch e { fail InvalidInput { source, message: "{e}" } } {
+    reject_hidden_rows(source, reader.line, reader.row)
     row = reader.decode<Row>(csv.RecordOptions { trim_cells: true }) catch e {
       fail InvalidInput { source, message: "{e}" }
     }
 
     handle(reader.line, row)
+  }
+}
+
+// Two stray quotes, such as ditto marks, make one cell of all that's between them, and the result
+// is valid CSV. Such a cell has a line break and at least a whole row's commas, which few notes do.
+fn reject_hidden_rows(source: Source, line: Int, cells: [Text]) {
+  if cells.any(cell => cell.has('\n') and cell.count(",") >= cells.size - 1) {
+    reject(source, line, "a quoted cell takes in what looks like another row")
   }
 }
 

@@ -76,6 +76,11 @@ test "a misspelled role is refused, so that no test point is overlooked" {
     == "netlist: role: must be one of the allowed values (test, via, other), on line 5"
 }
 
+test "a stray quote at the end of the header doesn't hide the first row" {
+  expect problem(keep_out_text: "name,x1,y1,x2,y2,\"\nU1,30,10,20,40,\"\n")
+    == "keep_outs: a quoted cell takes in what looks like another row, on line 1"
+}
+
 // Reads a drawn panel's files, each with a column of notes put in somewhere. `note` gets a line's
 // index, which is 0 for the header. Returns none if the files are refused.
 fn parse_with_notes(drawn: Drawing, column: Size, note: fn(Int) -> Text) -> Panel? {
