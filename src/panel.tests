@@ -51,6 +51,17 @@ test "names are compared exactly, apart from spaces around them" {
     == "netlist: TP2 isn't in the pad file, on line 5"
 }
 
+test "any kind of space around a name is dropped" {
+  space = each("\u{a0}", "\u{202f}", "\u{3000}", " \u{a0} ")
+  expect parse(netlist.replace("GND,V1", "GND{space},V1"), pads, keep_outs) == sample
+  expect parse(netlist.replace("V1", "{space}V1"), pads, keep_outs) == sample
+  expect parse(netlist, pads.replace("TP1", "TP1{space}"), keep_outs) == sample
+  expect parse(netlist, pads.replace("diameter", "diameter{space}"), keep_outs) == sample
+  expect parse(netlist, pads, keep_outs.replace("U1", "{space}U1")) == sample
+  expect problem(netlist + "CLK,TP1{space},other\n") == "netlist: TP1 is listed twice, on line 5"
+  expect problem(pad_text: pads + "V1{space},0,0,600\n") == "pads: V1 is listed twice, on line 5"
+}
+
 test "a keep-out file needs its header, even if it has no rows" {
   missing = `keep_outs: the header has no column "name", on line 1`
   expect problem(keep_out_text: "") == missing
