@@ -1,5 +1,6 @@
 // What the engineer loads, and how it's read from three CSV files.
 import csv
+import unicode
 import ./geometry { Coordinate, Point, PositiveLength, Rect }
 
 // A tab or a line break in a name could forge a field or a line of the output.
@@ -38,7 +39,8 @@ pub fn parse(netlist: Str, pads: Str, keep_outs: Str) -> Panel {
   pads_by_name = parse_pads(pads)
   var panel = Panel { keep_outs: parse_keep_outs(keep_outs) }
   var nets = Set<Name>(), names = Set<Name>()
-  each_row<NetlistRow>(:netlist, netlist, (line, row) => {
+  each_row<NetlistRow>(:netlist, netlist, (line, written) => {
+    row = NetlistRow { ..written, net: unicode.trim(written.net), name: unicode.trim(written.name) }
     if not names.add(row.name) { reject(:netlist, line, "{row.name} is listed twice") }
     if nets.add(row.net) { panel.nets.push(row.net) }
     match row.role {
@@ -59,8 +61,9 @@ fn locate(row: NetlistRow, line: Int, pads: Map<Name, PadRow>) -> Land {
 fn parse_pads(text: Str) -> Map<Name, PadRow> {
   var pads = Map<Name, PadRow>()
   each_row<PadRow>(:pads, text, (line, row) => {
-    if pads.has(row.name) { reject(:pads, line, "{row.name} is listed twice") }
-    pads[row.name] = row
+    name: Name = unicode.trim(row.name)
+    if pads.has(name) { reject(:pads, line, "{name} is listed twice") }
+    pads[name] = row
   })
 
   pads
@@ -71,7 +74,7 @@ fn parse_keep_outs(text: Str) -> List<KeepOut> {
   var keep_outs = List<KeepOut>()
   each_row<KeepOutRow>(:keep_outs, text, (_, row) => {
     area = Rect.between(Point { x: row.x1, y: row.y1 }, Point { x: row.x2, y: row.y2 })
-    keep_outs.push(KeepOut { name: row.name, area })
+    keep_outs.push(KeepOut { name: unicode.trim(row.name), area })
   })
 
   keep_outs
@@ -85,7 +88,7 @@ fn each_row<Row: csv.Csv + Owned>(
 ) {
   var reader = csv.named_reader(text, ',') catch e { fail InvalidInput { source, message: "{e}" } }
   reject_hidden_rows(source, 1, reader.names)  // Before trimming, which could drop a line break.
-  reader.rename_columns(name => name.trim()) catch e {
+  reader.rename_columns(name => unicode.trim(name)) catch e {
     fail InvalidInput { source, message: "{e}" }
   }
 
