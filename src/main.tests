@@ -35,6 +35,27 @@ test "the example, with any number of workers" with scenarios {
   })
 }
 
+test "the command in README.md works in a fresh checkout" with scenarios {
+  (_, some(rest)) = example.readme.cut_text("\n    out/probeplan ") else panic("no command")
+  arguments = rest.cut_text("\n\n").0.replace("\\\n", "").words().list()
+  scenarios.run(
+    main,
+    autostart: false,
+    files: [
+      ("example/netlist.csv", example.netlist),
+      ("example/pads.csv", example.pads),
+      ("example/keep-outs.csv", example.keep_outs),
+    ],
+    () => {
+      expect run_command(arguments.join(" "))
+        == CommandResult { exit_code: 1, stdout: "Test points probed: 4 of 6\n" }
+      folder = arguments.last() else panic("the command ends with its folder")
+      expect read_file("{folder}/drill.txt") == example.drill_file
+      expect read_file("{folder}/report.txt") == example.report
+    },
+  )
+}
+
 test "it exits with 0 if every test point has a probe" with scenarios {
   with_example(() => {
     write_file("netlist.csv", "net,name,role\nGND,TP1,test\nXTAL,U1.7,other\n")
