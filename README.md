@@ -11,14 +11,14 @@ questions in NOTES.md before you drill a plate.
 
     stet release -o out/probeplan
     out/probeplan example/netlist.csv example/pads.csv example/keep-outs.csv \
-      --clearance 2000 --out tmp/plate
+      --clearance 2000 --out plate
 
-That creates the folder tmp/plate, with drill.txt and report.txt. They match the two expected files
-in example/. All lengths are in whole micrometres.
+That creates the folder plate/, with drill.txt and report.txt. They match the two expected files in
+example/. All lengths are in whole micrometres.
 
 | Option | Meaning |
 |-|-|
-| `--out FOLDER` | Where to save. It mustn't exist yet, so an earlier plan is never replaced |
+| `--out FOLDER` | A new folder to save in, inside one that exists. An earlier plan is never replaced |
 | `--clearance LENGTH` | The least distance from a site's centre to another's, or to a keep-out |
 | `--reach LENGTH` | How far a via may be from its test point. 2500 by default |
 | `--tile LENGTH` | A tile's side, at least the clearance plus twice the reach. 50000 by default |
