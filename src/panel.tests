@@ -28,6 +28,20 @@ fn problem(
 
 test "the three files are joined by name" { expect parse(netlist, pads, keep_outs) == sample }
 
+test "any position and diameter is read as it's written" (
+  at: Point,
+  diameter: PositiveLength,
+  area: Rect,
+) {
+  loaded = parse(
+    "net,name,role\nGND,TP1,test\n",
+    "name,x,y,diameter\nTP1,{at.x},{at.y},{diameter}\n",
+    "name,x1,y1,x2,y2\nU1,{area.low.x},{area.low.y},{area.high.x},{area.high.y}\n",
+  )
+  expect loaded.test_points == [Land { name: "TP1", net: "GND", at, diameter }]
+  expect loaded.keep_outs == [KeepOut { name: "U1", area }]
+}
+
 test "columns are found by name, in a file as a spreadsheet saves it" {
   saved = "\u{feff}y, x, side, name, diameter\r\n6, -5, top, V1, 600\r\n\r\n2,1,top,\"TP1\",1000"
   expect parse(netlist, saved, keep_outs) == sample
