@@ -10,7 +10,19 @@
   outline, which is the safer reading.
 - **Should the clearance depend on the probe's size?** SPEC.md has one clearance, so it's measured
   between the sites' centres whatever their size. The engineer has to choose one that suits the
-  largest probe, or its holes could run into each other.
+  largest probe, or its holes could run into each other. With `--clearance 1270`, two P100 probes,
+  which are made for a pitch of 2540, are put 1270 apart with no warning. The other choice is to
+  take the larger of the clearance and the probes' pitch.
+- **Should the input say which board a pad is on?** The program knows nothing of boards. If two
+  boards both call a net GND, a via on one can stand in for a test point on the other, which then
+  counts as probed though it isn't. A `board` column would rule that out.
+- **Should a net's first probe come before another net's second?** All test points count alike, so a
+  spare GND test point can crowd out a signal's only one. And a test point doesn't move to its via
+  for the sake of one across a seam, as it often would within a tile. The report shows both.
+- **Should files that look wrong be refused?** A keep-out file that's cut short, or is in whole
+  millimetres, is taken at its word, so a hole can land under a tall part with no warning. A netlist
+  with no `test` row gives an empty plate and exits with 0. The program could ask for the panel's
+  outline and an end mark in each file, and refuse an empty plate.
 
 ## Rules that must always hold
 1. No two sites are closer than the clearance, even across a seam.
@@ -31,11 +43,10 @@
   the report follow the netlist's order too.
 - The report gives one reason for each pad or via: too small, or else the first keep-out in the file
   that's too close, or else the nearest site.
-- Names are compared exactly, apart from spaces around them, and can't be blank or have control
-  characters. A pad's or via's name is unique on the panel, so each board needs its own prefix, and
-  so do its nets, or a via on the next board could stand in for a test point.
-- A `test` or `via` row that isn't in the pad file is refused. A pad that isn't in the netlist is
-  ignored.
+- Names are compared exactly, apart from spaces of any kind around them, and can't be blank or have
+  control characters. A pad's or via's name is unique on the panel.
+- A `test` or `via` row that isn't in the pad file is refused. A pad that isn't in the netlist isn't
+  used, but its row has to be as valid as any other.
 - A quoted cell may have line breaks, but is then refused if it has as many commas as a row. That's
   what two stray quotes, such as ditto marks, make of the rows between them.
 - A file needs its header even if it has no rows. Coordinates may be up to a kilometre from the

@@ -28,11 +28,16 @@ With several workers, two runs may settle a seam differently. `--workers 1` alwa
 plan.
 
 It exits with 0 if every test point has a probe, 1 if the plan was saved but some have none, 2 for a
-bad option or input, and 3 if the plan couldn't be saved.
+bad option or input, and 3 if the plan couldn't be saved. 101 means that one of its own checks
+failed, or that it saved the plan but couldn't print the summary.
 
 ## Input
 
-Three CSV files for the whole panel, each with a header row. Other columns are ignored.
+Three CSV files in UTF-8 for the whole panel, each with a header row. Other columns are ignored, but
+no two may have the same heading.
+
+Give each board's pads, vias and nets a prefix of their own. If two boards share a net's name, a via
+on one could be probed in place of a test point on the other.
 
 | File | Columns | Each row is |
 |-|-|-|
@@ -107,7 +112,7 @@ program would stop and save nothing.
   plain model under simulated races, where no two claimed sites may clash at any step, and with real
   threads on 10,000 test points.
 - Reading the three files. The command is run on random ones, and each saved `HOLE` is checked
-  against their rows.
+  against their rows. Stray quotes in a column of notes never lose a row.
 - The order of preference, and that the site that's blamed is the nearest.
 - The report's text, its counts for each net and the exit code, which are compared with a plain
   model's on those random files.
