@@ -2,7 +2,8 @@
 // that its neighbours have claimed.
 import ./geometry { Point, PositiveLength, are_apart }
 import ./grid { Grid }
-import ./survey { Site, Target }
+import ./room { Site }
+import ./survey { Target }
 
 pub data Probe { target: Target, site: Site }
 

@@ -15,6 +15,11 @@ pub spec fn are_apart(a: Point, b: Point, distance: Int) -> Bool {
   (a.x - b.x) * (a.x - b.x) + (a.y - b.y) * (a.y - b.y) >= distance * distance
 }
 
+// Whether the points are at least half of `span` apart, which needn't be a whole number.
+pub spec fn are_apart_by_half(a: Point, b: Point, span: Int) -> Bool {
+  4 * ((a.x - b.x) * (a.x - b.x) + (a.y - b.y) * (a.y - b.y)) >= span * span
+}
+
 pub spec fn are_within(a: Point, b: Point, distance: Int) -> Bool {
   (a.x - b.x) * (a.x - b.x) + (a.y - b.y) * (a.y - b.y) <= distance * distance
 }
@@ -30,6 +35,12 @@ pub spec fn is_clear_of(point: Point, rect: Rect, distance: Int) -> Bool {
   }
 }
 
+pub spec fn is_clear_by_half(point: Point, rect: Rect, span: Int) -> Bool {
+  every other: Point {
+    if is_inside(other, rect) { are_apart_by_half(point, other, span) }
+  }
+}
+
 pub fn Point.squared_distance(self, other: Point) -> Int {
   dx = @x - other.x
   dy = @y - other.y
@@ -40,6 +51,13 @@ pub fn Point.is_closer_than(self, distance: Length, other: Point) -> Bool {
   claim result == not are_apart(self, other, distance)
 
   @squared_distance(other) < distance * distance
+}
+
+pub fn Point.is_closer_than_half(self, span: Length, other: Point) -> Bool {
+  claim result == not are_apart_by_half(self, other, span)
+
+  // Four times the squared distance could overflow. It's whole, so this comparison is as exact.
+  @squared_distance(other) < (span * span).ceil_div(4)
 }
 
 // Returns the rectangle that has these opposite corners.
@@ -59,8 +77,17 @@ pub fn Rect.between(a: Point, b: Point) -> Rect {
 pub fn Rect.is_closer_than(self, distance: Length, point: Point) -> Bool {
   claim result == not is_clear_of(point, self, distance)
 
-  nearest = Point { x: point.x.clamp(@low.x, @high.x), y: point.y.clamp(@low.y, @high.y) }
-  point.is_closer_than(distance, nearest)
+  point.is_closer_than(distance, @nearest_to(point))
+}
+
+pub fn Rect.is_closer_than_half(self, span: Length, point: Point) -> Bool {
+  claim result == not is_clear_by_half(point, self, span)
+
+  point.is_closer_than_half(span, @nearest_to(point))
+}
+
+fn Rect.nearest_to(self, point: Point) -> Point {
+  Point { x: point.x.clamp(@low.x, @high.x), y: point.y.clamp(@low.y, @high.y) }
 }
 
 // Returns the smallest rectangle that holds all the points.

@@ -9,6 +9,7 @@ test "the farthest points don't overflow" {
   low = Point { x: -1_000_000_000, y: -1_000_000_000 }
   high = Point { x: 1_000_000_000, y: 1_000_000_000 }
   expect low.squared_distance(high) == 8_000_000_000_000_000_000
+  expect not low.is_closer_than_half(1_000_000_000, high)
 }
 
 test "the distance to a rectangle is to its nearest edge or corner" {

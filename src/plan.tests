@@ -2,7 +2,8 @@ import sim
 import tasks
 import ./model
 import ./panel { Land }
-import ./survey { Site, Spacing, Survey }
+import ./room { Site }
+import ./survey { Spacing, Survey }
 
 fn distance_squared(a: Point, b: Point) -> Int { model.squared(a.x - b.x, a.y - b.y) }
 

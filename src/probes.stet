@@ -1,12 +1,16 @@
 // The fixed table of probe sizes.
 
-// A size is named for the probe's pitch in mils, as makers sell them.
-pub table ProbeSize | label: Str {
-  p39               | "P39"
-  p50               | "P50"
-  p75               | "P75"
-  p100              | "P100"
+// A size is named for the probe's pitch in mils, as makers sell them. `pitch` is in micrometres.
+pub table ProbeSize | label: Str | pitch: Pitch {
+  p39               | "P39"      | 1000
+  p50               | "P50"      | 1270
+  p75               | "P75"      | 1905
+  p100              | "P100"     | 2540
 }
+
+pub const largest_pitch = 2540
+
+pub type Pitch = Int where 1 <= it <= largest_pitch
 
 // Returns the size for a pad of this diameter in micrometres, or none if no probe is sure to hit
 // it.

@@ -2,7 +2,8 @@
 import ./geometry { Point, PositiveLength, Rect, are_within, is_clear_of, is_inside }
 import ./grid { Grid }
 import ./panel { KeepOut, Land, Name, Panel }
-import ./probes { ProbeSize }
+import ./probes
+import ./room { Site }
 
 pub data Spacing {
   clearance: PositiveLength,  // From a site to another site, or to a keep-out.
@@ -16,7 +17,6 @@ pub fn Spacing.influence(self) -> Int { @reach + @clearance }
 // The test point's own pad, or a via by its index in the panel.
 pub type Target = pad | via(Size)
 
-pub data Site { at: Point, size: ProbeSize }
 pub type Verdict = usable(Site) | too_small | kept_out(Name)
 pub data Spot { target: Target, verdict: Verdict }
 
