@@ -21,7 +21,7 @@ example/. All lengths are in whole micrometres.
 | `--out FOLDER` | A new folder to save in, inside one that exists. An earlier plan is never replaced |
 | `--clearance LENGTH` | The least distance from a site's centre to another's, or to a keep-out |
 | `--reach LENGTH` | How far a via may be from its test point. 2500 by default |
-| `--tile LENGTH` | A tile's side, at least the clearance plus twice the reach. 50000 by default |
+| `--tile LENGTH` | A tile's side, at least twice the reach plus the larger of the clearance and 2540. 50000 by default |
 | `--workers N` | The most tiles to work on at once. By default, and at most, one for each core |
 
 With several workers, two runs may settle a seam differently. `--workers 1` always gives the same

@@ -4,7 +4,6 @@ import random
 import ./geometry { Point, Rect }
 import ./model { Hole }
 import ./panel { KeepOut, Land, Panel }
-import ./survey { Spacing }
 import ./tiles { Layout }
 
 // A row of the netlist, together with its row of the pad file.
@@ -17,25 +16,25 @@ pub data Drawing { rows: List<Row>, outlines: List<Outline>, layout: Layout }
 
 pub fn Drawing.new(seed: Int) -> Drawing {
   var rng = random.new(seed)
-  spacing = Spacing { clearance: rng.between(1, 5), reach: rng.between(1, 7) }
-  tile_side = spacing.clearance + 2 * spacing.reach + rng.below(2)
+  layout = model.random_layout(edit rng, 7)
   rows = List.filled_by(rng.below(120), i => Row {
     role: ["test", "test", "via", "via", "via", "other"][rng.below(6)],
     land: Land {
       name: "P{i}",
       net: ["GND", "GND", "GND", "VCC", "VCC", "N{rng.below(9)}"][rng.below(6)],
-      at: Point { x: rng.between(-14, 14), y: rng.between(-14, 14) },
+      at: model.random_point(edit rng, 14),
       diameter: 399 + 200 * rng.below(4) + rng.below(2),
     },
   })
 
   outlines = List.filled_by(rng.below(7), _ => {
-    (x1, y1) = (rng.between(-18, 18), rng.between(-18, 18))
-    (x2, y2) = (x1 + rng.between(-6, 6), y1 + rng.between(-6, 6))
+    Point { x: x1, y: y1 } = model.random_point(edit rng, 18)
+    (x2, y2) =
+      (x1 + model.random_length(edit rng, -6, 6), y1 + model.random_length(edit rng, -6, 6))
     Outline { name: "U{rng.below(5)}", x1, y1, x2, y2 }
   })
 
-  Drawing { rows, outlines, layout: Layout { spacing, tile_side } }
+  Drawing { rows, outlines, layout }
 }
 
 // Returns each file's name and text. The pad file isn't in the netlist's order.
@@ -60,13 +59,15 @@ pub fn Drawing.row_named(self, name: Str) -> Row {
   @rows.first_where(row => row.land.name == name) else panic("the netlist has no {name}")
 }
 
-// Returns the squared distance to the outline's nearest point, by trying them all.
+// Returns the squared distance to the outline's nearest point, by trying all of its x and its y.
 pub fn Outline.squared_distance(self, hole: Hole) -> Int {
+  model.squared(least_gap(hole.x, @x1, @x2), least_gap(hole.y, @y1, @y2))
+}
+
+fn least_gap(from: Int, one_end: Int, other_end: Int) -> Int {
   var least = Int.max_value()
-  for x in min(@x1, @x2)..=max(@x1, @x2) {
-    for y in min(@y1, @y2)..=max(@y1, @y2) {
-      least = min(least, model.squared(x - hole.x, y - hole.y))
-    }
+  for to in min(one_end, other_end)..=max(one_end, other_end) {
+    least = min(least, (to - from).abs())
   }
 
   least

@@ -8,6 +8,7 @@ import ./geometry { PositiveLength }
 import ./output
 import ./panel { Panel, Source }
 import ./plan { Plan }
+import ./room
 import ./survey { Spacing }
 import ./tiles { Layout }
 
@@ -21,7 +22,9 @@ data Options {
   reach: PositiveLength = 2500,   // how far a via may be from its test point
   tile: PositiveLength = 50_000,  // the side of a tile
   workers: WorkerCount?,          // the most tiles to work on at once, up to one for each core
-} where tile >= clearance + 2 * reach, "--tile must be at least --clearance plus twice --reach"
+}
+  where tile >= room.widest_gap(clearance) + 2 * reach,
+    "--tile must be at least twice --reach plus the larger of --clearance and 2540"
 
 type WorkerCount = Int where it >= 1
 

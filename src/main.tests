@@ -94,11 +94,22 @@ test "by default, the reach is 2500 and there's a seam at 50000" with scenarios 
   })
 }
 
+const narrow_tile =
+  "--tile must be at least twice --reach plus the larger of --clearance and 2540 (see --help)"
+
+test "a tile has to be wide enough for the clearance, and for the largest probe" with scenarios {
+  (clearance, least) = each((1000, 4540), (2540, 4540), (2541, 4541))
+  options = "--clearance {clearance} --reach 1000"
+  with_example(() => {
+    expect run_command("{command} {options} --tile {least - 1}") == refused(2, narrow_tile)
+    expect run_command("{command} {options} --tile {least}").exit_code == 1
+  })
+}
+
 test "bad options and bad files exit with 2, and save nothing" with scenarios {
   with_example(() => {
     expect run_command(command) == refused(2, "--clearance is needed (see --help)")
-    expect run_command("{command} --clearance 2000 --tile 6999")
-      == refused(2, "--tile must be at least --clearance plus twice --reach (see --help)")
+    expect run_command("{command} --clearance 2000 --tile 6999") == refused(2, narrow_tile)
     expect run_command("{command} --clearance 2000 --workers 0")
       == refused(2, "--workers must be at least 1 (see --help)")
     expect run_command("netlist.csv lost.csv keep-outs.csv --out plate --clearance 2000")

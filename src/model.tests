@@ -145,11 +145,24 @@ pub fn in_netlist_order(holes: [Hole], panel: Panel) -> List<Hole> {
   panel.test_points.flat_map(pad => holes.filter(hole => hole.test_point == pad.name))
 }
 
-// Returns a panel that reaches `extent` each way from the origin, where four tiles meet.
+// Returns a length of `low` to `high` steps, give or take a micrometre. A step is a quarter of the
+// largest pitch, so many distances are just enough, and many just too little.
+pub fn random_length(edit rng: random.Rng, low: Int, high: Int) -> Int {
+  635 * rng.between(low, high) + [0, 0, 0, 0, -1, 1][rng.below(6)]
+}
+
+// Returns a layout whose tiles are about as small as they may be.
+pub fn random_layout(edit rng: random.Rng, most_reach: Int) -> Layout {
+  clearance = max(1, random_length(edit rng, 0, 5))
+  reach = random_length(edit rng, 1, most_reach)
+  tile_side = max(clearance, 2540) + 2 * reach + rng.below(2)
+  Layout { spacing: Spacing { clearance, reach }, tile_side }
+}
+
+// Returns a panel that reaches `extent` steps each way from the origin, where four tiles meet.
 pub fn crowded_panel(seed: Int, extent: Int) -> (Panel, Layout) {
   var rng = random.new(seed)
-  spacing = Spacing { clearance: 1 + rng.below(5), reach: 1 + rng.below(5) }
-  tile_side = spacing.clearance + 2 * spacing.reach + rng.below(2)
+  layout = random_layout(edit rng, 5)
   var panel = Panel { nets: ["A", "B"] }
   for i in 0..rng.below(4 * extent) {
     panel.test_points.push(random_land(edit rng, "TP{i}", extent))
@@ -158,15 +171,15 @@ pub fn crowded_panel(seed: Int, extent: Int) -> (Panel, Layout) {
   for i in 0..rng.below(8 * extent) { panel.vias.push(random_land(edit rng, "V{i}", extent)) }
   for i in 0..rng.below(3) {
     low = random_point(edit rng, extent + 5)
-    high = Point { x: low.x + rng.below(4), y: low.y + rng.below(4) }
+    high = Point { x: low.x + 635 * rng.below(4), y: low.y + 635 * rng.below(4) }
     panel.keep_outs.push(KeepOut { name: "U{i}", area: Rect { low, high } })
   }
 
-  (panel, Layout { spacing, tile_side })
+  (panel, layout)
 }
 
-fn random_point(edit rng: random.Rng, extent: Int) -> Point {
-  Point { x: rng.below(2 * extent) - extent, y: rng.below(2 * extent) - extent }
+pub fn random_point(edit rng: random.Rng, extent: Int) -> Point {
+  Point { x: random_length(edit rng, -extent, extent), y: random_length(edit rng, -extent, extent) }
 }
 
 fn random_land(edit rng: random.Rng, name: Str, extent: Int) -> Land {

@@ -31,11 +31,16 @@ test "each test point has a probe, or a true reason against each of its spots" (
 }
 
 test "the nearest site is the one that's blamed" {
-  test_points =
-    [0, 10, 6, 5].map(x => Land { name: "TP{x}", net: "N", at: Point { x, y: 0 }, diameter: 1000 })
+  test_points = [0, 3000, 1501, 1500].map(x => Land {
+    name: "TP{x}",
+    net: "N",
+    at: Point { x, y: 0 },
+    diameter: 1000,
+  })
+
   plan = make(
     Panel { test_points },
-    Layout { spacing: Spacing { clearance: 10, reach: 1 }, tile_side: 100 },
+    Layout { spacing: Spacing { clearance: 3000, reach: 1 }, tile_side: 10_000 },
   )
   expect plan.refusals[2] == [Refusal { target: :pad, reason: :crowded_by(1) }]
   expect plan.refusals[3] == [Refusal { target: :pad, reason: :crowded_by(0) }]

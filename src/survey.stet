@@ -11,6 +11,8 @@ pub data Spacing {
   reach: PositiveLength,
 }
 
+pub fn Spacing.widest_gap(self) -> PositiveLength { room.widest_gap(@clearance) }
+
 // Something at least this far from a test point can't be in the way of any of its sites.
 pub fn Spacing.influence(self) -> Int { @reach + @clearance }
 

@@ -6,7 +6,7 @@ import ./survey { Spacing }
 
 // With tiles this wide, only tiles that touch can want sites that clash.
 pub data Layout { spacing: Spacing, tile_side: PositiveLength }
-  where tile_side >= spacing.clearance + 2 * spacing.reach
+  where tile_side >= spacing.widest_gap() + 2 * spacing.reach
 
 proof fn only_neighbours_clash(
   layout: Layout,
@@ -18,7 +18,7 @@ proof fn only_neighbours_clash(
   require are_within(pad, site, layout.spacing.reach),
     are_within(other_pad, other_site, layout.spacing.reach)
   require not are_touching(pad.cell(layout.tile_side), other_pad.cell(layout.tile_side))
-  claim are_apart(site, other_site, layout.spacing.clearance)
+  claim are_apart(site, other_site, layout.spacing.widest_gap())
 
   geometry.within_on_each_axis(pad, site, layout.spacing.reach)
   geometry.within_on_each_axis(other_pad, other_site, layout.spacing.reach)
@@ -27,7 +27,7 @@ proof fn only_neighbours_clash(
     geometry.near_points_have_touching_cells(pad, other_pad, side)
   }
 
-  geometry.apart_on_one_axis(site, other_site, layout.spacing.clearance)
+  geometry.apart_on_one_axis(site, other_site, layout.spacing.widest_gap())
 }
 
 pub data Tile {
@@ -50,7 +50,7 @@ pub spec fn Tile.knows_its_rivals(self, tiles: [Tile], panel: Panel, spacing: Sp
   every index, other in tiles {
     @neighbourhood.has(index) or every site: Point, other_site: Point {
       if @reaches(site, panel, spacing) and other.reaches(other_site, panel, spacing) {
-        are_apart(site, other_site, spacing.clearance)
+        are_apart(site, other_site, spacing.widest_gap())
       }
     }
   }
@@ -153,7 +153,7 @@ proof fn touching_tiles_are_enough(
     if are_within(pad, site, layout.spacing.reach)
         and are_within(other_pad, other_site, layout.spacing.reach)
         and not are_touching(pad.cell(layout.tile_side), other_pad.cell(layout.tile_side)) {
-      are_apart(site, other_site, layout.spacing.clearance)
+      are_apart(site, other_site, layout.spacing.widest_gap())
     }
   } by {
     only_neighbours_clash(layout, pad, site, other_pad, other_site)

@@ -1,11 +1,17 @@
 import ./panel { Land }
 
+// Takes positions in millimetres, and makes tiles of 10.
 fn split_pads(pads: [(Int, Int)]) -> List<Tile> {
-  test_points =
-    pads.map(((x, y)) => Land { name: "TP", net: "N", at: Point { x, y }, diameter: 1000 })
+  test_points = pads.map(((x, y)) => Land {
+    name: "TP",
+    net: "N",
+    at: Point { x: 1000 * x, y: 1000 * y },
+    diameter: 1000,
+  })
+
   split(
     Panel { test_points },
-    Layout { spacing: Spacing { clearance: 4, reach: 3 }, tile_side: 10 },
+    Layout { spacing: Spacing { clearance: 4000, reach: 3000 }, tile_side: 10_000 },
   )
 }
 

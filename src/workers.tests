@@ -90,14 +90,14 @@ fn pads_at(places: [(Int, Int)]) -> Panel {
   Panel { test_points }
 }
 
-const wide_tiles = Layout { spacing: Spacing { clearance: 10, reach: 1 }, tile_side: 100 }
+const wide_tiles = Layout { spacing: Spacing { clearance: 10, reach: 1 }, tile_side: 10_000 }
 
 test "four tiles race for their shared corner" {
   race_tiles(pads_at([(0, 0), (-1, 0), (0, -1), (-1, -1)]), wide_tiles)
 }
 
 test "of two tiles that clash twice, one wins both times" {
-  panel = pads_at([(-1, 0), (-1, 50), (0, 50), (0, 0)])
+  panel = pads_at([(-1, 0), (-1, 5000), (0, 5000), (0, 0)])
   holes = holes_of(simulate(only: [], () => assign(panel, wide_tiles)), panel)
   expect holes.size == 2 and holes[0].x == holes[1].x
 }

@@ -140,7 +140,7 @@ def check_some_order(points, options, sites, side, must_be_by_rows):
 
 points, vias, keep_outs = write_panel(10_000)
 options = list_options(points, vias, keep_outs)
-for side in [CLEARANCE + 2 * REACH, 50_000]:
+for side in [max(CLEARANCE, 2540) + 2 * REACH, 50_000]:
     for workers in [1, 2, 8]:
         folder = f"plate-{side}-{workers}"
         sites = run(points, vias, folder, "--tile", str(side), "--workers", str(workers))
