@@ -1,8 +1,8 @@
 // Chooses the sites of one tile: first as if the tile were alone, and then allowing for the sites
 // that its neighbours have claimed.
-import ./geometry { Point, PositiveLength, are_apart }
-import ./grid { Grid }
-import ./room { Site }
+import ./geometry { PositiveLength }
+import ./plate { Plate }
+import ./room { Site, leave_room }
 import ./survey { Target }
 
 pub data Probe { target: Target, site: Site }
@@ -10,14 +10,14 @@ pub data Probe { target: Target, site: Site }
 // The probes that would do for one test point, with the preferred ones first.
 pub type Options = List<Probe>
 
-pub spec fn has_room(at: Point, taken: [Point], clearance: Int) -> Bool {
-  every point in taken { are_apart(at, point, clearance) }
+pub spec fn has_room(site: Site, taken: [Site], clearance: Int) -> Bool {
+  every other in taken { leave_room(site, other, clearance) }
 }
 
-// Whether a probe keeps the clearance from the sites of other tiles, and from earlier choices.
-pub spec fn fits(probe: Probe, taken: [Point], earlier: [Probe?], clearance: Int) -> Bool {
-  has_room(probe.site.at, taken, clearance) and every choice in earlier {
-    if choice is some(other) { are_apart(probe.site.at, other.site.at, clearance) }
+// Whether a probe has room among the sites of other tiles, and the earlier choices.
+pub spec fn fits(probe: Probe, taken: [Site], earlier: [Probe?], clearance: Int) -> Bool {
+  has_room(probe.site, taken, clearance) and every choice in earlier {
+    if choice is some(other) { leave_room(probe.site, other.site, clearance) }
   }
 }
 
@@ -26,7 +26,7 @@ pub spec fn fits(probe: Probe, taken: [Point], earlier: [Probe?], clearance: Int
 pub spec fn follows_rule(
   choices: [Probe?],
   wanted: [Options],
-  taken: [Point],
+  taken: [Site],
   clearance: Int,
 ) -> Bool {
   choices.size == wanted.size and every i, choice in choices {
@@ -44,12 +44,12 @@ pub type Draft {
 pub fn Draft.new(take wanted: List<Options>, clearance: PositiveLength) -> Draft {
   claim result.wanted == old wanted and result.clearance == clearance
 
-  choices = choose(wanted, Grid.of([], clearance))
+  choices = choose(wanted, [], clearance)
   Draft { wanted, clearance, choices }
 }
 
 // Returns the choices that the tile would have made if it had known of `taken` from the start.
-pub fn Draft.settle(self, taken: [Point]) -> List<Probe?> {
+pub fn Draft.settle(self, taken: [Site]) -> List<Probe?> {
   claim follows_rule(result, @wanted, taken, @clearance)
 
   // Whatever the rule says, no probe is in the way of a neighbour's, or of another in this tile.
@@ -59,30 +59,29 @@ pub fn Draft.settle(self, taken: [Point]) -> List<Probe?> {
     }
   }
 
-  grid = Grid.of(taken, @clearance)
-  if @choices.all(choice => choice is not some(probe) or grid.has_room_at(probe.site.at)) {
+  claimed = Plate.of(taken, @clearance)
+  if @choices.all(choice => choice is not some(probe) or claimed.has_room_for(probe.site)) {
     return @choices
   }
 
   // Moving just the probes that clash wouldn't do, since the room that they leave may be owed to a
   // test point that they crowded out.
-  choose(@wanted, grid)
+  choose(@wanted, taken, @clearance)
 }
 
-fn choose(wanted: [Options], take grid: Grid) -> List<Probe?> {
-  claim follows_rule(result, wanted, (old grid).points, (old grid).radius)
+fn choose(wanted: [Options], taken: [Site], clearance: PositiveLength) -> List<Probe?> {
+  claim follows_rule(result, wanted, taken, clearance)
 
-  spec taken = grid.points
-  var choices = List<Probe?>()
+  var placed = Plate.of(taken, clearance), choices = List<Probe?>()
   for done, options in wanted {
-    invariant grid.radius == (old grid).radius
-    invariant follows_rule(choices, wanted[..done], taken, grid.radius)
+    invariant placed.clearance == clearance
+    invariant follows_rule(choices, wanted[..done], taken, clearance)
     invariant every probe: Probe {
-      fits(probe, taken, choices, grid.radius) == fits(probe, grid.points, [], grid.radius)
+      fits(probe, taken, choices, clearance) == plate.has_room(probe.site, placed.sites, clearance)
     }
 
-    choice = options.first_where(probe => grid.has_room_at(probe.site.at))
-    if choice is some(probe) { grid.add(probe.site.at) }
+    choice = options.first_where(probe => placed.has_room_for(probe.site))
+    placed.add(choice?.site)
     choices.push(choice)
   }
 

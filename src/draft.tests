@@ -1,11 +1,14 @@
-// These tests put every site on one line, with a clearance of 10.
+// These tests put every site on one line, in millimetres, with a clearance of 10.
+import ./geometry { Point }
+
 fn probe_at(x: Int) -> Probe {
-  Probe { target: :pad, site: Site { at: Point { x, y: 0 }, size: :p100 } }
+  Probe { target: :pad, site: Site { at: Point { x: 1000 * x, y: 0 }, size: :p100 } }
 }
 
 fn settled(wanted: [List<Int>], taken: [Int]) -> List<Int?> {
-  draft = Draft.new(wanted.map(options => options.map(probe_at)), 10)
-  draft.settle(taken.map(x => Point { x, y: 0 })).map(choice => choice?.site.at.x)
+  draft = Draft.new(wanted.map(options => options.map(probe_at)), 10_000)
+  choices = draft.settle(taken.map(x => probe_at(x).site))
+  choices.map(choice => choice.map(probe => probe.site.at.x / 1000))
 }
 
 test "each test point gets its first option that fits" {

@@ -1,5 +1,5 @@
 // A list of points that can quickly find those near a given one.
-import ./geometry { Cell, Point, PositiveLength, are_apart, are_touching, are_within }
+import ./geometry { Cell, Point, PositiveLength, are_touching, are_within }
 
 pub type Grid {
   pub readonly radius: PositiveLength,
@@ -58,11 +58,4 @@ pub fn Grid.within_radius(self, centre: Point) -> List<Size> {
   }
 
   found
-}
-
-// Returns whether every point is at least the radius from `centre`.
-pub fn Grid.has_room_at(self, centre: Point) -> Bool {
-  claim result == every point in @points { are_apart(centre, point, @radius) }
-
-  @within_radius(centre).all(i => not centre.is_closer_than(@radius, @points[i]))
 }

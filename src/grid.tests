@@ -15,12 +15,9 @@ test "a grid finds what a search of every point finds" (
   }
 
   expect grid.within_radius(Point { x, y }).sorted() == expected
-  expect grid.has_room_at(Point { x, y }) == squares.all(square => square >= radius * radius)
 }
 
-test "a point at exactly the radius is within it, but leaves room" {
+test "a point at exactly the radius is within it" {
   grid = Grid.of([Point { x: -3, y: 4 }], 5)
   expect grid.within_radius(Point { x: 0, y: 0 }) == [0]
-  expect grid.has_room_at(Point { x: 0, y: 0 })
-  expect not grid.has_room_at(Point { x: 0, y: 1 })
 }

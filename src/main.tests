@@ -226,12 +226,14 @@ test "each saved hole is on the pad or via that it names, and clear of parts and
       expect target == pad or (target.role == "via" and target.land.net == pad.land.net)
       expect model.squared(hole.x - pad.land.at.x, hole.y - pad.land.at.y) <= reach * reach
       for outline in drawn.outlines {
-        expect outline.squared_distance(hole) >= clearance * clearance
+        distance = outline.squared_distance(hole)
+        expect distance >= clearance * clearance
+          and 4 * distance >= model.pitch_of(hole.size).pow(2)
       }
 
       for other in holes[..i] {
         expect other.test_point != hole.test_point
-        expect model.squared(hole.x - other.x, hole.y - other.y) >= clearance * clearance
+        expect not model.clash(hole, other, clearance)
       }
     },
   )
@@ -242,4 +244,55 @@ test "one worker saves the model's holes" (seed: Int) with scenarios {
   board = drawn.panel()
   expected = model.in_netlist_order(model.assign_by_rows(board, drawn.layout), board)
   with_holes(drawn, 1, holes => { expect holes == expected })
+}
+
+// Writes a panel whose test points, TP1 and so on, each have a net of their own. A pad is given as
+// "x,y,diameter". If there's a via, it's V1, on the last of those nets.
+fn write_panel(pads: [Str], keep_outs: Str = "", via: Str? = none) {
+  var netlist = "net,name,role\n", pad_file = "name,x,y,diameter\n"
+  for i, pad in pads {
+    netlist.add("N{i + 1},TP{i + 1},test\n")
+    pad_file.add("TP{i + 1},{pad}\n")
+  }
+
+  if via is some(row) {
+    netlist.add("N{pads.size},V1,via\n")
+    pad_file.add("V1,{row}\n")
+  }
+
+  write_file("netlist.csv", netlist)
+  write_file("pads.csv", pad_file)
+  write_file("keep-outs.csv", "name,x1,y1,x2,y2\n{keep_outs}")
+}
+
+// Returns the pad or via of each saved hole, and its size.
+fn saved_sizes() -> Text {
+  lines = (read_file("plate/drill.txt") else panic("no drill file")).lines()
+  holes = lines.map(line => line.split('\t').list()).filter(fields => fields[0] == "HOLE")
+  holes.map(fields => "{fields[6]} {fields[3]}").join(", ")
+}
+
+test "two probes are the mean of their pitches apart" with scenarios {
+  scenarios.run(main, autostart: false, () => {
+    write_panel([
+      "0,0,1000", "1270,0,1000", "10000,0,1000", "11905,0,600",
+      "20000,0,1000", "22222,0,800", "30000,0,1000", "32223,0,800",
+    ])
+    expect run_command("{command} --clearance 1270")
+      == CommandResult { exit_code: 1, stdout: "Test points probed: 6 of 8\n" }
+    expect saved_sizes() == "TP1 P100, TP3 P100, TP4 P50, TP5 P100, TP7 P100, TP8 P75"
+  })
+}
+
+test "a probe is half its pitch from a keep-out" with scenarios {
+  scenarios.run(main, autostart: false, () => {
+    write_panel(
+      ["8731,0,1000", "8730,10000,1000", "9048,20000,800", "9047,30000,800", "9000,40000,1000"],
+      keep_outs: "U1,10000,0,15000,45000\n",
+      via: "9500,41500,400",
+    )
+    expect run_command("{command} --clearance 500")
+      == CommandResult { exit_code: 1, stdout: "Test points probed: 3 of 5\n" }
+    expect saved_sizes() == "TP2 P100, TP4 P75, V1 P39"
+  })
 }

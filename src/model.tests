@@ -3,6 +3,7 @@
 import random
 import ./geometry { Point, Rect }
 import ./panel { KeepOut, Land, Panel }
+import ./room { Site }
 import ./survey { Spacing }
 import ./tiles { Layout }
 
@@ -23,15 +24,44 @@ pub fn size_of(land: Land) -> Text {
   if land.diameter >= 600 { "P50" } else { "P39" }
 }
 
-pub fn is_too_close(land: Land, keep_out: KeepOut, clearance: Int) -> Bool {
-  dx = max(0, max(keep_out.area.low.x - land.at.x, land.at.x - keep_out.area.high.x))
-  dy = max(0, max(keep_out.area.low.y - land.at.y, land.at.y - keep_out.area.high.y))
-  squared(dx, dy) < clearance * clearance
+pub fn pitch_of(size: Str) -> Int {
+  match size {
+    "P39" => 1000
+    "P50" => 1270
+    "P75" => 1905
+    "P100" => 2540
+    else => panic("not a size: {size}")
+  }
 }
 
-fn is_usable(land: Land, panel: Panel, clearance: Int) -> Bool {
-  land.diameter >= 400
-    and not panel.keep_outs.any(keep_out => is_too_close(land, keep_out, clearance))
+pub fn hole_on(land: Land, pad: Land) -> Hole {
+  Hole { test_point: pad.name, target: land.name, x: land.at.x, y: land.at.y, size: size_of(land) }
+}
+
+pub fn hole_at(site: Site) -> Hole {
+  Hole { test_point: "", target: "", x: site.at.x, y: site.at.y, size: site.size.label }
+}
+
+pub fn clash(a: Hole, b: Hole, clearance: Int) -> Bool {
+  pitches = pitch_of(a.size) + pitch_of(b.size)
+  squared(2 * (a.x - b.x), 2 * (a.y - b.y)) < max(2 * clearance, pitches).pow(2)
+}
+
+pub fn is_too_close(hole: Hole, keep_out: KeepOut, clearance: Int) -> Bool {
+  dx = max(0, max(keep_out.area.low.x - hole.x, hole.x - keep_out.area.high.x))
+  dy = max(0, max(keep_out.area.low.y - hole.y, hole.y - keep_out.area.high.y))
+  squared(2 * dx, 2 * dy) < max(2 * clearance, pitch_of(hole.size)).pow(2)
+}
+
+fn first_too_close(hole: Hole, panel: Panel, clearance: Int) -> Text? {
+  panel.keep_outs.first_where(keep_out => is_too_close(hole, keep_out, clearance))?.name
+}
+
+// Returns the test point of the nearest other hole that clashes, or of the first if there's a tie.
+fn nearest_clash(hole: Hole, holes: [Hole], clearance: Int) -> Text? {
+  others =
+    holes.filter(other => other.test_point != hole.test_point and clash(hole, other, clearance))
+  others.sorted_by(other => squared(other.x - hole.x, other.y - hole.y)).first()?.test_point
 }
 
 // Returns the pad, and then the vias that may stand in for it, nearest first.
@@ -46,7 +76,10 @@ fn lands_for(pad: Land, panel: Panel, spacing: Spacing) -> List<Land> {
 }
 
 fn usable_lands(pad: Land, panel: Panel, spacing: Spacing) -> List<Land> {
-  lands_for(pad, panel, spacing).filter(land => is_usable(land, panel, spacing.clearance))
+  lands_for(pad, panel, spacing).filter(
+    land => land.diameter >= 400
+      and first_too_close(hole_on(land, pad), panel, spacing.clearance) is none
+  )
 }
 
 // Assigns one tile, given every hole so far on the whole panel, and returns the tile's holes.
@@ -62,17 +95,9 @@ pub fn assign_square(
   pads.sort_by(pad => usable_lands(pad, panel, layout.spacing).size)
   for pad in pads {
     for land in usable_lands(pad, panel, layout.spacing) {
-      if plate.all(
-        hole => squared(hole.x - land.at.x, hole.y - land.at.y) >= clearance * clearance
-      ) {
-        plate.push(Hole {
-          test_point: pad.name,
-          target: land.name,
-          x: land.at.x,
-          y: land.at.y,
-          size: size_of(land),
-        })
-
+      hole = hole_on(land, pad)
+      if not plate.any(other => clash(hole, other, clearance)) {
+        plate.push(hole)
         break
       }
     }
@@ -109,9 +134,9 @@ pub fn report(holes: [Hole], panel: Panel, spacing: Spacing) -> Text {
     for pad in pads {
       if holes.any(hole => hole.test_point == pad.name) { continue }
       lands = lands_for(pad, panel, spacing)
-      text.add("  {pad.name}: its pad {fault_of(pad, holes, panel, spacing.clearance)}")
+      text.add("  {pad.name}: its pad {fault_of(pad, pad, holes, panel, spacing.clearance)}")
       for via in lands[1..] {
-        text.add("; via {via.name} {fault_of(via, holes, panel, spacing.clearance)}")
+        text.add("; via {via.name} {fault_of(via, pad, holes, panel, spacing.clearance)}")
       }
 
       text.add(if lands.size == 1 { "; no via of its net is within reach\n" } else { "\n" })
@@ -121,23 +146,15 @@ pub fn report(holes: [Hole], panel: Panel, spacing: Spacing) -> Text {
   text
 }
 
-fn fault_of(land: Land, holes: [Hole], panel: Panel, clearance: Int) -> Text {
+fn fault_of(land: Land, pad: Land, holes: [Hole], panel: Panel, clearance: Int) -> Text {
   if land.diameter < 400 { return "is too small for any probe" }
-  for keep_out in panel.keep_outs {
-    if is_too_close(land, keep_out, clearance) {
-      return "is in or too close to keep-out {keep_out.name}"
-    }
+  hole = hole_on(land, pad)
+  if first_too_close(hole, panel, clearance) is some(name) {
+    return "is in or too close to keep-out {name}"
   }
 
-  var fault = "could have been probed", least = clearance * clearance
-  for hole in holes {
-    distance = squared(hole.x - land.at.x, hole.y - land.at.y)
-    if distance < least {
-      (fault, least) = ("is too close to the site of {hole.test_point}", distance)
-    }
-  }
-
-  fault
+  name = nearest_clash(hole, holes, clearance) else return "could have been probed"
+  "is too close to the site of {name}"
 }
 
 // Returns the holes in the order of their test points.

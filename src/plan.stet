@@ -1,10 +1,11 @@
 // Gathers the tiles' outcomes into one plan. That's also a check of the whole panel, which knows
 // nothing of tiles or locks, so a slip in those stops the program before it writes a wrong plan.
 import ./draft { Probe }
-import ./geometry { Point, PositiveLength, are_apart, is_clear_of }
-import ./grid { Grid }
+import ./geometry { PositiveLength }
 import ./panel { Land, Name, Panel }
+import ./plate { Plate, all_have_room, has_room, is_in_the_way }
 import ./probes
+import ./room { Site, stays_clear }
 import ./survey { Spacing, Spot, Target }
 import ./tiles { Layout }
 import ./workers { Outcome }
@@ -20,19 +21,13 @@ pub type Plan {
   pub readonly probe_count: Size,
 }
   claim every i, outcome in @outcomes { outcome.survey.test_point == i }
-  claim keeps_clearance(@outcomes, @clearance)
+  claim all_have_room(sites_of(@outcomes), @clearance)
   claim @probe_count == @outcomes.count(outcome => outcome.probe is not none)
   claim @refusals.size == @outcomes.size
   claim every i, outcome in @outcomes { explains(@refusals[i], outcome, @outcomes, @clearance) }
 
-pub spec fn keeps_clearance(outcomes: [Outcome], clearance: Int) -> Bool {
-  every i in 0..outcomes.size {
-    every j in 0..i {
-      if outcomes[i].probe is some(a) and outcomes[j].probe is some(b) {
-        are_apart(a.site.at, b.site.at, clearance)
-      }
-    }
-  }
+pub spec fn sites_of(outcomes: [Outcome]) -> [Site?] {
+  outcomes.map(outcome => outcome.probe?.site)
 }
 
 // Whether a test point that has no probe has the true reason against each of its spots.
@@ -58,22 +53,17 @@ pub spec fn is_reason_against(
   match reason {
     :too_small => spot.verdict is :too_small
     :kept_out(name) => spot.verdict == :kept_out(name)
-    :crowded_by(other) => spot.verdict is :usable(site)
-      and other < outcomes.size
-      and outcomes[other].probe is some(probe)
-      and not are_apart(site.at, probe.site.at, clearance)
+    :crowded_by(other) =>
+      spot.verdict is :usable(site) and is_in_the_way(other, sites_of(outcomes), site, clearance)
   }
 }
 
 // Whether one more probe could go on the land, with no other being moved.
 pub spec fn is_free(land: Land, outcomes: [Outcome], panel: Panel, spacing: Spacing) -> Bool {
-  probes.size_for(land.diameter) is not none
-    and (every keep_out in panel.keep_outs {
-      is_clear_of(land.at, keep_out.area, spacing.clearance)
-    })
-    and every outcome in outcomes {
-      if outcome.probe is some(probe) { are_apart(land.at, probe.site.at, spacing.clearance) }
-    }
+  size = probes.size_for(land.diameter) else return false
+  site = Site { at: land.at, size }
+  (every keep_out in panel.keep_outs { stays_clear(site, keep_out.area, spacing.clearance) })
+    and has_room(site, sites_of(outcomes), spacing.clearance)
 }
 
 pub fn make(panel: Panel, layout: Layout) -> Plan {
@@ -82,7 +72,7 @@ pub fn make(panel: Panel, layout: Layout) -> Plan {
   claim every outcome in result.outcomes { workers.is_sound(outcome, panel, layout.spacing) }
 
   // No test point goes without while its pad, or a via that could stand in for it, is free.
-  // Like the clearance between sites, this rests on the check in `Plan.checked`.
+  // Like the room between sites, this rests on the check in `Plan.checked`.
   claim every i, pad in panel.test_points {
     if result.outcomes[i].probe is none {
       not is_free(pad, result.outcomes, panel, layout.spacing) and every via in panel.vias {
@@ -102,22 +92,22 @@ pub fn make(panel: Panel, layout: Layout) -> Plan {
 fn Plan.checked(take outcomes: List<Outcome>, clearance: PositiveLength) -> Plan {
   claim result.outcomes == old outcomes and result.clearance == clearance
 
-  var plate = Plate { sites: Grid.of([], clearance), owners: [] }
+  var placed = Plate.of([], clearance)
   for i, outcome in outcomes {
-    invariant is_from(plate, outcomes, clearance)
-    invariant every j in 0..i {
-      if outcomes[j].probe is some(probe) { plate.sites.points.has(probe.site.at) }
-    }
+    invariant placed.clearance == clearance and placed.sites == sites_of(outcomes[..i])
+    invariant all_have_room(placed.sites, clearance)
 
     if outcome.survey.test_point != i { panic("each test point has one outcome") }
-    probe = outcome.probe else continue
-    if not plate.sites.has_room_at(probe.site.at) { panic("the tiles' sites keep the clearance") }
-    plate.sites.add(probe.site.at)
-    plate.owners.push(i)
+    if outcome.probe is some(probe) and not placed.has_room_for(probe.site) {
+      panic("the tiles' sites leave each other room")
+    }
+
+    placed.add(outcome.probe?.site)
   }
 
-  refusals = outcomes.map(outcome => plate.refusals(outcome))
-  Plan { clearance, outcomes, refusals, probe_count: plate.owners.size }
+  refusals = outcomes.map(outcome => refusals_of(outcome, placed))
+  probe_count = outcomes.count(outcome => outcome.probe is not none)
+  Plan { clearance, outcomes, refusals, probe_count }
 }
 
 pub fn Plan.is_complete(self) -> Bool {
@@ -126,39 +116,21 @@ pub fn Plan.is_complete(self) -> Bool {
   @probe_count == @outcomes.size
 }
 
-// The chosen sites, and the test point of each.
-data Plate { sites: Grid, owners: List<Size> }
-
-spec fn is_from(plate: Plate, outcomes: [Outcome], clearance: Int) -> Bool {
-  plate.sites.radius == clearance
-    and plate.owners.size == plate.sites.points.size
-    and every i, owner in plate.owners {
-      owner < outcomes.size and outcomes[owner].probe?.site.at == plate.sites.points[i]
-    }
-}
-
-fn Plate.refusals(self, outcome: Outcome) -> List<Refusal> {
+fn refusals_of(outcome: Outcome, placed: Plate) -> List<Refusal> {
   if outcome.probe is not none { return [] }
-  outcome.survey.spots.map(spot => Refusal { target: spot.target, reason: @reason_against(spot) })
+  outcome.survey.spots.map(spot => Refusal {
+    target: spot.target,
+    reason: reason_against(spot, placed),
+  })
 }
 
-fn Plate.reason_against(self, spot: Spot) -> Reason {
+fn reason_against(spot: Spot, placed: Plate) -> Reason {
   match spot.verdict {
     :too_small => :too_small
     :kept_out(name) => :kept_out(name)
-    :usable(site) => :crowded_by(@owner_in_the_way(site.at))
+    :usable(site) => :crowded_by(
+      placed.nearest_in_the_way(site)
+        else panic("a usable spot is only passed over if a site is in its way")
+    )
   }
-}
-
-// Returns the test point whose site is nearest, or the first in the netlist if there's a tie.
-fn Plate.owner_in_the_way(self, at: Point) -> Size {
-  claim any i, point in @sites.points {
-    @owners.get(i) == result and not are_apart(at, point, @sites.radius)
-  }
-
-  in_the_way =
-    @sites.within_radius(at).filter(i => at.is_closer_than(@sites.radius, @sites.points[i]))
-  nearest = in_the_way.min_by(i => (at.squared_distance(@sites.points[i]), i))
-    else panic("a usable spot is only passed over if a site is in its way")
-  @owners[nearest]
 }

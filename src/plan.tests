@@ -1,11 +1,9 @@
 import sim
 import tasks
+import ./geometry { Point }
 import ./model
 import ./panel { Land }
-import ./room { Site }
 import ./survey { Spacing, Survey }
-
-fn distance_squared(a: Point, b: Point) -> Int { model.squared(a.x - b.x, a.y - b.y) }
 
 test "each test point has a probe, or a true reason against each of its spots" (seed: Int) {
   (panel, layout) = model.crowded_panel(seed, 16)
@@ -18,13 +16,14 @@ test "each test point has a probe, or a true reason against each of its spots" (
     expect refusals[0].target == :pad
     for refusal in refusals {
       land = survey.land_of(panel, test_point, refusal.target)
+      hole = model.hole_on(land, panel.test_points[test_point])
       match refusal.reason {
         :too_small => expect land.diameter < 400
         :kept_out(name) => expect panel.keep_outs.any(
-          keep_out => keep_out.name == name and model.is_too_close(land, keep_out, plan.clearance)
+          keep_out => keep_out.name == name and model.is_too_close(hole, keep_out, plan.clearance)
         )
         :crowded_by(other) => expect plan.outcomes[other].probe is some(probe)
-          and distance_squared(probe.site.at, land.at) < plan.clearance * plan.clearance
+          and model.clash(hole, model.hole_at(probe.site), plan.clearance)
       }
     }
   }
@@ -46,7 +45,8 @@ test "the nearest site is the one that's blamed" {
   expect plan.refusals[3] == [Refusal { target: :pad, reason: :crowded_by(0) }]
 }
 
-fn site_at(x: Int) -> Site { Site { at: Point { x, y: 0 }, size: :p100 } }
+// Takes millimetres. The check below has a clearance of 10.
+fn site_at(x: Int) -> Site { Site { at: Point { x: 1000 * x, y: 0 }, size: :p100 } }
 
 fn probed(test_point: Size, x: Int) -> Outcome {
   Outcome {
@@ -62,8 +62,8 @@ fn missed(test_point: Size, usable: [Int]) -> Outcome {
 }
 
 // Returns the number of probes, or none if the check stops the plan.
-fn count_if_passed(outcomes: [Outcome]) -> Int? {
-  tasks.isolated(() => Plan.checked(outcomes, 10).probe_count) catch _ { none }
+fn count_if_passed(outcomes: [Outcome], clearance: PositiveLength = 10_000) -> Int? {
+  tasks.isolated(() => Plan.checked(outcomes, clearance).probe_count) catch _ { none }
 }
 
 test "the last check stops sites that clash, and a test point that has two" {
@@ -71,6 +71,12 @@ test "the last check stops sites that clash, and a test point that has two" {
   expect count_if_passed([probed(0, 0), probed(1, 10)]) == 2
   expect count_if_passed([probed(0, 0), probed(1, 9)]) is none
   expect count_if_passed([probed(0, 0), probed(0, 10)]) is none
+}
+
+test "the last check stops probes that keep the clearance, but not their pitch" {
+  sim.allow_panics(1)
+  expect count_if_passed([probed(0, 0), probed(1, 3)], 1000) == 2
+  expect count_if_passed([probed(0, 0), probed(1, 2)], 1000) is none
 }
 
 test "the last check stops a plan that leaves out a test point which had room" {

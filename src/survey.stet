@@ -1,9 +1,9 @@
 // Finds where each test point could be probed, leaving aside the other probes.
-import ./geometry { Point, PositiveLength, Rect, are_within, is_clear_of, is_inside }
+import ./geometry { PositiveLength, Rect, are_within, is_inside }
 import ./grid { Grid }
 import ./panel { KeepOut, Land, Name, Panel }
 import ./probes
-import ./room { Site }
+import ./room { Site, stays_clear }
 
 pub data Spacing {
   clearance: PositiveLength,  // From a site to another site, or to a keep-out.
@@ -14,7 +14,7 @@ pub data Spacing {
 pub fn Spacing.widest_gap(self) -> PositiveLength { room.widest_gap(@clearance) }
 
 // Something at least this far from a test point can't be in the way of any of its sites.
-pub fn Spacing.influence(self) -> Int { @reach + @clearance }
+pub fn Spacing.influence(self) -> Int { @reach + @widest_gap() }
 
 // The test point's own pad, or a via by its index in the panel.
 pub type Target = pad | via(Size)
@@ -36,16 +36,16 @@ pub spec fn can_stand_in(via: Land, pad: Land, spacing: Spacing) -> Bool {
   via.net == pad.net and are_within(pad.at, via.at, spacing.reach)
 }
 
-// Whether the keep-out at `index` is the first in the file that's too close to the point.
+// Whether the keep-out at `index` is the first in the file that's too close to the site.
 pub spec fn is_first_too_close(
   index: Int,
   keep_outs: [KeepOut],
-  at: Point,
+  site: Site,
   clearance: Int,
 ) -> Bool {
   0 <= index < keep_outs.size
-    and not is_clear_of(at, keep_outs[index].area, clearance)
-    and every earlier in 0..index { is_clear_of(at, keep_outs[earlier].area, clearance) }
+    and not stays_clear(site, keep_outs[index].area, clearance)
+    and every earlier in 0..index { stays_clear(site, keep_outs[earlier].area, clearance) }
 }
 
 pub spec fn is_true_of(
@@ -57,11 +57,12 @@ pub spec fn is_true_of(
   match verdict {
     :usable(site) => site.at == land.at
       and probes.size_for(land.diameter) == site.size
-      and every keep_out in keep_outs { is_clear_of(site.at, keep_out.area, spacing.clearance) }
+      and every keep_out in keep_outs { stays_clear(site, keep_out.area, spacing.clearance) }
     :too_small => probes.size_for(land.diameter) is none
-    :kept_out(name) => probes.size_for(land.diameter) is not none
+    :kept_out(name) => probes.size_for(land.diameter) is some(size)
       and any index, keep_out in keep_outs {
-        keep_out.name == name and is_first_too_close(index, keep_outs, land.at, spacing.clearance)
+        keep_out.name == name
+          and is_first_too_close(index, keep_outs, Site { at: land.at, size }, spacing.clearance)
       }
   }
 }
@@ -163,20 +164,26 @@ fn Surveyor.judge(self, land: Land, pad: Land, nearby: Nearby) -> Verdict {
     are_within(pad.at, land.at, @spacing.reach)
   claim is_true_of(result, land, @panel.keep_outs, @spacing)
 
+  size = probes.size_for(land.diameter) else return :too_small
+  site = Site { at: land.at, size }
   prove every keep_out in @panel.keep_outs {
     if not nearby.area.is_near(keep_out.area, @spacing.influence()) {
-      is_clear_of(land.at, keep_out.area, @spacing.clearance)
+      stays_clear(site, keep_out.area, @spacing.clearance)
     }
   } by {
     geometry.far_is_clear(
-      nearby.area, pad.at, land.at, keep_out.area, @spacing.reach, @spacing.clearance,
+      nearby.area,
+      pad.at,
+      land.at,
+      keep_out.area,
+      @spacing.reach,
+      @spacing.widest_gap(),
     )
   }
 
-  size = probes.size_for(land.diameter) else return :too_small
   for keep_out in nearby.keep_outs {
-    if keep_out.area.is_closer_than(@spacing.clearance, land.at) { return :kept_out(keep_out.name) }
+    if site.is_too_close_to(keep_out.area, @spacing.clearance) { return :kept_out(keep_out.name) }
   }
 
-  :usable(Site { at: land.at, size })
+  :usable(site)
 }

@@ -1,3 +1,5 @@
+import ./geometry { Point }
+
 const spacing = Spacing { clearance: 1000, reach: 500 }
 
 fn land(net: Name, x: Int, y: Int, diameter: Int = 1000) -> Land {
@@ -33,10 +35,10 @@ test "a via's probe is sized by the via, and not by the test point's pad" {
 
 test "a keep-out that's far from the pad can still rule out a via" {
   var panel = Panel { test_points: [land("A", 0, 0)], vias: [land("A", 500, 0)] }
-  panel.keep_outs = [wall_from(1500)]
+  panel.keep_outs = [wall_from(1770)]
   expect first_spots(panel).all(spot => spot.verdict is :usable(_))
 
-  panel.keep_outs = [wall_from(1499)]
+  panel.keep_outs = [wall_from(1769)]
   expect first_spots(panel)[0].verdict is :usable(_)
   expect first_spots(panel)[1].verdict == :kept_out("wall")
 }
@@ -47,7 +49,7 @@ test "a pad deep inside a keep-out is ruled out" {
 }
 
 test "the first keep-out in the file that's too close is named, even if another is nearer" {
-  keep_outs = [("clear", 1000), ("first", 900), ("nearest", 0), ("last", 800)].map(
+  keep_outs = [("clear", 1270), ("first", 900), ("nearest", 0), ("last", 800)].map(
     ((name, x)) => KeepOut { ..wall_from(x), name }
   )
   panel = Panel { test_points: [land("A", 0, 0)], keep_outs }

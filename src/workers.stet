@@ -9,6 +9,7 @@ import cores
 import ./draft { Draft, Options, Probe }
 import ./geometry { Point, Rect, are_apart, are_within, is_inside }
 import ./panel { Panel }
+import ./room { Site }
 import ./survey { Spacing, Survey, Surveyor }
 import ./tiles { Layout, Tile }
 
@@ -26,43 +27,43 @@ pub spec fn is_sound(outcome: Outcome, panel: Panel, spacing: Spacing) -> Bool {
 
 // The sites that have been claimed so far. Each tile's have a lock of their own.
 port Claims {
-  sites_near(tile: Int, area: Rect, spacing: Spacing) -> List<Point>
-  claim_sites(tile: Int, take sites: List<Point>)
+  sites_near(tile: Int, area: Rect, spacing: Spacing) -> List<Site>
+  claim_sites(tile: Int, take sites: List<Site>)
 }
 
 // Whether `found` has only claimed sites, and has all that could be in the way of a test point in
 // the area.
-spec fn has_all_near(found: [Point], claimed: [Point], area: Rect, spacing: Spacing) -> Bool {
+spec fn has_all_near(found: [Site], claimed: [Site], area: Rect, spacing: Spacing) -> Bool {
   (every site in found { claimed.has(site) })
-    and every site in claimed { found.has(site) or is_out_of_the_way(site, area, spacing) }
+    and every site in claimed { found.has(site) or is_out_of_the_way(site.at, area, spacing) }
 }
 
 spec fn is_out_of_the_way(site: Point, area: Rect, spacing: Spacing) -> Bool {
   every pad: Point, own_site: Point {
     if is_inside(pad, area) and are_within(pad, own_site, spacing.reach) {
-      are_apart(own_site, site, spacing.clearance)
+      are_apart(own_site, site, spacing.widest_gap())
     }
   }
 }
 
-locked type TileClaims { sites: List<Point> = [] }
+locked type TileClaims { sites: List<Site> = [] }
 
 TileClaims is Claims {
-  fn sites_near(self, _tile: Int, area: Rect, spacing: Spacing) -> List<Point> {
+  fn sites_near(self, _tile: Int, area: Rect, spacing: Spacing) -> List<Site> {
     claim has_all_near(result, @sites, area, spacing)
 
     prove every site in @sites {
-      if not area.is_near(Rect { low: site, high: site }, spacing.influence()) {
-        is_out_of_the_way(site, area, spacing)
+      if not area.is_near(Rect { low: site.at, high: site.at }, spacing.influence()) {
+        is_out_of_the_way(site.at, area, spacing)
       }
     } by {
-      far_is_out_of_the_way(site, area, spacing)
+      far_is_out_of_the_way(site.at, area, spacing)
     }
 
-    @sites.filter(site => area.is_near(Rect { low: site, high: site }, spacing.influence()))
+    @sites.filter(site => area.is_near(Rect { low: site.at, high: site.at }, spacing.influence()))
   }
 
-  fn claim_sites(edit self, _tile: Int, take sites: List<Point>) {
+  fn claim_sites(edit self, _tile: Int, take sites: List<Site>) {
     claim @sites == old @sites + old sites
 
     @sites.append(sites)
@@ -83,14 +84,16 @@ pub fn assign(panel: Panel, layout: Layout) -> List<Outcome> {
 }
 
 // Whether each tile's claimed sites are within reach of its test points.
-spec fn are_in_reach(claimed: [List<Point>], all_tiles: [Tile], surveyor: Surveyor) -> Bool {
+spec fn are_in_reach(claimed: [List<Site>], all_tiles: [Tile], surveyor: Surveyor) -> Bool {
   claimed.size == all_tiles.size and every i, sites in claimed {
-    every site in sites { all_tiles[i].reaches(site, surveyor.panel, surveyor.spacing) }
+    every site in sites {
+      all_tiles[i].reaches(site.at, surveyor.panel, surveyor.spacing)
+    }
   }
 }
 
 // Whether every read so far was answered from `claimed`, which has each tile's sites.
-spec fn was_read_from(claimed: [List<Point>]) -> Bool {
+spec fn was_read_from(claimed: [List<Site>]) -> Bool {
   every Claims.sites_near(tile, area, spacing) returned found {
     0 <= tile < claimed.size and has_all_near(found, claimed[tile], area, spacing)
   }
@@ -107,7 +110,7 @@ fn assign_tile(surveyor: Surveyor, tile: Tile, _all_tiles: [Tile]) -> List<Outco
   claim result.map(outcome => outcome.survey) == survey_in_turn(surveyor, tile)
 
   // It looks only at nearby sites, but chooses as if it had seen every site on the panel.
-  claim every claimed: List<List<Point>> {
+  claim every claimed: List<List<Site>> {
     if was_read_from(claimed) and are_in_reach(claimed, _all_tiles, surveyor) {
       draft.follows_rule(
         result.map(outcome => outcome.probe),
@@ -123,8 +126,8 @@ fn assign_tile(surveyor: Surveyor, tile: Tile, _all_tiles: [Tile]) -> List<Outco
   claim Claims.claim_sites.calls.size == 1
   claim every Claims.claim_sites(index, sites) returned _ {
     index == tile.index
-      and sites == result.map(outcome => outcome.probe).filter_map(probe => probe?.site.at)
-      and every site in sites { tile.reaches(site, surveyor.panel, surveyor.spacing) }
+      and sites == result.map(outcome => outcome.probe).filter_map(probe => probe?.site)
+      and every site in sites { tile.reaches(site.at, surveyor.panel, surveyor.spacing) }
   }
 
   spacing = surveyor.spacing
@@ -136,18 +139,18 @@ fn assign_tile(surveyor: Surveyor, tile: Tile, _all_tiles: [Tile]) -> List<Outco
     every probe in options { tile.reaches(probe.site.at, surveyor.panel, spacing) }
   }
 
-  // Claiming the sites one by one would keep the clearance too. But two tiles could then each win
+  // Claiming the sites one by one would keep them apart too. But two tiles could then each win
   // a different clash, which no order of the tiles would give.
   (probes, _taken) = atomic Claims[..tile.neighbourhood] {
     taken = sites_around(tile, area, spacing)
     settled = tile_draft.settle(taken)
 
     // allow(slow-guard): it looks for this tile among the nine at most that are held.
-    Claims.claim_sites(tile.index, settled.filter_map(probe => probe?.site.at))
+    Claims.claim_sites(tile.index, settled.filter_map(probe => probe?.site))
     (settled, taken)
   }
 
-  prove every claimed: List<List<Point>> {
+  prove every claimed: List<List<Site>> {
     if was_read_from(claimed) and are_in_reach(claimed, _all_tiles, surveyor) {
       draft.follows_rule(probes, tile_draft.wanted, claimed.flatten(), spacing.clearance)
     }
@@ -177,8 +180,8 @@ fn survey_in_turn(surveyor: Surveyor, tile: Tile) -> List<Survey> {
 }
 
 // Returns the sites that the tile's neighbours have claimed near the area.
-fn sites_around(tile: Tile, area: Rect, spacing: Spacing) -> List<Point> {
-  claim every claimed: List<List<Point>> {
+fn sites_around(tile: Tile, area: Rect, spacing: Spacing) -> List<Site> {
+  claim every claimed: List<List<Site>> {
     if was_read_from(claimed) {
       has_all_around(result, claimed, tile.neighbourhood, area, spacing)
     }

@@ -28,16 +28,12 @@ test "one worker gives the model's plan for the tiles in rows" (seed: Int) {
 fn claimed_sites_are_apart(tile_count: Int, clearance: Int) -> Bool {
   origin = Point { x: 0, y: 0 }
   far = Spacing { clearance: 1_000_000, reach: 1 }
-  var seen = List<Point>()
+  var seen = List<Hole>()
   for tile in 0..tile_count {
     for site in Claims.sites_near(tile, Rect { low: origin, high: origin }, far) {
-      if seen.any(
-        other => model.squared(site.x - other.x, site.y - other.y) < clearance * clearance
-      ) {
-        return false
-      }
-
-      seen.push(site)
+      hole = model.hole_at(site)
+      if seen.any(other => model.clash(hole, other, clearance)) { return false }
+      seen.push(hole)
     }
   }
 
@@ -94,6 +90,12 @@ const wide_tiles = Layout { spacing: Spacing { clearance: 10, reach: 1 }, tile_s
 
 test "four tiles race for their shared corner" {
   race_tiles(pads_at([(0, 0), (-1, 0), (0, -1), (-1, -1)]), wide_tiles)
+}
+
+test "two tiles race for a seam where only their probes' pitch is in the way" {
+  panel = pads_at([(-1, 0), (2538, 0)])
+  race_tiles(panel, wide_tiles)
+  expect holes_of(assign(panel, wide_tiles), panel).size == 1
 }
 
 test "of two tiles that clash twice, one wins both times" {

@@ -5,7 +5,9 @@ import random
 import subprocess
 from collections import defaultdict
 
-CLEARANCE, REACH = 2000, 2500
+CLEARANCE, REACH = 1500, 2500
+PITCHES = {"P39": 1000, "P50": 1270, "P75": 1905, "P100": 2540}
+WIDEST_GAP = max(CLEARANCE, 2540)
 
 
 def write_panel(test_point_count):
@@ -37,21 +39,29 @@ def write_panel(test_point_count):
 
 
 class Plate:
-    """The sites so far, by squares that are a clearance wide."""
+    """The sites so far, as (x, y, size), by squares that are wide enough for any two."""
 
     def __init__(self):
         self.squares = defaultdict(list)
 
-    def add(self, x, y):
-        self.squares[x // CLEARANCE, y // CLEARANCE].append((x, y))
+    def add(self, x, y, size):
+        self.squares[x // WIDEST_GAP, y // WIDEST_GAP].append((x, y, size))
 
-    def has_room(self, x, y):
+    def has_room(self, x, y, size):
         return all(
-            (x - a) ** 2 + (y - b) ** 2 >= CLEARANCE**2
+            4 * ((x - a) ** 2 + (y - b) ** 2) >= max(2 * CLEARANCE, PITCHES[size] + PITCHES[other]) ** 2
             for dx in (-1, 0, 1)
             for dy in (-1, 0, 1)
-            for a, b in self.squares.get((x // CLEARANCE + dx, y // CLEARANCE + dy), ())
+            for a, b, other in self.squares.get((x // WIDEST_GAP + dx, y // WIDEST_GAP + dy), ())
         )
+
+
+def is_clear(x, y, size, keep_outs):
+    least = max(2 * CLEARANCE, PITCHES[size]) ** 2
+    return all(
+        4 * (max(x1 - x, x - x2, 0) ** 2 + max(y1 - y, y - y2, 0) ** 2) >= least
+        for x1, y1, x2, y2 in keep_outs
+    )
 
 
 def size_of(diameter):
@@ -60,7 +70,7 @@ def size_of(diameter):
 
 
 def run(points, vias, folder, *options):
-    """Checks each hole against the pad or via that it names, the clearance, and that nothing is
+    """Checks each hole against the pad or via that it names, its room, and that nothing is
     left out. Returns each probed test point's site.
     """
     files = ["netlist.csv", "pads.csv", "keep-outs.csv", "--out", folder]
@@ -79,7 +89,7 @@ def run(points, vias, folder, *options):
         assert (net, int(x), int(y), size) == (land_net, land_x, land_y, size_of(diameter)), target
         assert net == lands[test_point][0], test_point
 
-    sites, plate = {hole[5]: (int(hole[1]), int(hole[2])) for hole in holes}, Plate()
+    sites, plate = {hole[5]: (int(hole[1]), int(hole[2]), hole[3]) for hole in holes}, Plate()
     for name, site in sites.items():
         assert plate.has_room(*site), f"{name} is too close to another site"
         plate.add(*site)
@@ -90,19 +100,16 @@ def list_options(points, vias, keep_outs):
     """Returns each test point's usable places, with the preferred ones first."""
 
     def is_usable(x, y, diameter):
-        return diameter >= 400 and all(
-            max(x1 - x, x - x2, 0) ** 2 + max(y1 - y, y - y2, 0) ** 2 >= CLEARANCE**2
-            for x1, y1, x2, y2 in keep_outs
-        )
+        return diameter >= 400 and is_clear(x, y, size_of(diameter), keep_outs)
 
     vias_by_net, options = defaultdict(list), {}
     for _, net, x, y, diameter in vias:
         if is_usable(x, y, diameter):
-            vias_by_net[net].append((x, y))
+            vias_by_net[net].append((x, y, size_of(diameter)))
     for name, net, x, y, diameter in points:
-        near = [(a, b) for a, b in vias_by_net[net] if (a - x) ** 2 + (b - y) ** 2 <= REACH**2]
+        near = [at for at in vias_by_net[net] if (at[0] - x) ** 2 + (at[1] - y) ** 2 <= REACH**2]
         near.sort(key=lambda via: (via[0] - x) ** 2 + (via[1] - y) ** 2)
-        options[name] = ([(x, y)] if is_usable(x, y, diameter) else []) + near
+        options[name] = ([(x, y, size_of(diameter))] if is_usable(x, y, diameter) else []) + near
     return options
 
 
@@ -140,7 +147,7 @@ def check_some_order(points, options, sites, side, must_be_by_rows):
 
 points, vias, keep_outs = write_panel(10_000)
 options = list_options(points, vias, keep_outs)
-for side in [max(CLEARANCE, 2540) + 2 * REACH, 50_000]:
+for side in [WIDEST_GAP + 2 * REACH, 50_000]:
     for workers in [1, 2, 8]:
         folder = f"plate-{side}-{workers}"
         sites = run(points, vias, folder, "--tile", str(side), "--workers", str(workers))

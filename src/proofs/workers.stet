@@ -7,7 +7,7 @@ proof fn far_is_out_of_the_way(site: Point, area: Rect, spacing: Spacing) {
 
   prove every pad: Point, own_site: Point {
     if is_inside(pad, area) and are_within(pad, own_site, spacing.reach) {
-      are_apart(own_site, site, spacing.clearance)
+      are_apart(own_site, site, spacing.widest_gap())
     }
   } by {
     geometry.far_is_clear(
@@ -16,7 +16,7 @@ proof fn far_is_out_of_the_way(site: Point, area: Rect, spacing: Spacing) {
       own_site,
       Rect { low: site, high: site },
       spacing.reach,
-      spacing.clearance,
+      spacing.widest_gap(),
     )
   }
 }
@@ -24,8 +24,8 @@ proof fn far_is_out_of_the_way(site: Point, area: Rect, spacing: Spacing) {
 // Whether `taken` has only claimed sites, and has all of the neighbourhood's that could be in the
 // way.
 spec fn has_all_around(
-  taken: [Point],
-  claimed: [List<Point>],
+  taken: [Site],
+  claimed: [List<Site>],
   neighbourhood: [Int],
   area: Rect,
   spacing: Spacing,
@@ -35,7 +35,7 @@ spec fn has_all_around(
   })
     and every other in neighbourhood {
       0 <= other < claimed.size and every site in claimed[other] {
-        taken.has(site) or is_out_of_the_way(site, area, spacing)
+        taken.has(site) or is_out_of_the_way(site.at, area, spacing)
       }
     }
 }
@@ -45,8 +45,8 @@ spec fn has_all_around(
 proof fn nearby_sites_are_enough(
   choices: [Probe?],
   wanted: [Options],
-  taken: [Point],
-  claimed: [List<Point>],
+  taken: [Site],
+  claimed: [List<Site>],
   tile: Tile,
   all_tiles: [Tile],
   area: Rect,
@@ -70,8 +70,8 @@ proof fn nearby_sites_are_enough(
 
   claim draft.follows_rule(choices, wanted, claimed.flatten(), spacing.clearance)
 
-  prove every site: Point {
-    if tile.reaches(site, panel, spacing) {
+  prove every site: Site {
+    if tile.reaches(site.at, panel, spacing) {
       draft.has_room(site, taken, spacing.clearance)
         == draft.has_room(site, claimed.flatten(), spacing.clearance)
     }

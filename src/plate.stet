@@ -1,0 +1,85 @@
+// Probes on a plate, and a quick way to find those that are in the way of another.
+import ./geometry { PositiveLength }
+import ./grid { Grid }
+import ./room { Site, leave_room }
+
+pub type Plate {
+  pub readonly clearance: PositiveLength,
+  pub readonly sites: List<Site?> = [],  // One for each test point so far. None if it has no probe.
+  centres: Grid,
+  owners: List<Size> = [],  // For each centre, its index in `sites`.
+}
+  claim @centres.radius == room.widest_gap(@clearance) and @owners.size == @centres.points.size
+  claim every i, owner in @owners {
+    owner < @sites.size and @sites[owner]?.at == @centres.points[i]
+  }
+  claim every i, site in @sites { site is none or @owners.has(i) }
+
+// Whether there's a site at `index`, and it leaves too little room for `site`.
+pub spec fn is_in_the_way(index: Int, sites: [Site?], site: Site, clearance: Int) -> Bool {
+  0 <= index < sites.size and sites[index] is some(other) and not leave_room(site, other, clearance)
+}
+
+pub spec fn has_room(site: Site, sites: [Site?], clearance: Int) -> Bool {
+  every i in 0..sites.size { not is_in_the_way(i, sites, site, clearance) }
+}
+
+// Whether no two of the sites are too close together.
+pub spec fn all_have_room(sites: [Site?], clearance: Int) -> Bool {
+  every i in 0..sites.size {
+    every j in 0..i {
+      if sites[i] is some(a) and sites[j] is some(b) { leave_room(a, b, clearance) }
+    }
+  }
+}
+
+pub fn Plate.of(sites: [Site], clearance: PositiveLength) -> Plate {
+  claim result.clearance == clearance and result.sites == sites.map(site => some(site))
+
+  var plate = Plate { clearance, centres: Grid.of([], room.widest_gap(clearance)) }
+  for site in sites { plate.add(site) }
+
+  plate
+}
+
+pub fn Plate.add(edit self, site: Site?) {
+  claim @sites == old @sites + [site] and @clearance == old @clearance
+
+  if site is some(added) {
+    @centres.add(added.at)
+    @owners.push(@sites.size)
+  }
+
+  @sites.push(site)
+}
+
+pub fn Plate.has_room_for(self, site: Site) -> Bool {
+  claim result == has_room(site, @sites, @clearance)
+
+  @in_the_way_of(site).is_empty()
+}
+
+// Returns the index of the nearest site that's in the way, or of the first if there's a tie.
+pub fn Plate.nearest_in_the_way(self, site: Site) -> Size? {
+  claim if result is some(index) {
+    is_in_the_way(index, @sites, site, @clearance)
+  } else {
+    has_room(site, @sites, @clearance)
+  }
+
+  @in_the_way_of(site).min_by(i => (site.at.squared_distance(@site(i).at), i))
+}
+
+fn Plate.in_the_way_of(self, site: Site) -> List<Size> {
+  claim every i in result { is_in_the_way(i, @sites, site, @clearance) }
+  claim every i in 0..@sites.size {
+    if is_in_the_way(i, @sites, site, @clearance) { result.has(i) }
+  }
+
+  @centres.within_radius(site.at).filter_map(centre => {
+    owner = @owners[centre]
+    if site.crowds(@site(owner), @clearance) { owner } else { none }
+  })
+}
+
+fn Plate.site(self, index: Size) -> Site { @sites[index] else panic("each owner has a site") }
