@@ -52,7 +52,8 @@ pub fn Drawing.files(self) -> List<(Text, Text)> {
 
 pub fn Drawing.options(self) -> Text {
   spacing = @layout.spacing
-  "--clearance {spacing.clearance} --reach {spacing.reach} --tile {@layout.tile_side}"
+  down_to = spacing.down_to.map(size => " --down-to {size.label}") else ""
+  "--clearance {spacing.clearance} --reach {spacing.reach} --tile {@layout.tile_side}{down_to}"
 }
 
 pub fn Drawing.row_named(self, name: Str) -> Row {

@@ -8,6 +8,7 @@ import ./geometry { PositiveLength }
 import ./output
 import ./panel { Panel, Source }
 import ./plan { Plan }
+import ./probes { ProbeSize }
 import ./room
 import ./survey { Spacing }
 import ./tiles { Layout }
@@ -21,6 +22,7 @@ data Options {
   clearance: PositiveLength,      // the least distance from a site to another, or to a keep-out
   reach: PositiveLength = 2500,   // how far a via may be from its test point
   tile: PositiveLength = 50_000,  // the side of a tile
+  down_to: ProbeSize?,            // the smallest size that a crowded probe may step down to
   workers: WorkerCount?,          // the most tiles to work on at once, up to one for each core
 }
   where tile >= room.widest_gap(clearance) + 2 * reach,
@@ -35,7 +37,8 @@ Options is cli.Cli {
   out as "-o --out FOLDER",
   clearance as "--clearance LENGTH",
   reach as "--reach LENGTH",
-  tile as "--tile LENGTH"
+  tile as "--tile LENGTH",
+  down_to as "--down-to SIZE"
 }
 
 table Exit    | code: u8 {
@@ -87,6 +90,7 @@ fn run(options: Options) -> Exit {
       planned == loaded
         and layout.spacing.clearance == options.clearance
         and layout.spacing.reach == options.reach
+        and layout.spacing.down_to == options.down_to
         and drill_file.bytes == output.drill_text(loaded, made.outcomes, options.clearance)
     }
   }
@@ -95,7 +99,7 @@ fn run(options: Options) -> Exit {
 
   if options.workers is some(count) { cores.at_most(count) }
   loaded = load(options)
-  spacing = Spacing { clearance: options.clearance, reach: options.reach }
+  spacing = Spacing { clearance: options.clearance, reach: options.reach, down_to: options.down_to }
   made = plan.make(loaded, Layout { spacing, tile_side: options.tile })
   save(options.out, output.drill_file(loaded, made), output.report(loaded, made))
   Console.print(output.summary(made))

@@ -214,14 +214,15 @@ test "each saved hole is on the pad or via that it names, and clear of parts and
   seed: Int,
 ) with scenarios {
   drawn = Drawing.new(seed)
-  Spacing { clearance, reach } = drawn.layout.spacing
+  Spacing { clearance, reach, .. } = drawn.layout.spacing
   with_holes(
     drawn,
     3,
     holes => for i, hole in holes {
       (pad, target) = (drawn.row_named(hole.test_point), drawn.row_named(hole.target))
       expect (hole.x, hole.y) == (target.land.at.x, target.land.at.y)
-      expect target.land.diameter >= 400 and hole.size == model.size_of(target.land)
+      expect target.land.diameter >= 400
+        and hole.size == model.least_size_of(target.land, drawn.layout.spacing)
       expect pad.role == "test"
       expect target == pad or (target.role == "via" and target.land.net == pad.land.net)
       expect model.squared(hole.x - pad.land.at.x, hole.y - pad.land.at.y) <= reach * reach
@@ -294,5 +295,14 @@ test "a probe is half its pitch from a keep-out" with scenarios {
     expect run_command("{command} --clearance 500")
       == CommandResult { exit_code: 1, stdout: "Test points probed: 3 of 5\n" }
     expect saved_sizes() == "TP2 P100, TP4 P75, V1 P39"
+  })
+}
+
+test "--down-to takes only the four sizes" with scenarios {
+  size = each("P60", "p50", "50", "P050")
+  with_example(() => {
+    expect run_command("{command} --clearance 1000 --down-to {size}")
+      == refused(2, "--down-to has to be one of P39, P50, P75, P100 (see --help)")
+    expect read_file("plate/drill.txt") is none
   })
 }

@@ -3,6 +3,7 @@
 import random
 import ./geometry { Point, Rect }
 import ./panel { KeepOut, Land, Panel }
+import ./probes { ProbeSize }
 import ./room { Site }
 import ./survey { Spacing }
 import ./tiles { Layout }
@@ -34,8 +35,14 @@ pub fn pitch_of(size: Str) -> Int {
   }
 }
 
-pub fn hole_on(land: Land, pad: Land) -> Hole {
-  Hole { test_point: pad.name, target: land.name, x: land.at.x, y: land.at.y, size: size_of(land) }
+pub fn least_size_of(land: Land, spacing: Spacing) -> Text {
+  down_to = spacing.down_to?.label else return size_of(land)
+  if pitch_of(down_to) < pitch_of(size_of(land)) { down_to } else { size_of(land) }
+}
+
+pub fn hole_on(land: Land, pad: Land, spacing: Spacing) -> Hole {
+  size = least_size_of(land, spacing)
+  Hole { test_point: pad.name, target: land.name, x: land.at.x, y: land.at.y, size }
 }
 
 pub fn hole_at(site: Site) -> Hole {
@@ -78,7 +85,7 @@ fn lands_for(pad: Land, panel: Panel, spacing: Spacing) -> List<Land> {
 fn usable_lands(pad: Land, panel: Panel, spacing: Spacing) -> List<Land> {
   lands_for(pad, panel, spacing).filter(
     land => land.diameter >= 400
-      and first_too_close(hole_on(land, pad), panel, spacing.clearance) is none
+      and first_too_close(hole_on(land, pad, spacing), panel, spacing.clearance) is none
   )
 }
 
@@ -95,7 +102,7 @@ pub fn assign_square(
   pads.sort_by(pad => usable_lands(pad, panel, layout.spacing).size)
   for pad in pads {
     for land in usable_lands(pad, panel, layout.spacing) {
-      hole = hole_on(land, pad)
+      hole = hole_on(land, pad, layout.spacing)
       if not plate.any(other => clash(hole, other, clearance)) {
         plate.push(hole)
         break
@@ -134,9 +141,9 @@ pub fn report(holes: [Hole], panel: Panel, spacing: Spacing) -> Text {
     for pad in pads {
       if holes.any(hole => hole.test_point == pad.name) { continue }
       lands = lands_for(pad, panel, spacing)
-      text.add("  {pad.name}: its pad {fault_of(pad, pad, holes, panel, spacing.clearance)}")
+      text.add("  {pad.name}: its pad {fault_of(pad, pad, holes, panel, spacing)}")
       for via in lands[1..] {
-        text.add("; via {via.name} {fault_of(via, pad, holes, panel, spacing.clearance)}")
+        text.add("; via {via.name} {fault_of(via, pad, holes, panel, spacing)}")
       }
 
       text.add(if lands.size == 1 { "; no via of its net is within reach\n" } else { "\n" })
@@ -146,14 +153,14 @@ pub fn report(holes: [Hole], panel: Panel, spacing: Spacing) -> Text {
   text
 }
 
-fn fault_of(land: Land, pad: Land, holes: [Hole], panel: Panel, clearance: Int) -> Text {
+fn fault_of(land: Land, pad: Land, holes: [Hole], panel: Panel, spacing: Spacing) -> Text {
   if land.diameter < 400 { return "is too small for any probe" }
-  hole = hole_on(land, pad)
-  if first_too_close(hole, panel, clearance) is some(name) {
+  hole = hole_on(land, pad, spacing)
+  if first_too_close(hole, panel, spacing.clearance) is some(name) {
     return "is in or too close to keep-out {name}"
   }
 
-  name = nearest_clash(hole, holes, clearance) else return "could have been probed"
+  name = nearest_clash(hole, holes, spacing.clearance) else return "could have been probed"
   "is too close to the site of {name}"
 }
 
@@ -173,7 +180,8 @@ pub fn random_layout(edit rng: random.Rng, most_reach: Int) -> Layout {
   clearance = max(1, random_length(edit rng, 0, 5))
   reach = random_length(edit rng, 1, most_reach)
   tile_side = max(clearance, 2540) + 2 * reach + rng.below(2)
-  Layout { spacing: Spacing { clearance, reach }, tile_side }
+  down_to = ProbeSize.all.get(rng.below(6))
+  Layout { spacing: Spacing { clearance, reach, down_to }, tile_side }
 }
 
 // Returns a panel that reaches `extent` steps each way from the origin, where four tiles meet.

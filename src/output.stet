@@ -2,11 +2,10 @@
 import ./geometry { Length }
 import ./panel { Name, Panel }
 import ./plan { Plan, Refusal }
-import ./probes
 import ./survey { Spacing }
 import ./workers { Outcome }
 
-// The drill file for these outcomes. Each hole's position and size come from the panel's pad or via
+// The drill file for these outcomes. Each hole's position comes from the panel's pad or via
 // that it names, and not from the plan's site.
 pub spec fn drill_text(panel: Panel, outcomes: [Outcome], clearance: Length) -> [u8] {
   "PROBE-PLATE\t1\nUNITS\tum\nCLEARANCE\t{clearance}\n".bytes
@@ -18,7 +17,7 @@ spec fn hole_text(panel: Panel, outcome: Outcome) -> [u8] {
   probe = outcome.probe else return []
   pad = panel.test_points.get(outcome.survey.test_point) else return []
   land = (if probe.target is :via(index) { panel.vias.get(index) } else { pad }) else return []
-  size = probes.size_for(land.diameter) else return []
+  size = probe.site.size
   "HOLE\t{land.at.x}\t{land.at.y}\t{size.label}\t{land.net}\t{pad.name}\t{land.name}\n".bytes
 }
 

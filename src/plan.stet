@@ -4,7 +4,6 @@ import ./draft { Probe }
 import ./geometry { PositiveLength }
 import ./panel { Land, Name, Panel }
 import ./plate { Plate, all_have_room, has_room, is_in_the_way }
-import ./probes
 import ./room { Site, stays_clear }
 import ./survey { Spacing, Spot, Target }
 import ./tiles { Layout }
@@ -60,7 +59,7 @@ pub spec fn is_reason_against(
 
 // Whether one more probe could go on the land, with no other being moved.
 pub spec fn is_free(land: Land, outcomes: [Outcome], panel: Panel, spacing: Spacing) -> Bool {
-  size = probes.size_for(land.diameter) else return false
+  size = spacing.least_size(land) else return false
   site = Site { at: land.at, size }
   (every keep_out in panel.keep_outs { stays_clear(site, keep_out.area, spacing.clearance) })
     and has_room(site, sites_of(outcomes), spacing.clearance)

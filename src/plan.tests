@@ -16,7 +16,7 @@ test "each test point has a probe, or a true reason against each of its spots" (
     expect refusals[0].target == :pad
     for refusal in refusals {
       land = survey.land_of(panel, test_point, refusal.target)
-      hole = model.hole_on(land, panel.test_points[test_point])
+      hole = model.hole_on(land, panel.test_points[test_point], layout.spacing)
       match refusal.reason {
         :too_small => expect land.diameter < 400
         :kept_out(name) => expect panel.keep_outs.any(

@@ -1,4 +1,5 @@
 // The fixed table of probe sizes.
+import cli
 
 // A size is named for the probe's pitch in mils, as makers sell them. `pitch` is in micrometres.
 pub table ProbeSize | label: Str | pitch: Pitch {
@@ -7,6 +8,8 @@ pub table ProbeSize | label: Str | pitch: Pitch {
   p75               | "P75"      | 1905
   p100              | "P100"     | 2540
 }
+
+pub ProbeSize is cli.Cli { p39 as "P39", p50 as "P50", p75 as "P75", p100 as "P100" }
 
 pub const largest_pitch = 2540
 
@@ -27,6 +30,18 @@ claim every smaller: Int, larger: Int {
   if smaller <= larger and size_for(smaller) is some(size) {
     size_for(larger) is some(other) and Int(size) <= Int(other)
   }
+}
+
+// Returns the smallest probe that a pad or via may be given.
+pub fn least_size(diameter: Int, down_to: ProbeSize?) -> ProbeSize? {
+  claim (result is none) == (size_for(diameter) is none)
+  claim if down_to is none { result == size_for(diameter) }
+  claim if result is some(least) and size_for(diameter) is some(full) and down_to is some(floor) {
+    least.pitch == min(full.pitch, floor.pitch)
+  }
+
+  full = try size_for(diameter)
+  if down_to is some(floor) and floor.pitch < full.pitch { floor } else { full }
 }
 
 test size_for {

@@ -1,14 +1,20 @@
-// Finds where each test point could be probed, leaving aside the other probes.
+// Finds where each test point could be probed, by a probe of its least size, leaving aside the
+// other probes.
 import ./geometry { PositiveLength, Rect, are_within, is_inside }
 import ./grid { Grid }
 import ./panel { KeepOut, Land, Name, Panel }
-import ./probes
+import ./probes { ProbeSize }
 import ./room { Site, stays_clear }
 
 pub data Spacing {
   clearance: PositiveLength,  // From a site to another site, or to a keep-out.
   // The farthest that a via may be from the test point that it stands in for.
   reach: PositiveLength,
+  down_to: ProbeSize? = none,  // How far a probe may be stepped down from the table's size.
+}
+
+pub fn Spacing.least_size(self, land: Land) -> ProbeSize? {
+  probes.least_size(land.diameter, @down_to)
 }
 
 pub fn Spacing.widest_gap(self) -> PositiveLength { room.widest_gap(@clearance) }
@@ -56,14 +62,13 @@ pub spec fn is_true_of(
 ) -> Bool {
   match verdict {
     :usable(site) => site.at == land.at
-      and probes.size_for(land.diameter) == site.size
+      and spacing.least_size(land) == site.size
       and every keep_out in keep_outs { stays_clear(site, keep_out.area, spacing.clearance) }
-    :too_small => probes.size_for(land.diameter) is none
-    :kept_out(name) => probes.size_for(land.diameter) is some(size)
-      and any index, keep_out in keep_outs {
-        keep_out.name == name
-          and is_first_too_close(index, keep_outs, Site { at: land.at, size }, spacing.clearance)
-      }
+    :too_small => spacing.least_size(land) is none
+    :kept_out(name) => spacing.least_size(land) is some(size) and any index, keep_out in keep_outs {
+      keep_out.name == name
+        and is_first_too_close(index, keep_outs, Site { at: land.at, size }, spacing.clearance)
+    }
   }
 }
 
@@ -164,7 +169,7 @@ fn Surveyor.judge(self, land: Land, pad: Land, nearby: Nearby) -> Verdict {
     are_within(pad.at, land.at, @spacing.reach)
   claim is_true_of(result, land, @panel.keep_outs, @spacing)
 
-  size = probes.size_for(land.diameter) else return :too_small
+  size = @spacing.least_size(land) else return :too_small
   site = Site { at: land.at, size }
   prove every keep_out in @panel.keep_outs {
     if not nearby.area.is_near(keep_out.area, @spacing.influence()) {

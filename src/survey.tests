@@ -60,3 +60,17 @@ test "a pad that's too small is reported as that, even inside a keep-out" {
   panel = Panel { test_points: [land("A", 0, 0, 399)], keep_outs: [wall_from(-9000)] }
   expect first_spots(panel) == [Spot { target: :pad, verdict: :too_small }]
 }
+
+test "a spot is judged at its least size" {
+  panel = Panel {
+    test_points: [land("A", 0, 0)],
+    vias: [land("A", -100, 0, 400), land("A", -200, 0, 399)],
+    keep_outs: [wall_from(1000)],
+  }
+
+  expect first_spots(panel)[0].verdict == :kept_out("wall")
+  spots = Surveyor.new(panel, Spacing { ..spacing, down_to: :p75 }).survey([0])[0].spots
+  expect spots[0].verdict is :usable(Site { size: :p75, .. })
+  expect spots[1].verdict is :usable(Site { size: :p39, .. })
+  expect spots[2].verdict is :too_small
+}
