@@ -3,9 +3,9 @@
 import ./geometry { PositiveLength }
 import ./plate { Plate }
 import ./room { Site, leave_room }
-import ./survey { Target }
+import ./survey { Ceiling, Target }
 
-pub data Probe { target: Target, site: Site }
+pub data Probe { target: Target, site: Site, ceiling: Ceiling }
 
 // The probes that would do for one test point, with the preferred ones first.
 pub type Options = List<Probe>

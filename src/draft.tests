@@ -2,7 +2,11 @@
 import ./geometry { Point }
 
 fn probe_at(x: Int) -> Probe {
-  Probe { target: :pad, site: Site { at: Point { x: 1000 * x, y: 0 }, size: :p100 } }
+  Probe {
+    target: :pad,
+    site: Site { at: Point { x: 1000 * x, y: 0 }, size: :p100 },
+    ceiling: Ceiling { size: :p100 },
+  }
 }
 
 fn settled(wanted: [List<Int>], taken: [Int]) -> List<Int?> {

@@ -4,7 +4,7 @@ import ./draft { Probe }
 import ./geometry { PositiveLength }
 import ./panel { Land, Name, Panel }
 import ./plate { Plate, all_have_room, has_room, is_in_the_way }
-import ./room { Site, stays_clear }
+import ./room { Site }
 import ./survey { Spacing, Spot, Target }
 import ./tiles { Layout }
 import ./workers { Outcome }
@@ -53,7 +53,7 @@ pub spec fn is_reason_against(
     :too_small => spot.verdict is :too_small
     :kept_out(name) => spot.verdict == :kept_out(name)
     :crowded_by(other) =>
-      spot.verdict is :usable(site) and is_in_the_way(other, sites_of(outcomes), site, clearance)
+      spot.verdict is :usable(site, _) and is_in_the_way(other, sites_of(outcomes), site, clearance)
   }
 }
 
@@ -61,7 +61,7 @@ pub spec fn is_reason_against(
 pub spec fn is_free(land: Land, outcomes: [Outcome], panel: Panel, spacing: Spacing) -> Bool {
   size = spacing.least_size(land) else return false
   site = Site { at: land.at, size }
-  (every keep_out in panel.keep_outs { stays_clear(site, keep_out.area, spacing.clearance) })
+  survey.is_clear_of_all(site, panel.keep_outs, spacing.clearance)
     and has_room(site, sites_of(outcomes), spacing.clearance)
 }
 
@@ -127,7 +127,7 @@ fn reason_against(spot: Spot, placed: Plate) -> Reason {
   match spot.verdict {
     :too_small => :too_small
     :kept_out(name) => :kept_out(name)
-    :usable(site) => :crowded_by(
+    :usable(site, _) => :crowded_by(
       placed.nearest_in_the_way(site)
         else panic("a usable spot is only passed over if a site is in its way")
     )

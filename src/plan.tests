@@ -3,7 +3,7 @@ import tasks
 import ./geometry { Point }
 import ./model
 import ./panel { Land }
-import ./survey { Spacing, Survey }
+import ./survey { Ceiling, Spacing, Survey }
 
 test "each test point has a probe, or a true reason against each of its spots" (seed: Int) {
   (panel, layout) = model.crowded_panel(seed, 16)
@@ -51,13 +51,14 @@ fn site_at(x: Int) -> Site { Site { at: Point { x: 1000 * x, y: 0 }, size: :p100
 fn probed(test_point: Size, x: Int) -> Outcome {
   Outcome {
     survey: Survey { test_point, spots: [] },
-    probe: Probe { target: :pad, site: site_at(x) },
+    probe: Probe { target: :pad, site: site_at(x), ceiling: Ceiling { size: :p100 } },
   }
 }
 
 // Takes the x of each of the test point's usable spots.
 fn missed(test_point: Size, usable: [Int]) -> Outcome {
-  spots = usable.map(x => Spot { target: :pad, verdict: :usable(site_at(x)) })
+  spots =
+    usable.map(x => Spot { target: :pad, verdict: :usable(site_at(x), Ceiling { size: :p100 }) })
   Outcome { survey: Survey { test_point, spots }, probe: none }
 }
 

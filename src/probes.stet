@@ -15,6 +15,13 @@ pub const largest_pitch = 2540
 
 pub type Pitch = Int where 1 <= it <= largest_pitch
 
+pub table next_size(size: ProbeSize) -> ProbeSize? {
+  :p39  => :p50
+  :p50  => :p75
+  :p75  => :p100
+  :p100 => none
+}
+
 // Returns the size for a pad of this diameter in micrometres, or none if no probe is sure to hit
 // it.
 pub table size_for(diameter: Int) -> ProbeSize? {

@@ -25,7 +25,11 @@ pub fn Spacing.influence(self) -> Int { @reach + @widest_gap() }
 // The test point's own pad, or a via by its index in the panel.
 pub type Target = pad | via(Size)
 
-pub type Verdict = usable(Site) | too_small | kept_out(Name)
+// The largest probe that a pad or via could take if there were no others. If that's below the
+// table's size, `keep_out` is the index of the first one that's too close for the next size.
+pub data Ceiling { size: ProbeSize, keep_out: Size? = none }
+
+pub type Verdict = usable(Site, Ceiling) | too_small | kept_out(Name)
 pub data Spot { target: Target, verdict: Verdict }
 
 // A test point, by its index in the panel, and all of its spots, with the preferred ones first.
@@ -54,6 +58,27 @@ pub spec fn is_first_too_close(
     and every earlier in 0..index { stays_clear(site, keep_outs[earlier].area, clearance) }
 }
 
+pub spec fn is_clear_of_all(site: Site, keep_outs: [KeepOut], clearance: Int) -> Bool {
+  every keep_out in keep_outs { stays_clear(site, keep_out.area, clearance) }
+}
+
+pub spec fn is_ceiling_of(
+  ceiling: Ceiling,
+  land: Land,
+  keep_outs: [KeepOut],
+  clearance: Int,
+) -> Bool {
+  full = probes.size_for(land.diameter) else return false
+  is_clear_of_all(Site { at: land.at, size: ceiling.size }, keep_outs, clearance)
+    and if ceiling.keep_out is some(index) {
+      ceiling.size.pitch < full.pitch
+        and probes.next_size(ceiling.size) is some(size)
+        and is_first_too_close(index, keep_outs, Site { at: land.at, size }, clearance)
+    } else {
+      ceiling.size == full
+    }
+}
+
 pub spec fn is_true_of(
   verdict: Verdict,
   land: Land,
@@ -61,9 +86,11 @@ pub spec fn is_true_of(
   spacing: Spacing,
 ) -> Bool {
   match verdict {
-    :usable(site) => site.at == land.at
+    :usable(site, ceiling) => site.at == land.at
       and spacing.least_size(land) == site.size
-      and every keep_out in keep_outs { stays_clear(site, keep_out.area, spacing.clearance) }
+      and is_clear_of_all(site, keep_outs, spacing.clearance)
+      and site.size.pitch <= ceiling.size.pitch
+      and is_ceiling_of(ceiling, land, keep_outs, spacing.clearance)
     :too_small => spacing.least_size(land) is none
     :kept_out(name) => spacing.least_size(land) is some(size) and any index, keep_out in keep_outs {
       keep_out.name == name
@@ -114,24 +141,29 @@ pub fn Surveyor.survey(self, test_points: [Size]) -> List<Survey> {
     survey.test_point == test_points[i] and is_right(survey, @panel, @spacing)
   }
 
-  area = Rect.around(test_points.map(index => @panel.test_points[index].at))
-  nearby = Nearby {
-    area,
-    keep_outs: @panel.keep_outs.filter(
-      keep_out => area.is_near(keep_out.area, @spacing.influence())
-    ),
-  }
-
+  nearby = @nearby(Rect.around(test_points.map(index => @panel.test_points[index].at)))
   test_points.map(test_point => @survey_one(test_point, nearby))
 }
 
-// The only keep-outs that can matter to the test points in an area.
-data Nearby { area: Rect, keep_outs: List<KeepOut> }
+// The indexes of the only keep-outs that can matter to the test points in an area.
+data Nearby { area: Rect, keep_outs: List<Size> }
 
 spec fn is_enough(nearby: Nearby, pad: Land, panel: Panel, spacing: Spacing) -> Bool {
   is_inside(pad.at, nearby.area)
-    and nearby.keep_outs
-      == panel.keep_outs.filter(keep_out => nearby.area.is_near(keep_out.area, spacing.influence()))
+    and nearby.keep_outs.is_sorted()
+    and (every index in nearby.keep_outs { index < panel.keep_outs.size })
+    and every index, keep_out in panel.keep_outs {
+      if nearby.area.is_near(keep_out.area, spacing.influence()) { nearby.keep_outs.has(index) }
+    }
+}
+
+fn Surveyor.nearby(self, area: Rect) -> Nearby {
+  var keep_outs = List<Size>()
+  for index, keep_out in @panel.keep_outs {
+    if area.is_near(keep_out.area, @spacing.influence()) { keep_outs.push(index) }
+  }
+
+  Nearby { area, keep_outs }
 }
 
 fn Surveyor.survey_one(self, test_point: Size, nearby: Nearby) -> Survey {
@@ -171,6 +203,45 @@ fn Surveyor.judge(self, land: Land, pad: Land, nearby: Nearby) -> Verdict {
 
   size = @spacing.least_size(land) else return :too_small
   site = Site { at: land.at, size }
+  if @first_too_close(site, pad, nearby) is some(index) {
+    return :kept_out(@panel.keep_outs[index].name)
+  }
+
+  :usable(site, @ceiling(land, size, pad, nearby))
+}
+
+fn Surveyor.ceiling(self, land: Land, least: ProbeSize, pad: Land, nearby: Nearby) -> Ceiling {
+  proved require is_enough(nearby, pad, @panel, @spacing),
+    are_within(pad.at, land.at, @spacing.reach)
+  proved require @spacing.least_size(land) == least
+  proved require is_clear_of_all(
+    Site { at: land.at, size: least },
+    @panel.keep_outs,
+    @spacing.clearance,
+  )
+  claim least.pitch <= result.size.pitch
+  claim is_ceiling_of(result, land, @panel.keep_outs, @spacing.clearance)
+
+  var size = least
+  while size != probes.size_for(land.diameter) and probes.next_size(size) is some(larger) {
+    keep_out = @first_too_close(Site { at: land.at, size: larger }, pad, nearby)
+    if keep_out is not none { return Ceiling { size, keep_out } }
+    size = larger
+  }
+
+  Ceiling { size }
+}
+
+// Returns the index of the first keep-out in the file that's too close to a site for this pad.
+fn Surveyor.first_too_close(self, site: Site, pad: Land, nearby: Nearby) -> Size? {
+  proved require is_enough(nearby, pad, @panel, @spacing),
+    are_within(pad.at, site.at, @spacing.reach)
+  claim if result is some(index) {
+    is_first_too_close(index, @panel.keep_outs, site, @spacing.clearance)
+  } else {
+    is_clear_of_all(site, @panel.keep_outs, @spacing.clearance)
+  }
+
   prove every keep_out in @panel.keep_outs {
     if not nearby.area.is_near(keep_out.area, @spacing.influence()) {
       stays_clear(site, keep_out.area, @spacing.clearance)
@@ -179,16 +250,14 @@ fn Surveyor.judge(self, land: Land, pad: Land, nearby: Nearby) -> Verdict {
     geometry.far_is_clear(
       nearby.area,
       pad.at,
-      land.at,
+      site.at,
       keep_out.area,
       @spacing.reach,
       @spacing.widest_gap(),
     )
   }
 
-  for keep_out in nearby.keep_outs {
-    if site.is_too_close_to(keep_out.area, @spacing.clearance) { return :kept_out(keep_out.name) }
-  }
-
-  :usable(site)
+  nearby.keep_outs.first_where(
+    index => site.is_too_close_to(@panel.keep_outs[index].area, @spacing.clearance)
+  )
 }

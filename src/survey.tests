@@ -29,17 +29,19 @@ test "the pad comes first, and then its net's vias within reach, nearest first" 
 
 test "a via's probe is sized by the via, and not by the test point's pad" {
   panel = Panel { test_points: [land("A", 0, 0, 399)], vias: [land("A", 100, 0, 600)] }
-  expect first_spots(panel).map(spot => spot.verdict)
-    == [:too_small, :usable(Site { at: Point { x: 100, y: 0 }, size: :p50 })]
+  expect first_spots(panel).map(spot => spot.verdict) == [
+    :too_small,
+    :usable(Site { at: Point { x: 100, y: 0 }, size: :p50 }, Ceiling { size: :p50 }),
+  ]
 }
 
 test "a keep-out that's far from the pad can still rule out a via" {
   var panel = Panel { test_points: [land("A", 0, 0)], vias: [land("A", 500, 0)] }
   panel.keep_outs = [wall_from(1770)]
-  expect first_spots(panel).all(spot => spot.verdict is :usable(_))
+  expect first_spots(panel).all(spot => spot.verdict is :usable(_, _))
 
   panel.keep_outs = [wall_from(1769)]
-  expect first_spots(panel)[0].verdict is :usable(_)
+  expect first_spots(panel)[0].verdict is :usable(_, _)
   expect first_spots(panel)[1].verdict == :kept_out("wall")
 }
 
@@ -70,7 +72,20 @@ test "a spot is judged at its least size" {
 
   expect first_spots(panel)[0].verdict == :kept_out("wall")
   spots = Surveyor.new(panel, Spacing { ..spacing, down_to: :p75 }).survey([0])[0].spots
-  expect spots[0].verdict is :usable(Site { size: :p75, .. })
-  expect spots[1].verdict is :usable(Site { size: :p39, .. })
+  expect spots[0].verdict is :usable(Site { size: :p75, .. }, _)
+  expect spots[1].verdict is :usable(Site { size: :p39, .. }, _)
   expect spots[2].verdict is :too_small
+}
+
+test "a spot's ceiling is set by the table, or by the first keep-out that stops the next size" {
+  (diameter, walls, expected) = each(
+    (1000, [1270, 1270, 1270], Ceiling { size: :p100 }),
+    (999, [1270, 953, 1269], Ceiling { size: :p75 }),
+    (1000, [1270, 1269, 953], Ceiling { size: :p75, keep_out: 1 }),
+    (1000, [1269, 9000, 952], Ceiling { size: :p50, keep_out: 2 }),
+    (1000, [9000, 634, 500], Ceiling { size: :p39, keep_out: 1 }),
+  )
+  panel = Panel { test_points: [land("A", 0, 0, diameter)], keep_outs: walls.map(wall_from) }
+  surveyor = Surveyor.new(panel, Spacing { clearance: 1, reach: 1, down_to: :p39 })
+  expect surveyor.survey([0])[0].spots[0].verdict is :usable(_, ceiling) and ceiling == expected
 }

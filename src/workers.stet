@@ -20,7 +20,7 @@ pub spec fn is_sound(outcome: Outcome, panel: Panel, spacing: Spacing) -> Bool {
   survey.is_right(outcome.survey, panel, spacing)
     and if outcome.probe is some(probe) {
       any spot in outcome.survey.spots {
-        spot.target == probe.target and spot.verdict == :usable(probe.site)
+        spot.target == probe.target and spot.verdict == :usable(probe.site, probe.ceiling)
       }
     }
 }
@@ -175,7 +175,7 @@ fn survey_in_turn(surveyor: Surveyor, tile: Tile) -> List<Survey> {
   }
 
   var surveys = surveyor.survey(tile.test_points)
-  surveys.sort_by(survey => survey.spots.count(spot => spot.verdict is :usable(_)))
+  surveys.sort_by(survey => survey.spots.count(spot => spot.verdict is :usable(_, _)))
   surveys
 }
 
@@ -193,16 +193,18 @@ fn sites_around(tile: Tile, area: Rect, spacing: Spacing) -> List<Site> {
 fn options_of(survey: Survey) -> Options {
   claim every probe in result {
     any spot in survey.spots {
-      spot.target == probe.target and spot.verdict == :usable(probe.site)
+      spot.target == probe.target and spot.verdict == :usable(probe.site, probe.ceiling)
     }
   }
 
   claim every spot in survey.spots {
-    if spot.verdict is :usable(site) { result.has(Probe { target: spot.target, site }) }
+    if spot.verdict is :usable(site, ceiling) {
+      result.has(Probe { target: spot.target, site, ceiling })
+    }
   }
 
   survey.spots.filter_map(spot => {
-    :usable(site) = spot.verdict else return none
-    Probe { target: spot.target, site }
+    :usable(site, ceiling) = spot.verdict else return none
+    Probe { target: spot.target, site, ceiling }
   })
 }
