@@ -91,7 +91,7 @@ fn run(options: Options) -> Exit {
         and layout.spacing.clearance == options.clearance
         and layout.spacing.reach == options.reach
         and layout.spacing.down_to == options.down_to
-        and drill_file.bytes == output.drill_text(loaded, made.outcomes, options.clearance)
+        and drill_file.bytes == output.drill_text(loaded, made, options.clearance)
     }
   }
 

@@ -191,8 +191,8 @@ fn read_holes(drill_file: Str, drawn: Drawing) -> List<Hole> {
 
 fn whole_number(text: Str) -> Int { text.to_int() else panic("not a number: {text}") }
 
-// Runs the command on a drawn panel, and passes on the holes that it saved. The report, the summary
-// and the exit code have to be the ones that go with those holes.
+// Runs the command on a drawn panel, and passes on the holes that it saved. Their sizes, the
+// report, the summary and the exit code have to be the ones that go with those sites.
 fn with_holes(drawn: Drawing, workers: Int, check: fn([Hole])) {
   scenarios.run(main, autostart: false, () => {
     for (name, text) in drawn.files() { write_file(name, text) }
@@ -200,7 +200,10 @@ fn with_holes(drawn: Drawing, workers: Int, check: fn([Hole])) {
     holes = read_holes(read_file("plate/drill.txt") else panic("no drill file: {ran}"), drawn)
     board = drawn.panel()
     expect holes == model.in_netlist_order(holes, board)
-    expect read_file("plate/report.txt") == model.report(holes, board, drawn.layout.spacing)
+    spacing = drawn.layout.spacing
+    expect holes
+      == model.grow(model.at_least_sizes(holes, board, spacing), board, spacing.clearance)
+    expect read_file("plate/report.txt") == model.report(holes, board, spacing)
     expect ran == CommandResult {
       exit_code: if holes.size == board.test_points.size { 0 } else { 1 },
       stdout: "Test points probed: {holes.size} of {board.test_points.size}\n",
@@ -222,7 +225,9 @@ test "each saved hole is on the pad or via that it names, and clear of parts and
       (pad, target) = (drawn.row_named(hole.test_point), drawn.row_named(hole.target))
       expect (hole.x, hole.y) == (target.land.at.x, target.land.at.y)
       expect target.land.diameter >= 400
-        and hole.size == model.least_size_of(target.land, drawn.layout.spacing)
+        and model.pitch_of(model.least_size_of(target.land, drawn.layout.spacing))
+          <= model.pitch_of(hole.size)
+          <= model.pitch_of(model.size_of(target.land))
       expect pad.role == "test"
       expect target == pad or (target.role == "via" and target.land.net == pad.land.net)
       expect model.squared(hole.x - pad.land.at.x, hole.y - pad.land.at.y) <= reach * reach
@@ -243,7 +248,7 @@ test "each saved hole is on the pad or via that it names, and clear of parts and
 test "one worker saves the model's holes" (seed: Int) with scenarios {
   drawn = Drawing.new(seed)
   board = drawn.panel()
-  expected = model.in_netlist_order(model.assign_by_rows(board, drawn.layout), board)
+  expected = model.plate_by_rows(board, drawn.layout)
   with_holes(drawn, 1, holes => { expect holes == expected })
 }
 

@@ -124,8 +124,40 @@ pub fn assign_by_rows(panel: Panel, layout: Layout) -> List<Hole> {
   plate
 }
 
-// Returns the report that goes with these holes, which are in the netlist's order.
+fn land_of(hole: Hole, panel: Panel) -> Land {
+  (panel.test_points + panel.vias).first_where(land => land.name == hole.target)
+    else panic("no {hole.target}")
+}
+
+// Returns the holes after the three rounds. They have to be in the netlist's order.
+pub fn grow(take holes: List<Hole>, panel: Panel, clearance: Int) -> List<Hole> {
+  for (from, to) in [("P39", "P50"), ("P50", "P75"), ("P75", "P100")] {
+    for i in 0..holes.size {
+      raised = Hole { ..holes[i], size: to }
+      if holes[i].size == from
+          and pitch_of(to) <= pitch_of(size_of(land_of(raised, panel)))
+          and first_too_close(raised, panel, clearance) is none
+          and nearest_clash(raised, holes, clearance) is none {
+        holes[i] = raised
+      }
+    }
+  }
+
+  holes
+}
+
+pub fn at_least_sizes(holes: [Hole], panel: Panel, spacing: Spacing) -> List<Hole> {
+  holes.map(hole => Hole { ..hole, size: least_size_of(land_of(hole, panel), spacing) })
+}
+
+// Returns the finished plate that one worker gives.
+pub fn plate_by_rows(panel: Panel, layout: Layout) -> List<Hole> {
+  grow(in_netlist_order(assign_by_rows(panel, layout), panel), panel, layout.spacing.clearance)
+}
+
+// Returns the report that goes with these finished holes, which are in the netlist's order.
 pub fn report(holes: [Hole], panel: Panel, spacing: Spacing) -> Text {
+  least = at_least_sizes(holes, panel, spacing)
   var text = "Test points probed: {holes.size} of {panel.test_points.size}\n"
   for net in panel.nets {
     pads = panel.test_points.filter(pad => pad.net == net)
@@ -141,9 +173,9 @@ pub fn report(holes: [Hole], panel: Panel, spacing: Spacing) -> Text {
     for pad in pads {
       if holes.any(hole => hole.test_point == pad.name) { continue }
       lands = lands_for(pad, panel, spacing)
-      text.add("  {pad.name}: its pad {fault_of(pad, pad, holes, panel, spacing)}")
+      text.add("  {pad.name}: its pad {fault_of(pad, pad, least, panel, spacing)}")
       for via in lands[1..] {
-        text.add("; via {via.name} {fault_of(via, pad, holes, panel, spacing)}")
+        text.add("; via {via.name} {fault_of(via, pad, least, panel, spacing)}")
       }
 
       text.add(if lands.size == 1 { "; no via of its net is within reach\n" } else { "\n" })

@@ -5,20 +5,20 @@ import ./plan { Plan, Refusal }
 import ./survey { Spacing }
 import ./workers { Outcome }
 
-// The drill file for these outcomes. Each hole's position comes from the panel's pad or via
-// that it names, and not from the plan's site.
-pub spec fn drill_text(panel: Panel, outcomes: [Outcome], clearance: Length) -> [u8] {
+// The drill file for this plan. Each hole's position comes from the panel's pad or via that it
+// names, and not from the plan's site.
+pub spec fn drill_text(panel: Panel, plan: Plan, clearance: Length) -> [u8] {
   "PROBE-PLATE\t1\nUNITS\tum\nCLEARANCE\t{clearance}\n".bytes
-    + outcomes.flat_map(outcome => hole_text(panel, outcome))
-    + "END\t{outcomes.count(outcome => outcome.probe is not none)}\n".bytes
+    + plan.outcomes.flat_map(outcome => hole_text(panel, plan, outcome))
+    + "END\t{plan.outcomes.count(outcome => outcome.probe is not none)}\n".bytes
 }
 
-spec fn hole_text(panel: Panel, outcome: Outcome) -> [u8] {
+spec fn hole_text(panel: Panel, plan: Plan, outcome: Outcome) -> [u8] {
   probe = outcome.probe else return []
   pad = panel.test_points.get(outcome.survey.test_point) else return []
   land = (if probe.target is :via(index) { panel.vias.get(index) } else { pad }) else return []
-  size = probe.site.size
-  "HOLE\t{land.at.x}\t{land.at.y}\t{size.label}\t{land.net}\t{pad.name}\t{land.name}\n".bytes
+  some(some(site)) = plan.sites.get(outcome.survey.test_point) else return []
+  "HOLE\t{land.at.x}\t{land.at.y}\t{site.size.label}\t{land.net}\t{pad.name}\t{land.name}\n".bytes
 }
 
 pub fn drill_file(panel: Panel, plan: Plan) -> Text {
@@ -26,18 +26,18 @@ pub fn drill_file(panel: Panel, plan: Plan) -> Text {
     every outcome in plan.outcomes { workers.is_sound(outcome, panel, spacing) }
   }
 
-  claim result.bytes == drill_text(panel, plan.outcomes, plan.clearance)
+  claim result.bytes == drill_text(panel, plan, plan.clearance)
 
   var text = "PROBE-PLATE\t1\nUNITS\tum\nCLEARANCE\t{plan.clearance}\n"
   for test_point, outcome in plan.outcomes {
     invariant text.bytes
       == "PROBE-PLATE\t1\nUNITS\tum\nCLEARANCE\t{plan.clearance}\n".bytes
-        + plan.outcomes[..test_point].flat_map(done => hole_text(panel, done))
+        + plan.outcomes[..test_point].flat_map(done => hole_text(panel, plan, done))
 
     probe = outcome.probe else continue
     pad = panel.test_points[test_point]
     target = survey.land_of(panel, test_point, probe.target)
-    site = probe.site
+    site = plan.sites[test_point] else panic("each probe has a site")
     text.add(
       "HOLE\t{site.at.x}\t{site.at.y}\t{site.size.label}\t{pad.net}\t{pad.name}\t{target.name}\n"
     )

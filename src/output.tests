@@ -56,6 +56,6 @@ test "a partly probed net's line counts the test points that have a probe" {
 test "one worker gives the model's report, word for word" (seed: Int) {
   (board, layout) = model.crowded_panel(seed, 16)
   cores.at_most(1)
-  holes = model.in_netlist_order(model.assign_by_rows(board, layout), board)
+  holes = model.plate_by_rows(board, layout)
   expect report(board, plan.make(board, layout)) == model.report(holes, board, layout.spacing)
 }

@@ -2,25 +2,30 @@
 // nothing of tiles or locks, so a slip in those stops the program before it writes a wrong plan.
 import ./draft { Probe }
 import ./geometry { PositiveLength }
+import ./growth
 import ./panel { Land, Name, Panel }
 import ./plate { Plate, all_have_room, has_room, is_in_the_way }
+import ./probes
 import ./room { Site }
 import ./survey { Spacing, Spot, Target }
 import ./tiles { Layout }
 import ./workers { Outcome }
 
-// Why a pad or a via has no probe. `crowded_by` has the test point whose site is in the way.
+// Why a pad or a via has no probe, with every probe at its least size. `crowded_by` has the test
+// point whose site is in the way.
 pub type Reason = too_small | kept_out(Name) | crowded_by(Size)
 pub data Refusal { target: Target, reason: Reason }
 
+// An outcome's probe has its least size, and `sites` has the size that it grew to.
 pub type Plan {
   pub readonly clearance: PositiveLength,
   pub readonly outcomes: List<Outcome>,        // One for each test point, in the netlist's order.
   pub readonly refusals: List<List<Refusal>>,  // For each test point. Empty if it has a probe.
+  pub readonly sites: List<Site?>,             // For each test point. None if it has no probe.
   pub readonly probe_count: Size,
 }
   claim every i, outcome in @outcomes { outcome.survey.test_point == i }
-  claim all_have_room(sites_of(@outcomes), @clearance)
+  claim growth.are_grown_from(@sites, @outcomes) and all_have_room(@sites, @clearance)
   claim @probe_count == @outcomes.count(outcome => outcome.probe is not none)
   claim @refusals.size == @outcomes.size
   claim every i, outcome in @outcomes { explains(@refusals[i], outcome, @outcomes, @clearance) }
@@ -57,7 +62,7 @@ pub spec fn is_reason_against(
   }
 }
 
-// Whether one more probe could go on the land, with no other being moved.
+// Whether one more probe could go on the land, with no other being moved and all at their least.
 pub spec fn is_free(land: Land, outcomes: [Outcome], panel: Panel, spacing: Spacing) -> Bool {
   size = spacing.least_size(land) else return false
   site = Site { at: land.at, size }
@@ -65,10 +70,25 @@ pub spec fn is_free(land: Land, outcomes: [Outcome], panel: Panel, spacing: Spac
     and has_room(site, sites_of(outcomes), spacing.clearance)
 }
 
+// Whether the probe is between its least size and the table's, and is clear of every keep-out.
+pub spec fn suits(site: Site, land: Land, panel: Panel, spacing: Spacing) -> Bool {
+  site.at == land.at
+    and spacing.least_size(land) is some(least)
+    and probes.size_for(land.diameter) is some(full)
+    and least.pitch <= site.size.pitch <= full.pitch
+    and survey.is_clear_of_all(site, panel.keep_outs, spacing.clearance)
+}
+
 pub fn make(panel: Panel, layout: Layout) -> Plan {
   claim result.clearance == layout.spacing.clearance
   claim result.outcomes.size == panel.test_points.size
   claim every outcome in result.outcomes { workers.is_sound(outcome, panel, layout.spacing) }
+  claim every i, outcome in result.outcomes {
+    if outcome.probe is some(probe) {
+      result.sites[i] is some(site)
+        and suits(site, survey.land_of(panel, i, probe.target), panel, layout.spacing)
+    }
+  }
 
   // No test point goes without while its pad, or a via that could stand in for it, is free.
   // Like the room between sites, this rests on the check in `Plan.checked`.
@@ -105,8 +125,9 @@ fn Plan.checked(take outcomes: List<Outcome>, clearance: PositiveLength) -> Plan
   }
 
   refusals = outcomes.map(outcome => refusals_of(outcome, placed))
+  growth.grow(edit placed, outcomes)
   probe_count = outcomes.count(outcome => outcome.probe is not none)
-  Plan { clearance, outcomes, refusals, probe_count }
+  Plan { clearance, outcomes, refusals, sites: placed.sites, probe_count }
 }
 
 pub fn Plan.is_complete(self) -> Bool {

@@ -86,3 +86,12 @@ test "the last check stops a plan that leaves out a test point which had room" {
   expect count_if_passed([missed(0, [9, -10]), probed(1, 0)]) is none
   expect count_if_passed([missed(0, [0])]) is none
 }
+
+test "whichever tile goes first, probes grow in the netlist's order" {
+  test_points =
+    [1000, -1300].map(x => Land { name: "TP{x}", net: "N", at: Point { x, y: 0 }, diameter: 1000 })
+  spacing = Spacing { clearance: 1000, reach: 1, down_to: :p39 }
+  plan =
+    simulate(only: [], () => make(Panel { test_points }, Layout { spacing, tile_side: 10_000 }))
+  expect plan.sites.filter_map(site => site?.size) == [:p100, :p75]
+}

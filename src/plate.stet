@@ -1,6 +1,7 @@
 // Probes on a plate, and a quick way to find those that are in the way of another.
 import ./geometry { PositiveLength }
 import ./grid { Grid }
+import ./probes { ProbeSize }
 import ./room { Site, leave_room }
 
 pub type Plate {
@@ -22,6 +23,11 @@ pub spec fn is_in_the_way(index: Int, sites: [Site?], site: Site, clearance: Int
 
 pub spec fn has_room(site: Site, sites: [Site?], clearance: Int) -> Bool {
   every i in 0..sites.size { not is_in_the_way(i, sites, site, clearance) }
+}
+
+// Whether the site would have room in place of the one at `own`.
+pub spec fn has_room_in_place(own: Int, site: Site, sites: [Site?], clearance: Int) -> Bool {
+  every i in 0..sites.size { i == own or not is_in_the_way(i, sites, site, clearance) }
 }
 
 // Whether no two of the sites are too close together.
@@ -51,6 +57,25 @@ pub fn Plate.add(edit self, site: Site?) {
   }
 
   @sites.push(site)
+}
+
+// Gives the probe at `index` another size, if that has room among the others.
+pub fn Plate.resize_if_room(edit self, index: Size, size: ProbeSize) {
+  proved require index < @sites.size and @sites[index] is not none
+  claim @clearance == old @clearance and @sites.size == (old @sites).size
+  claim every i, site in @sites { i == index or site == (old @sites)[i] }
+  claim (old @sites)[index] is some(site)
+    and @sites[index]
+      == if has_room_in_place(index, Site { ..site, size }, old @sites, @clearance) {
+        Site { ..site, size }
+      } else {
+        site
+      }
+
+  claim if all_have_room(old @sites, @clearance) { all_have_room(@sites, @clearance) }
+
+  resized = Site { ..@site(index), size }
+  if @in_the_way_of(resized).all(other => other == index) { @sites[index] = resized }
 }
 
 pub fn Plate.has_room_for(self, site: Site) -> Bool {

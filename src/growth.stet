@@ -1,0 +1,74 @@
+// Grows the probes from their least sizes, once the whole panel has its sites.
+import ./draft { Probe }
+import ./plate { Plate, all_have_room, has_room_in_place }
+import ./probes { ProbeSize }
+import ./room { Site }
+import ./workers { Outcome }
+
+// Whether the site is where the probe was put, and has grown no further than its ceiling, if at
+// all.
+pub spec fn is_grown_from(grown: Site?, chosen: Probe?) -> Bool {
+  probe = chosen else return grown is none
+  grown is some(site)
+    and site.at == probe.site.at
+    and (site.size == probe.site.size
+      or probe.site.size.pitch < site.size.pitch <= probe.ceiling.size.pitch)
+}
+
+pub spec fn are_grown_from(sites: [Site?], outcomes: [Outcome]) -> Bool {
+  sites.size == outcomes.size
+    and every i, outcome in outcomes { is_grown_from(sites[i], outcome.probe) }
+}
+
+// Whether the probe at `index` is below its ceiling, and has room for the next size.
+pub spec fn can_grow(index: Int, sites: [Site?], outcomes: [Outcome], clearance: Int) -> Bool {
+  outcomes.get(index)?.probe is some(probe)
+    and 0 <= index < sites.size
+    and sites[index] is some(site)
+    and probes.next_size(site.size) is some(size)
+    and size.pitch <= probe.ceiling.size.pitch
+    and has_room_in_place(index, Site { ..site, size }, sites, clearance)
+}
+
+// Whether none of the probes that are smaller than `size` can grow.
+spec fn is_done_below(
+  size: ProbeSize,
+  sites: [Site?],
+  outcomes: [Outcome],
+  clearance: Int,
+) -> Bool {
+  every i, grown in sites {
+    if grown is some(site) and site.size.pitch < size.pitch {
+      not can_grow(i, sites, outcomes, clearance)
+    }
+  }
+}
+
+pub fn grow(edit placed: Plate, outcomes: [Outcome]) {
+  proved require are_grown_from(placed.sites, outcomes),
+    all_have_room(placed.sites, placed.clearance)
+  claim placed.clearance == (old placed).clearance
+  claim are_grown_from(placed.sites, outcomes) and all_have_room(placed.sites, placed.clearance)
+  claim every i in 0..outcomes.size { not can_grow(i, placed.sites, outcomes, placed.clearance) }
+
+  grow_round(edit placed, outcomes, :p39, :p50)
+  grow_round(edit placed, outcomes, :p50, :p75)
+  grow_round(edit placed, outcomes, :p75, :p100)
+}
+
+fn grow_round(edit placed: Plate, outcomes: [Outcome], size: ProbeSize, larger: ProbeSize) {
+  proved require probes.next_size(size) == larger
+  proved require are_grown_from(placed.sites, outcomes),
+    all_have_room(placed.sites, placed.clearance)
+  proved require is_done_below(size, placed.sites, outcomes, placed.clearance)
+  claim placed.clearance == (old placed).clearance
+  claim are_grown_from(placed.sites, outcomes) and all_have_room(placed.sites, placed.clearance)
+  claim is_done_below(larger, placed.sites, outcomes, placed.clearance)
+
+  for test_point, outcome in outcomes {
+    probe = outcome.probe else continue
+    if placed.sites[test_point]?.size == size and larger.pitch <= probe.ceiling.size.pitch {
+      placed.resize_if_room(test_point, larger)
+    }
+  }
+}
