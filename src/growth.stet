@@ -1,6 +1,6 @@
 // Grows the probes from their least sizes, once the whole panel has its sites.
 import ./draft { Probe }
-import ./plate { Plate, all_have_room, has_room_in_place }
+import ./plate { Plate, all_have_room, has_room_in_place, is_in_the_way }
 import ./probes { ProbeSize }
 import ./room { Site }
 import ./workers { Outcome }
@@ -71,4 +71,44 @@ fn grow_round(edit placed: Plate, outcomes: [Outcome], size: ProbeSize, larger: 
       placed.resize_if_room(test_point, larger)
     }
   }
+}
+
+// What stops a stepped-down probe from being the next size: a keep-out, or another test point's
+// site. Each is an index in the panel.
+pub type Obstacle = keep_out(Size) | site_of(Size)
+
+// Whether the obstacle is the keep-out that set the probe's ceiling, or a site that holds it below
+// that.
+pub spec fn is_obstacle_to(
+  obstacle: Obstacle?,
+  index: Int,
+  sites: [Site?],
+  chosen: Probe?,
+  clearance: Int,
+) -> Bool {
+  probe = chosen else return obstacle is none
+  some(some(site)) = sites.get(index) else return false
+  if site.size.pitch >= probe.ceiling.size.pitch {
+    return obstacle == probe.ceiling.keep_out.map(keep_out => Obstacle.keep_out(keep_out))
+  }
+
+  obstacle is some(:site_of(other))
+    and other != index
+    and probes.next_size(site.size) is some(size)
+    and is_in_the_way(other, sites, Site { ..site, size }, clearance)
+}
+
+// Returns none if the test point has no probe, or has one of the table's size.
+pub fn obstacle_to(test_point: Size, chosen: Probe?, finished: Plate) -> Obstacle? {
+  claim is_obstacle_to(result, test_point, finished.sites, chosen, finished.clearance)
+
+  probe = try chosen
+  site = finished.sites[test_point] else panic("each probe has a site")
+  if site.size.pitch < probe.ceiling.size.pitch and probes.next_size(site.size) is some(size) {
+    other = finished.nearest_in_the_way(test_point, Site { ..site, size })
+      else panic("a probe only stays below its ceiling if a site is in its way")
+    return :site_of(other)
+  }
+
+  :keep_out(try probe.ceiling.keep_out)
 }

@@ -206,7 +206,7 @@ fn with_holes(drawn: Drawing, workers: Int, check: fn([Hole])) {
     expect read_file("plate/report.txt") == model.report(holes, board, spacing)
     expect ran == CommandResult {
       exit_code: if holes.size == board.test_points.size { 0 } else { 1 },
-      stdout: "Test points probed: {holes.size} of {board.test_points.size}\n",
+      stdout: model.summary(holes, board, spacing),
     }
 
     check(holes)
@@ -309,5 +309,61 @@ test "--down-to takes only the four sizes" with scenarios {
     expect run_command("{command} --clearance 1000 --down-to {size}")
       == refused(2, "--down-to has to be one of P39, P50, P75, P100 (see --help)")
     expect read_file("plate/drill.txt") is none
+  })
+}
+
+test "crowded probes step down, and the report says what stops the next size" with scenarios {
+  scenarios.run(main, autostart: false, () => {
+    write_panel(["0,0,1000", "1500,0,1000", "10000,0,1000", "11600,0,1000", "20000,0,1000"])
+    summary = "Test points probed: 5 of 5\nProbes: 0 P39, 3 P50, 1 P75, 1 P100; 4 stepped down\n"
+    expect run_command("{command} --clearance 1000 --down-to P39")
+      == CommandResult { stdout: summary }
+    expect saved_sizes() == "TP1 P50, TP2 P50, TP3 P75, TP4 P50, TP5 P100"
+    expect read_file("plate/report.txt") == summary + """
+
+      Stepped down:
+        TP1: P50 in place of P100; P75 is too close to the site of TP2
+        TP2: P50 in place of P100; P75 is too close to the site of TP1
+        TP3: P75 in place of P100; P100 is too close to the site of TP4
+        TP4: P50 in place of P100; P75 is too close to the site of TP3
+
+      """
+  })
+}
+
+test "no probe goes below --down-to, unless the table's size is smaller" with scenarios {
+  scenarios.run(main, autostart: false, () => {
+    write_panel(["0,0,1000", "1200,0,1000", "10000,0,500", "11135,0,1000", "20000,0,399"])
+    expect run_command("{command} --clearance 1000 --down-to P50") == CommandResult {
+      exit_code: 1,
+      stdout: "Test points probed: 3 of 5\nProbes: 1 P39, 1 P50, 0 P75, 1 P100; 1 stepped down\n",
+    }
+
+    expect saved_sizes() == "TP1 P100, TP3 P39, TP4 P50"
+  })
+}
+
+test "a site across a seam, or a keep-out, stops a probe from growing" with scenarios {
+  scenarios.run(main, autostart: false, () => {
+    write_panel(["49000,0,1000", "51000,0,1000", "9000,0,1000"], "U1,10000,0,15000,5000\n")
+    expect run_command("{command} --clearance 900 --down-to P75 --workers 4") == CommandResult {
+      stdout: "Test points probed: 3 of 3\nProbes: 0 P39, 0 P50, 3 P75, 0 P100; 3 stepped down\n",
+    }
+
+    expect (read_file("plate/report.txt") else "").ends_with(
+      "\n  TP3: P75 in place of P100; P100 is too close to keep-out U1\n"
+    )
+  })
+}
+
+test "stepping down never gives up the clearance" with scenarios {
+  scenarios.run(main, autostart: false, () => {
+    write_panel(["0,0,1000", "1500,0,1000", "9000,0,1000"], "U1,10000,0,15000,5000\n")
+    expect run_command("{command} --clearance 2000 --down-to P39") == CommandResult {
+      exit_code: 1,
+      stdout: "Test points probed: 1 of 3\nProbes: 0 P39, 0 P50, 0 P75, 1 P100; 0 stepped down\n",
+    }
+
+    expect not (read_file("plate/report.txt") else panic("no report")).contains("Stepped down:")
   })
 }

@@ -155,10 +155,25 @@ pub fn plate_by_rows(panel: Panel, layout: Layout) -> List<Hole> {
   grow(in_netlist_order(assign_by_rows(panel, layout), panel), panel, layout.spacing.clearance)
 }
 
+fn stepped_down(holes: [Hole], panel: Panel) -> List<Hole> {
+  holes.filter(hole => hole.size != size_of(land_of(hole, panel)))
+}
+
+pub fn summary(holes: [Hole], panel: Panel, spacing: Spacing) -> Text {
+  var text = "Test points probed: {holes.size} of {panel.test_points.size}\n"
+  if spacing.down_to is not none {
+    n = ["P39", "P50", "P75", "P100"].map(size => holes.count(hole => hole.size == size))
+    text.add("Probes: {n[0]} P39, {n[1]} P50, {n[2]} P75, {n[3]} P100; ")
+    text.add("{stepped_down(holes, panel).size} stepped down\n")
+  }
+
+  text
+}
+
 // Returns the report that goes with these finished holes, which are in the netlist's order.
 pub fn report(holes: [Hole], panel: Panel, spacing: Spacing) -> Text {
   least = at_least_sizes(holes, panel, spacing)
-  var text = "Test points probed: {holes.size} of {panel.test_points.size}\n"
+  var text = summary(holes, panel, spacing)
   for net in panel.nets {
     pads = panel.test_points.filter(pad => pad.net == net)
     probed = holes.count(hole => pads.any(pad => pad.name == hole.test_point))
@@ -179,6 +194,19 @@ pub fn report(holes: [Hole], panel: Panel, spacing: Spacing) -> Text {
       }
 
       text.add(if lands.size == 1 { "; no via of its net is within reach\n" } else { "\n" })
+    }
+  }
+
+  for i, hole in stepped_down(holes, panel) {
+    if i == 0 { text.add("\nStepped down:\n") }
+    text.add("  {hole.test_point}: {hole.size} in place of {size_of(land_of(hole, panel))}; ")
+    size = if hole.size == "P39" { "P50" } else if hole.size == "P50" { "P75" } else { "P100" }
+    raised = Hole { ..hole, size }
+    if first_too_close(raised, panel, spacing.clearance) is some(name) {
+      text.add("{size} is too close to keep-out {name}\n")
+    } else {
+      name = nearest_clash(raised, holes, spacing.clearance) else panic("{hole} could have grown")
+      text.add("{size} is too close to the site of {name}\n")
     }
   }
 

@@ -1,8 +1,10 @@
 // Writes a plan as a drill file and as a report. README.md describes both.
 import ./geometry { Length }
+import ./growth { Obstacle }
 import ./panel { Name, Panel }
 import ./plan { Plan, Refusal }
-import ./survey { Spacing }
+import ./probes { ProbeSize }
+import ./survey
 import ./workers { Outcome }
 
 // The drill file for this plan. Each hole's position comes from the panel's pad or via that it
@@ -22,16 +24,13 @@ spec fn hole_text(panel: Panel, plan: Plan, outcome: Outcome) -> [u8] {
 }
 
 pub fn drill_file(panel: Panel, plan: Plan) -> Text {
-  proved require any spacing: Spacing {
-    every outcome in plan.outcomes { workers.is_sound(outcome, panel, spacing) }
-  }
+  proved require every outcome in plan.outcomes { workers.is_sound(outcome, panel, plan.spacing) }
+  claim result.bytes == drill_text(panel, plan, plan.spacing.clearance)
 
-  claim result.bytes == drill_text(panel, plan, plan.clearance)
-
-  var text = "PROBE-PLATE\t1\nUNITS\tum\nCLEARANCE\t{plan.clearance}\n"
+  var text = "PROBE-PLATE\t1\nUNITS\tum\nCLEARANCE\t{plan.spacing.clearance}\n"
   for test_point, outcome in plan.outcomes {
     invariant text.bytes
-      == "PROBE-PLATE\t1\nUNITS\tum\nCLEARANCE\t{plan.clearance}\n".bytes
+      == "PROBE-PLATE\t1\nUNITS\tum\nCLEARANCE\t{plan.spacing.clearance}\n".bytes
         + plan.outcomes[..test_point].flat_map(done => hole_text(panel, plan, done))
 
     probe = outcome.probe else continue
@@ -48,10 +47,16 @@ pub fn drill_file(panel: Panel, plan: Plan) -> Text {
 }
 
 pub fn summary(plan: Plan) -> Text {
-  "Test points probed: {plan.probe_count} of {plan.outcomes.size}"
+  probed = "Test points probed: {plan.probe_count} of {plan.outcomes.size}"
+  if plan.spacing.down_to is none { return probed }
+
+  counts = ProbeSize.all.map(size => "{plan.sites.count(site => site?.size == size)} {size.label}")
+  stepped_down = plan.obstacles.count(obstacle => obstacle is not none)
+  "{probed}\nProbes: {counts.join(", ")}; {stepped_down} stepped down"
 }
 
-// Lists each net that has no probe, or has a test point without one.
+// Lists each net that has no probe, or has a test point without one, and then each probe that's
+// stepped down.
 pub fn report(panel: Panel, plan: Plan) -> Text {
   var test_points_by_net = Map<Name, List<Size>>()
   for net in panel.nets { test_points_by_net[net] = [] }
@@ -73,7 +78,28 @@ pub fn report(panel: Panel, plan: Plan) -> Text {
     for test_point in missed { text.add("  {explain_miss(panel, plan, test_point)}\n") }
   }
 
+  if plan.obstacles.any(obstacle => obstacle is not none) { text.add("\nStepped down:\n") }
+  for test_point, stopped_by in plan.obstacles {
+    obstacle = stopped_by else continue
+    text.add("  {explain_step_down(panel, plan, test_point, obstacle)}\n")
+  }
+
   text
+}
+
+fn explain_step_down(panel: Panel, plan: Plan, test_point: Size, obstacle: Obstacle) -> Text {
+  (some(probe), some(site)) = (plan.outcomes[test_point].probe, plan.sites[test_point])
+    else panic("only a probe has an obstacle")
+  land = survey.land_of(panel, test_point, probe.target)
+  (some(full), some(larger)) = (probes.size_for(land.diameter), probes.next_size(site.size))
+    else panic("a probe with an obstacle is below the table's size")
+  blamed = match obstacle {
+    :keep_out(index) => "keep-out {panel.keep_outs[index].name}"
+    :site_of(other) => "the site of {panel.test_points[other].name}"
+  }
+
+  name = panel.test_points[test_point].name
+  "{name}: {site.size.label} in place of {full.label}; {larger.label} is too close to {blamed}"
 }
 
 fn explain_miss(panel: Panel, plan: Plan, test_point: Size) -> Text {

@@ -30,11 +30,11 @@ test "an empty panel" {
   expect report(Panel {}, made) == "Test points probed: 0 of 0\n"
 }
 
-test "each test point is in the drill file or the report, exactly once" (seed: Int) {
+test "each test point is in the drill file or the report's misses, exactly once" (seed: Int) {
   (board, layout) = model.crowded_panel(seed, 16)
   made = plan.make(board, layout)
   drilled = drill_file(board, made)
-  reported = report(board, made)
+  reported = report(board, made).cut_text("\nStepped down:").0
   for pad in board.test_points {
     expect drilled.count("\t{pad.net}\t{pad.name}\t") + reported.count("\n  {pad.name}: ") == 1
   }

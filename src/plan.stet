@@ -1,8 +1,7 @@
 // Gathers the tiles' outcomes into one plan. That's also a check of the whole panel, which knows
 // nothing of tiles or locks, so a slip in those stops the program before it writes a wrong plan.
 import ./draft { Probe }
-import ./geometry { PositiveLength }
-import ./growth
+import ./growth { Obstacle }
 import ./panel { Land, Name, Panel }
 import ./plate { Plate, all_have_room, has_room, is_in_the_way }
 import ./probes
@@ -18,17 +17,23 @@ pub data Refusal { target: Target, reason: Reason }
 
 // An outcome's probe has its least size, and `sites` has the size that it grew to.
 pub type Plan {
-  pub readonly clearance: PositiveLength,
-  pub readonly outcomes: List<Outcome>,        // One for each test point, in the netlist's order.
+  pub readonly spacing: Spacing,
+  pub readonly outcomes: List<Outcome>,  // One for each test point, in the netlist's order.
   pub readonly refusals: List<List<Refusal>>,  // For each test point. Empty if it has a probe.
-  pub readonly sites: List<Site?>,             // For each test point. None if it has no probe.
+  pub readonly sites: List<Site?>,  // For each test point. None if it has no probe.
+  pub readonly obstacles: List<Obstacle?>,  // For each test point. None unless it's stepped down.
   pub readonly probe_count: Size,
 }
   claim every i, outcome in @outcomes { outcome.survey.test_point == i }
-  claim growth.are_grown_from(@sites, @outcomes) and all_have_room(@sites, @clearance)
+  claim growth.are_grown_from(@sites, @outcomes) and all_have_room(@sites, @spacing.clearance)
   claim @probe_count == @outcomes.count(outcome => outcome.probe is not none)
-  claim @refusals.size == @outcomes.size
-  claim every i, outcome in @outcomes { explains(@refusals[i], outcome, @outcomes, @clearance) }
+  claim @refusals.size == @outcomes.size and @obstacles.size == @outcomes.size
+  claim every i, outcome in @outcomes {
+    growth.is_obstacle_to(@obstacles[i], i, @sites, outcome.probe, @spacing.clearance)
+  }
+  claim every i, outcome in @outcomes {
+    explains(@refusals[i], outcome, @outcomes, @spacing.clearance)
+  }
 
 pub spec fn sites_of(outcomes: [Outcome]) -> [Site?] {
   outcomes.map(outcome => outcome.probe?.site)
@@ -79,14 +84,40 @@ pub spec fn suits(site: Site, land: Land, panel: Panel, spacing: Spacing) -> Boo
     and survey.is_clear_of_all(site, panel.keep_outs, spacing.clearance)
 }
 
+// Whether there's an obstacle just if the probe is below the table's size, and it's the first
+// keep-out that's too close for the next size, or else another test point's site that's in that
+// size's way.
+pub spec fn explains_size(plan: Plan, index: Int, land: Land, panel: Panel) -> Bool {
+  some(some(site)) = plan.sites.get(index) else return false
+  some(some(obstacle)) =
+    plan.obstacles.get(index) else return site.size == probes.size_for(land.diameter)
+  size = probes.next_size(site.size) else return false
+  larger = Site { ..site, size }
+  clearance = plan.spacing.clearance
+  site.size != probes.size_for(land.diameter) and match obstacle {
+    :keep_out(keep_out) => survey.is_first_too_close(keep_out, panel.keep_outs, larger, clearance)
+    :site_of(other) => survey.is_clear_of_all(larger, panel.keep_outs, clearance)
+      and other != index
+      and is_in_the_way(other, plan.sites, larger, clearance)
+  }
+}
+
 pub fn make(panel: Panel, layout: Layout) -> Plan {
-  claim result.clearance == layout.spacing.clearance
+  claim result.spacing == layout.spacing
   claim result.outcomes.size == panel.test_points.size
   claim every outcome in result.outcomes { workers.is_sound(outcome, panel, layout.spacing) }
   claim every i, outcome in result.outcomes {
     if outcome.probe is some(probe) {
       result.sites[i] is some(site)
         and suits(site, survey.land_of(panel, i, probe.target), panel, layout.spacing)
+    }
+  }
+
+  claim every i, outcome in result.outcomes {
+    if outcome.probe is some(probe) {
+      explains_size(result, i, survey.land_of(panel, i, probe.target), panel)
+    } else {
+      result.obstacles[i] is none
     }
   }
 
@@ -105,12 +136,13 @@ pub fn make(panel: Panel, layout: Layout) -> Plan {
   var outcomes = workers.assign(panel, layout)
   if outcomes.size != panel.test_points.size { panic("each test point is in one tile") }
   outcomes.sort_by_int(outcome => outcome.survey.test_point)
-  Plan.checked(outcomes, layout.spacing.clearance)
+  Plan.checked(outcomes, layout.spacing)
 }
 
-fn Plan.checked(take outcomes: List<Outcome>, clearance: PositiveLength) -> Plan {
-  claim result.outcomes == old outcomes and result.clearance == clearance
+fn Plan.checked(take outcomes: List<Outcome>, spacing: Spacing) -> Plan {
+  claim result.outcomes == old outcomes and result.spacing == spacing
 
+  clearance = spacing.clearance
   var placed = Plate.of([], clearance)
   for i, outcome in outcomes {
     invariant placed.clearance == clearance and placed.sites == sites_of(outcomes[..i])
@@ -126,8 +158,9 @@ fn Plan.checked(take outcomes: List<Outcome>, clearance: PositiveLength) -> Plan
 
   refusals = outcomes.map(outcome => refusals_of(outcome, placed))
   growth.grow(edit placed, outcomes)
+  obstacles = List.filled_by(outcomes.size, i => growth.obstacle_to(i, outcomes[i].probe, placed))
   probe_count = outcomes.count(outcome => outcome.probe is not none)
-  Plan { clearance, outcomes, refusals, sites: placed.sites, probe_count }
+  Plan { spacing, outcomes, refusals, sites: placed.sites, obstacles, probe_count }
 }
 
 pub fn Plan.is_complete(self) -> Bool {
@@ -140,16 +173,16 @@ fn refusals_of(outcome: Outcome, placed: Plate) -> List<Refusal> {
   if outcome.probe is not none { return [] }
   outcome.survey.spots.map(spot => Refusal {
     target: spot.target,
-    reason: reason_against(spot, placed),
+    reason: reason_against(spot, outcome.survey.test_point, placed),
   })
 }
 
-fn reason_against(spot: Spot, placed: Plate) -> Reason {
+fn reason_against(spot: Spot, test_point: Size, placed: Plate) -> Reason {
   match spot.verdict {
     :too_small => :too_small
     :kept_out(name) => :kept_out(name)
     :usable(site, _) => :crowded_by(
-      placed.nearest_in_the_way(site)
+      placed.nearest_in_the_way(test_point, site)
         else panic("a usable spot is only passed over if a site is in its way")
     )
   }

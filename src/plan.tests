@@ -1,6 +1,6 @@
 import sim
 import tasks
-import ./geometry { Point }
+import ./geometry { Point, PositiveLength }
 import ./model
 import ./panel { Land }
 import ./survey { Ceiling, Spacing, Survey }
@@ -20,10 +20,11 @@ test "each test point has a probe, or a true reason against each of its spots" (
       match refusal.reason {
         :too_small => expect land.diameter < 400
         :kept_out(name) => expect panel.keep_outs.any(
-          keep_out => keep_out.name == name and model.is_too_close(hole, keep_out, plan.clearance)
+          keep_out => keep_out.name == name
+            and model.is_too_close(hole, keep_out, plan.spacing.clearance)
         )
         :crowded_by(other) => expect plan.outcomes[other].probe is some(probe)
-          and model.clash(hole, model.hole_at(probe.site), plan.clearance)
+          and model.clash(hole, model.hole_at(probe.site), plan.spacing.clearance)
       }
     }
   }
@@ -64,7 +65,11 @@ fn missed(test_point: Size, usable: [Int]) -> Outcome {
 
 // Returns the number of probes, or none if the check stops the plan.
 fn count_if_passed(outcomes: [Outcome], clearance: PositiveLength = 10_000) -> Int? {
-  tasks.isolated(() => Plan.checked(outcomes, clearance).probe_count) catch _ { none }
+  tasks.isolated(
+    () => Plan.checked(outcomes, Spacing { clearance, reach: 1 }).probe_count
+  ) catch _ {
+    none
+  }
 }
 
 test "the last check stops sites that clash, and a test point that has two" {

@@ -85,14 +85,16 @@ pub fn Plate.has_room_for(self, site: Site) -> Bool {
 }
 
 // Returns the index of the nearest site that's in the way, or of the first if there's a tie.
-pub fn Plate.nearest_in_the_way(self, site: Site) -> Size? {
+// `own` is the test point that wants the site, whose present one isn't in its way.
+pub fn Plate.nearest_in_the_way(self, own: Size, site: Site) -> Size? {
   claim if result is some(index) {
-    is_in_the_way(index, @sites, site, @clearance)
+    index != own and is_in_the_way(index, @sites, site, @clearance)
   } else {
-    has_room(site, @sites, @clearance)
+    has_room_in_place(own, site, @sites, @clearance)
   }
 
-  @in_the_way_of(site).min_by(i => (site.at.squared_distance(@site(i).at), i))
+  others = @in_the_way_of(site).filter(i => i != own)
+  others.min_by(i => (site.at.squared_distance(@site(i).at), i))
 }
 
 fn Plate.in_the_way_of(self, site: Site) -> List<Size> {

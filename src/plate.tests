@@ -13,8 +13,9 @@ test "a site at exactly the clearance leaves room" {
 
 test "the nearest site that's in the way may not be the nearest of all" {
   plate = Plate.of([site_at(-1000, :p39), site_at(1700, :p100)], 500)
-  expect plate.nearest_in_the_way(site_at(0, :p39)) == 1
-  expect plate.nearest_in_the_way(site_at(0, :p50)) == 0
+  expect plate.nearest_in_the_way(2, site_at(0, :p39)) == 1
+  expect plate.nearest_in_the_way(2, site_at(0, :p50)) == 0
+  expect plate.nearest_in_the_way(0, site_at(0, :p50)) == 1
 }
 
 fn random_site(edit rng: random.Rng) -> Site {
@@ -35,5 +36,5 @@ test "a plate finds what a search of every site finds" (seed: Int) {
   }
 
   expect plate.has_room_for(wanted) == in_the_way.is_empty()
-  expect plate.nearest_in_the_way(wanted) == in_the_way.min()?.1
+  expect plate.nearest_in_the_way(plate.sites.size, wanted) == in_the_way.min()?.1
 }
