@@ -1,5 +1,6 @@
 #!/usr/bin/env python3
 """Runs the built program, $PROGRAM, on large crowded panels with real threads."""
+import itertools
 import os
 import random
 import subprocess
@@ -47,13 +48,18 @@ class Plate:
     def add(self, x, y, size):
         self.squares[x // WIDEST_GAP, y // WIDEST_GAP].append((x, y, size))
 
-    def has_room(self, x, y, size):
+    def has_room(self, x, y, size, own=None):
         return all(
-            4 * ((x - a) ** 2 + (y - b) ** 2) >= max(2 * CLEARANCE, PITCHES[size] + PITCHES[other]) ** 2
+            4 * ((x - a) ** 2 + (y - b) ** 2)
+            >= max(2 * CLEARANCE, PITCHES[size] + PITCHES[other]) ** 2
             for dx in (-1, 0, 1)
             for dy in (-1, 0, 1)
             for a, b, other in self.squares.get((x // WIDEST_GAP + dx, y // WIDEST_GAP + dy), ())
+            if (a, b, other) != own
         )
+
+    def remove(self, x, y, size):
+        self.squares[x // WIDEST_GAP, y // WIDEST_GAP].remove((x, y, size))
 
 
 def is_clear(x, y, size, keep_outs):
@@ -69,47 +75,78 @@ def size_of(diameter):
     return next((size for least, size in sizes if diameter >= least), None)
 
 
-def run(points, vias, folder, *options):
-    """Checks each hole against the pad or via that it names, its room, and that nothing is
-    left out. Returns each probed test point's site.
+def least_size(diameter, down_to):
+    return min(size_of(diameter), down_to or "P100", key=PITCHES.get)
+
+
+def run(points, vias, folder, down_to, *options):
+    """Checks each hole against the pad or via that it names, its room, and that nothing is left
+    out. Returns each probed test point's site, and the diameter of what it lands on.
     """
     files = ["netlist.csv", "pads.csv", "keep-outs.csv", "--out", folder]
     command = [os.environ["PROGRAM"], *files, "--clearance", str(CLEARANCE), *options]
+    if down_to:
+        command += ["--down-to", down_to]
     assert subprocess.run(command, timeout=120).returncode == 1
 
     with open(f"{folder}/drill.txt") as drill:
         holes = [line.rstrip("\n").split("\t") for line in drill if line.startswith("HOLE")]
     with open(f"{folder}/report.txt") as report:
-        missed = [line.strip().split(":")[0] for line in report if line.startswith("  ")]
+        missed, stepped_down = (
+            [line.strip().split(":")[0] for line in part.splitlines() if line.startswith("  ")]
+            for part in report.read().partition("\nStepped down:\n")[::2]
+        )
     assert sorted([hole[5] for hole in holes] + missed) == sorted(point[0] for point in points)
 
     lands = {name: land for name, *land in points + vias}
     for _, x, y, size, net, test_point, target in holes:
         land_net, land_x, land_y, diameter = lands[target]
-        assert (net, int(x), int(y), size) == (land_net, land_x, land_y, size_of(diameter)), target
+        assert (net, int(x), int(y)) == (land_net, land_x, land_y), target
+        assert PITCHES[least_size(diameter, down_to)] <= PITCHES[size] <= PITCHES[size_of(diameter)]
         assert net == lands[test_point][0], test_point
+
+    diameters = {hole[5]: lands[hole[6]][3] for hole in holes}
+    assert stepped_down == [hole[5] for hole in holes if hole[3] != size_of(diameters[hole[5]])]
 
     sites, plate = {hole[5]: (int(hole[1]), int(hole[2]), hole[3]) for hole in holes}, Plate()
     for name, site in sites.items():
         assert plate.has_room(*site), f"{name} is too close to another site"
         plate.add(*site)
+    return sites, diameters
+
+
+def grow(sites, diameters, keep_outs):
+    """Returns the sites after the three rounds."""
+    sites, plate = dict(sites), Plate()
+    for site in sites.values():
+        plate.add(*site)
+    for size, larger in [("P39", "P50"), ("P50", "P75"), ("P75", "P100")]:
+        for name, site in sites.items():
+            raised = (*site[:2], larger)
+            if site[2] != size or size == size_of(diameters[name]):
+                continue
+            if is_clear(*raised, keep_outs) and plate.has_room(*raised, own=site):
+                plate.remove(*site)
+                plate.add(*raised)
+                sites[name] = raised
     return sites
 
 
-def list_options(points, vias, keep_outs):
+def list_options(points, vias, keep_outs, down_to):
     """Returns each test point's usable places, with the preferred ones first."""
 
     def is_usable(x, y, diameter):
-        return diameter >= 400 and is_clear(x, y, size_of(diameter), keep_outs)
+        return diameter >= 400 and is_clear(x, y, least_size(diameter, down_to), keep_outs)
 
     vias_by_net, options = defaultdict(list), {}
     for _, net, x, y, diameter in vias:
         if is_usable(x, y, diameter):
-            vias_by_net[net].append((x, y, size_of(diameter)))
+            vias_by_net[net].append((x, y, least_size(diameter, down_to)))
     for name, net, x, y, diameter in points:
         near = [at for at in vias_by_net[net] if (at[0] - x) ** 2 + (at[1] - y) ** 2 <= REACH**2]
         near.sort(key=lambda via: (via[0] - x) ** 2 + (via[1] - y) ** 2)
-        options[name] = ([(x, y, size_of(diameter))] if is_usable(x, y, diameter) else []) + near
+        own = [(x, y, least_size(diameter, down_to))] if is_usable(x, y, diameter) else []
+        options[name] = own + near
     return options
 
 
@@ -146,13 +183,19 @@ def check_some_order(points, options, sites, side, must_be_by_rows):
 
 
 points, vias, keep_outs = write_panel(10_000)
-options = list_options(points, vias, keep_outs)
-for side in [WIDEST_GAP + 2 * REACH, 50_000]:
-    for workers in [1, 2, 8]:
-        folder = f"plate-{side}-{workers}"
-        sites = run(points, vias, folder, "--tile", str(side), "--workers", str(workers))
-        check_some_order(points, options, sites, side, must_be_by_rows=workers == 1)
+for down_to in [None, "P39"]:
+    options = list_options(points, vias, keep_outs, down_to)
+    for side, workers in itertools.product([WIDEST_GAP + 2 * REACH, 50_000], [1, 2, 8]):
+        folder = f"plate-{down_to}-{side}-{workers}"
+        arguments = ["--tile", str(side), "--workers", str(workers)]
+        sites, diameters = run(points, vias, folder, down_to, *arguments)
+        chosen = {
+            name: (x, y, least_size(diameters[name], down_to)) for name, (x, y, _) in sites.items()
+        }
+        check_some_order(points, options, chosen, side, must_be_by_rows=workers == 1)
+        assert grow(chosen, diameters, keep_outs) == sites, "the probes didn't grow in turn"
 
 # This is far larger than any real panel.
 points, vias, _ = write_panel(int(os.environ.get("TEST_POINTS", 200_000)))
-run(points, vias, "plate-large")
+run(points, vias, "plate-large", None)
+run(points, vias, "plate-large-stepped-down", "P39")
