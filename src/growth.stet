@@ -66,9 +66,51 @@ fn grow_round(edit placed: Plate, outcomes: [Outcome], size: ProbeSize, larger: 
   claim is_done_below(larger, placed.sites, outcomes, placed.clearance)
 
   for test_point, outcome in outcomes {
+    invariant placed.clearance == (old placed).clearance
+    invariant are_grown_from(placed.sites, outcomes)
+      and all_have_room(placed.sites, placed.clearance)
+    invariant every i, grown in placed.sites {
+      if grown is some(site)
+          and (site.size.pitch < size.pitch or (site.size == size and i < test_point)) {
+        not can_grow(i, placed.sites, outcomes, placed.clearance)
+      }
+    }
+
     probe = outcome.probe else continue
     if placed.sites[test_point]?.size == size and larger.pitch <= probe.ceiling.size.pitch {
+      spec before = placed.sites
       placed.resize_if_room(test_point, larger)
+      prove every i in 0..outcomes.size {
+        if i != test_point and can_grow(i, placed.sites, outcomes, placed.clearance) {
+          can_grow(i, before, outcomes, placed.clearance)
+        }
+      } by {
+        growing_frees_no_room(i, test_point, before, placed.sites, outcomes, placed.clearance)
+      }
+    }
+  }
+}
+
+proof fn growing_frees_no_room(
+  other: Int,
+  grown: Int,
+  before: [Site?],
+  after: [Site?],
+  outcomes: [Outcome],
+  clearance: Int,
+) {
+  require before.size == after.size, 0 <= grown < before.size, other != grown
+  require every i in 0..before.size { i == grown or before[i] == after[i] }
+  require before[grown] is some(a)
+    and after[grown] is some(b)
+    and a.at == b.at
+    and a.size.pitch <= b.size.pitch
+  require can_grow(other, after, outcomes, clearance)
+  claim can_grow(other, before, outcomes, clearance)
+
+  prove every site: Site {
+    if is_in_the_way(grown, before, site, clearance) {
+      is_in_the_way(grown, after, site, clearance)
     }
   }
 }

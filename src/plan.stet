@@ -4,7 +4,7 @@ import ./draft { Probe }
 import ./growth { Obstacle }
 import ./panel { Land, Name, Panel }
 import ./plate { Plate, all_have_room, has_room, is_in_the_way }
-import ./probes
+import ./probes { ProbeSize }
 import ./room { Site }
 import ./survey { Spacing, Spot, Target }
 import ./tiles { Layout }
@@ -136,7 +136,48 @@ pub fn make(panel: Panel, layout: Layout) -> Plan {
   var outcomes = workers.assign(panel, layout)
   if outcomes.size != panel.test_points.size { panic("each test point is in one tile") }
   outcomes.sort_by_int(outcome => outcome.survey.test_point)
-  Plan.checked(outcomes, layout.spacing)
+  made = Plan.checked(outcomes, layout.spacing)
+  prove every i, outcome in made.outcomes {
+    if outcome.probe is some(probe) {
+      made.sites[i] is some(site)
+        and suits(site, survey.land_of(panel, i, probe.target), panel, layout.spacing)
+        and explains_size(made, i, survey.land_of(panel, i, probe.target), panel)
+    }
+  } by {
+    if outcome.probe is some(probe) {
+      ceiling_is_enough(made, i, probe, survey.land_of(panel, i, probe.target), panel)
+    }
+  }
+
+  made
+}
+
+// Growth only looks at a probe's ceiling, which stands for the table and all of the keep-outs.
+proof fn ceiling_is_enough(plan: Plan, index: Size, probe: Probe, land: Land, panel: Panel) {
+  spec clearance = plan.spacing.clearance
+
+  require index < plan.outcomes.size, plan.outcomes[index].probe == probe
+  require survey.is_true_of(:usable(probe.site, probe.ceiling), land, panel.keep_outs, plan.spacing)
+
+  claim plan.sites[index] is some(site) and suits(site, land, panel, plan.spacing)
+  claim explains_size(plan, index, land, panel)
+
+  prove every size: ProbeSize {
+    if size.pitch <= probe.ceiling.size.pitch {
+      survey.is_clear_of_all(Site { at: land.at, size }, panel.keep_outs, clearance)
+    }
+  } by {
+    prove every keep_out in panel.keep_outs {
+      room.stays_clear(Site { at: land.at, size }, keep_out.area, clearance)
+    } by {
+      room.smaller_stays_clear(
+        Site { at: land.at, size },
+        Site { at: land.at, size: probe.ceiling.size },
+        keep_out.area,
+        clearance,
+      )
+    }
+  }
 }
 
 fn Plan.checked(take outcomes: List<Outcome>, spacing: Spacing) -> Plan {

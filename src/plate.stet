@@ -1,5 +1,5 @@
 // Probes on a plate, and a quick way to find those that are in the way of another.
-import ./geometry { PositiveLength }
+import ./geometry { PositiveLength, are_within }
 import ./grid { Grid }
 import ./probes { ProbeSize }
 import ./room { Site, leave_room }
@@ -103,10 +103,22 @@ fn Plate.in_the_way_of(self, site: Site) -> List<Size> {
     if is_in_the_way(i, @sites, site, @clearance) { result.has(i) }
   }
 
-  @centres.within_radius(site.at).filter_map(centre => {
-    owner = @owners[centre]
-    if site.crowds(@site(owner), @clearance) { owner } else { none }
-  })
+  prove every i, centre in @centres.points {
+    if is_in_the_way(@owners[i], @sites, site, @clearance) {
+      are_within(site.at, centre, @centres.radius)
+    }
+  } by {
+    if @sites[@owners[i]] is some(other) { room.widest_gap_is_enough(site, other, @clearance) }
+  }
+
+  near = @centres.within_radius(site.at)
+  var owners = near.map(centre => @owners[centre])
+  prove every i, owner in @owners {
+    if is_in_the_way(owner, @sites, site, @clearance) { near.has(i) and owners.has(owner) }
+  }
+
+  owners.retain(owner => site.crowds(@site(owner), @clearance))
+  owners
 }
 
 fn Plate.site(self, index: Size) -> Site { @sites[index] else panic("each owner has a site") }

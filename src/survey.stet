@@ -158,8 +158,17 @@ spec fn is_enough(nearby: Nearby, pad: Land, panel: Panel, spacing: Spacing) -> 
 }
 
 fn Surveyor.nearby(self, area: Rect) -> Nearby {
+  claim every pad in @panel.test_points {
+    if is_inside(pad.at, area) { is_enough(result, pad, @panel, @spacing) }
+  }
+
   var keep_outs = List<Size>()
   for index, keep_out in @panel.keep_outs {
+    invariant keep_outs.is_sorted() and every found in keep_outs { found < index }
+    invariant every i in 0..index {
+      if area.is_near(@panel.keep_outs[i].area, @spacing.influence()) { keep_outs.has(i) }
+    }
+
     if area.is_near(keep_out.area, @spacing.influence()) { keep_outs.push(index) }
   }
 

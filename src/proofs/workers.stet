@@ -70,6 +70,14 @@ proof fn nearby_sites_are_enough(
 
   claim draft.follows_rule(choices, wanted, claimed.flatten(), spacing.clearance)
 
+  prove every site: Site, other: Site {
+    if are_apart(site.at, other.at, spacing.widest_gap()) {
+      room.leave_room(site, other, spacing.clearance)
+    }
+  } by {
+    room.widest_gap_is_enough(site, other, spacing.clearance)
+  }
+
   prove every site: Site {
     if tile.reaches(site.at, panel, spacing) {
       draft.has_room(site, taken, spacing.clearance)
