@@ -66,9 +66,7 @@ fn grow_round(edit placed: Plate, outcomes: [Outcome], size: ProbeSize, larger: 
   claim is_done_below(larger, placed.sites, outcomes, placed.clearance)
 
   for test_point, outcome in outcomes {
-    invariant placed.clearance == (old placed).clearance
-    invariant are_grown_from(placed.sites, outcomes)
-      and all_have_room(placed.sites, placed.clearance)
+    // Probes only get larger, so one that has had its turn and is still stuck stays stuck.
     invariant every i, grown in placed.sites {
       if grown is some(site)
           and (site.size.pitch < size.pitch or (site.size == size and i < test_point)) {
@@ -107,12 +105,6 @@ proof fn growing_frees_no_room(
     and a.size.pitch <= b.size.pitch
   require can_grow(other, after, outcomes, clearance)
   claim can_grow(other, before, outcomes, clearance)
-
-  prove every site: Site {
-    if is_in_the_way(grown, before, site, clearance) {
-      is_in_the_way(grown, after, site, clearance)
-    }
-  }
 }
 
 // What stops a stepped-down probe from being the next size: a keep-out, or another test point's

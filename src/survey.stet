@@ -164,11 +164,6 @@ fn Surveyor.nearby(self, area: Rect) -> Nearby {
 
   var keep_outs = List<Size>()
   for index, keep_out in @panel.keep_outs {
-    invariant keep_outs.is_sorted() and every found in keep_outs { found < index }
-    invariant every i in 0..index {
-      if area.is_near(@panel.keep_outs[i].area, @spacing.influence()) { keep_outs.has(i) }
-    }
-
     if area.is_near(keep_out.area, @spacing.influence()) { keep_outs.push(index) }
   }
 

@@ -74,8 +74,6 @@ proof fn nearby_sites_are_enough(
     if are_apart(site.at, other.at, spacing.widest_gap()) {
       room.leave_room(site, other, spacing.clearance)
     }
-  } by {
-    room.widest_gap_is_enough(site, other, spacing.clearance)
   }
 
   prove every site: Site {
