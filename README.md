@@ -2,10 +2,8 @@
 
 Chooses the probe sites for a panel's bed-of-nails fixture. It splits the panel into tiles, assigns
 them in parallel and settles the conflicts at their seams. It then writes a drill file, and a report
-of what was left without a probe and why.
-
-The drill format and the table of probe sizes are stand-ins for the shop's own. See the open
-questions in NOTES.md before you drill a plate.
+of what was left without a probe and why. Each probe gets the room that its size needs, and can step
+down to a smaller size where it's crowded.
 
 ## Running it
 
@@ -22,6 +20,7 @@ example/. All lengths are in whole micrometres.
 | `--clearance LENGTH` | The least distance from a site's centre to another's, or to a keep-out |
 | `--reach LENGTH` | How far a via may be from its test point. 2500 by default |
 | `--tile LENGTH` | A tile's side, at least twice the reach plus the larger of the clearance and 2540. 50000 by default |
+| `--down-to SIZE` | Lets probes step down from the table's size, as far as `P39`, `P50`, `P75` or `P100` |
 | `--workers N` | The most tiles to work on at once. By default, and at most, one for each core |
 
 With several workers, two runs may settle a seam differently. `--workers 1` always gives the same
@@ -29,7 +28,8 @@ plan.
 
 It exits with 0 if every test point has a probe, 1 if the plan was saved but some have none, 2 for a
 bad option or input, and 3 if the plan couldn't be saved. 101 means that one of its own checks
-failed, or that it saved the plan but couldn't print the summary.
+failed, or that it saved the plan but couldn't print the summary. Stepping down doesn't affect the
+exit code.
 
 ## Input
 
@@ -38,6 +38,10 @@ no two may have the same heading.
 
 Give each board's pads, vias and nets a prefix of their own. If two boards share a net's name, a via
 on one could be probed in place of a test point on the other.
+
+**A file that's cut short, or is in other units, can't be detected.** Valid files are taken at their
+word, so a keep-out that's missing or in millimetres can leave a hole under a tall part. A netlist
+with no `test` row gives an empty plate, and exits with 0.
 
 | File | Columns | Each row is |
 |-|-|-|
@@ -54,11 +58,29 @@ probes, so a test point in the report might have fitted if others had moved.
 | Diameter of the pad or via | under 400 | 400 to 599 | 600 to 799 | 800 to 999 | 1000 or more |
 |-|-|-|-|-|-|
 | Probe size | none | P39 | P50 | P75 | P100 |
+| Pitch | | 1000 | 1270 | 1905 | 2540 |
+
+A probe *has room* if it keeps the clearance, is at least the mean of the two pitches from each other
+probe, and is at least half its pitch from each keep-out. Nothing is rounded, so a P100 and a P75 may
+be 2223 apart, but not 2222.
+
+### Stepping down
+
+A pad's or via's *least size* is the smaller of `--down-to` and its size in the table, or just the
+table's without that option. Sites are chosen with every probe at its least size.
+
+Once the whole panel has its sites, probes grow in three rounds: P39 to P50, P50 to P75, and P75 to
+P100. Each round takes the holes of that size in the netlist's order, and raises each one if the
+table allows that and it has room. One that ends below the table's size is *stepped down*.
+
+No site moves, so a probe may be stepped down on its pad though a via had room for a larger one.
+`--down-to` usually probes more test points, but can probe fewer, if a place that only a smaller
+probe can use crowds out two others.
 
 ## Output
 
-drill.txt has a record on each line, with tabs between its fields. A `HOLE` has its x, y, probe size,
-net and test point, and the pad or via that it lands on. `END` has the number of holes.
+drill.txt has a record on each line, with tabs between its fields. A `HOLE` has its x, y, final probe
+size, net and test point, and the pad or via that it lands on. `END` has the number of holes.
 
     PROBE-PLATE  1
     UNITS        um
@@ -70,7 +92,18 @@ net and test point, and the pad or via that it lands on. `END` has the number of
     END          4
 
 report.txt lists each net that has no probe, or has a test point without one. For each such test
-point, it says what ruled out the pad and each via within reach.
+point, it says what ruled out the pad and each via within reach, with every probe at its least size.
+
+With `--down-to`, the summary has a second line, on screen and in the report:
+
+    Probes: 0 P39, 3 P50, 1 P75, 1 P100; 4 stepped down
+
+If any are stepped down, the report ends with what stops each from being the next size. That's the
+first such keep-out in the file, or else the nearest site in the way.
+
+    Stepped down:
+      TP1: P50 in place of P100; P75 is too close to the site of TP2
+      TP3: P75 in place of P100; P100 is too close to keep-out U1
 
 ## How sure it is
 
@@ -81,11 +114,18 @@ as drill.txt.
 - It has one `HOLE` for each probe of the plan, in the netlist's order, and `END` counts them.
 - Each hole is at the centre of the pad or via that it names, which is its test point's own pad, or
   a via of the same net within `--reach`.
-- Each hole is outside every keep-out, and at least `--clearance` from it.
-- Each hole has the probe size that the table gives for its pad or via, and a larger pad never gets
-  a smaller probe. The table's own numbers are only tested.
+- Each hole is outside every keep-out, and at least `--clearance` and half its final pitch from it.
+- Each hole's probe is no larger than the table gives for its pad or via, and no smaller than its
+  least size. In the table, a larger pad never gets a smaller probe. The table's own numbers, and the
+  pitches, are only tested.
 
-**Proved,** of the plan's reasons for a test point that has no probe:
+**Proved,** of growing the probes:
+- No site moves, and probes that had room before still have it at their final sizes.
+- No probe that's stepped down has room for the next size.
+- The plan has a reason for each of those, and for no other. It's the first keep-out in the file
+  that's too close for the next size, or if there's none, another site that's in that size's way.
+
+**Proved,** of the plan's reasons for a test point that has no probe, at the least sizes:
 - There's one for its pad, and for each via of its net within reach.
 - What's ruled out as too small really is. Otherwise, a keep-out that's blamed is the first in the
   file that's too close.
@@ -102,21 +142,23 @@ as drill.txt.
 
 **Checked on every run.** These checks are proved to let no breach through. If one failed, the
 program would stop and save nothing.
-- No two sites on the panel are closer than the clearance, and each test point has exactly one
-  outcome.
+- Before the probes grow, no two sites on the panel are closer than the clearance or their pitches
+  allow, and each test point has exactly one outcome.
 - A test point goes without only if its pad, and each via that could stand in for it, is too small,
-  is too close to a keep-out or has a site in the way. The site that's blamed is in the way.
+  is too close to a keep-out or has a site in the way, with every probe at its least size. The site
+  that's blamed is in the way.
 
 **Only tested:**
-- The whole plan is one that assigning the tiles one at a time could give. It's compared with a
-  plain model under simulated races, where no two claimed sites may clash at any step, and with real
-  threads on 10,000 test points.
+- The whole plan is one that assigning the tiles one at a time, and then growing the probes, could
+  give. The sites are compared with a plain model under simulated races, where no two that are
+  claimed may clash at any step, and the finished plate with real threads on 10,000 test points.
 - Reading the three files. The command is run on random ones, and each saved `HOLE` is checked
   against their rows. Stray quotes in a column of notes never lose a row.
-- The order of preference, and that the site that's blamed is the nearest.
-- The report's text, its counts for each net and the exit code, which are compared with a plain
-  model's on those random files.
+- The order of preference, the order in which probes grow, and that the site that's blamed is the
+  nearest in the way.
+- The report's text, its counts for each net and size, and the exit code, which are compared with a
+  plain model's on those random files.
 - Both files are saved or neither is, despite a kill, a power cut, a failing disk or a second run.
 
-On four cores, a million test points take about 7 seconds and 1 GB. Most of that is reading, checking
-and writing, which use one core.
+On four cores, a million test points take about 9 seconds and 1 GB, or 11 with `--down-to`. Most of
+that is reading, checking, growing and writing, which use one core.
