@@ -1,7 +1,9 @@
 # Notes
 
 ## Open questions
-None.
+- **Should a place that only a smaller probe can use be taken last?** With `--down-to`, it counts like
+  any other, as the ticket says. So a pad beside a keep-out can get a P39 and crowd out two test
+  points that are probed without the option. Taking such places last would prevent that case.
 
 ## Rules that must always hold
 1. No two sites are closer than the clearance, or than the mean of their probes' final pitches, even
