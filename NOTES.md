@@ -1,9 +1,11 @@
 # Notes
 
 ## Open questions
-- **Should a place that only a smaller probe can use be taken last?** With `--down-to`, it counts like
-  any other, as the ticket says. So a pad beside a keep-out can get a P39 and crowd out two test
-  points that are probed without the option. Taking such places last would prevent that case.
+- **May `--step` change which test points are probed, and by what size?** The ticket only says that
+  holes move. But rounding a finished plan can put two holes too close together, or one too close to
+  a keep-out, which rules 1 and 2 forbid. So room is judged at the rounded positions. Where there was
+  only just enough, a probe may move to a via, step down or be left out, and the exit code follows.
+  Where rounding makes room, it's used, or the report's reasons would be untrue of the plate.
 
 ## Rules that must always hold
 1. No two sites are closer than the clearance, or than the mean of their probes' final pitches, even
@@ -17,12 +19,19 @@
 6. A probe is never above the table's size for the pad or via that it lands on, or below its least
    size, and none that's stepped down has room for the next size.
 7. A drill file is never half written, and never beside another run's report.
+8. With `--step`, a hole's x and y are multiples of the step, each within half a step of that of its
+   pad or via. A site is where its hole is drilled, so the rules above hold of the rounded positions.
 
 ## Other rules
 - A site with exactly the room that it needs is allowed, and so is a via at exactly the reach. Half
   a micrometre isn't rounded either way, even on a diagonal.
 - `--down-to` takes a size only as it's printed, so `p50` is refused. `--down-to P100` steps nothing
   down, but still adds the summary's second line.
+- With `--down-to`, a place that only a smaller probe can use counts like any other.
+- `--step` moves only holes. Keep-outs stay as they are, and a via's reach, which via is nearest and
+  a test point's tile go by the pad file. It doesn't change the least `--tile`.
+- `--step 1` moves nothing, but still adds the summary's last line. A hole may be rounded to just
+  over a kilometre from the origin.
 - Every `test` row is a required test point, even if its net has others. Two never share a site,
   and all count alike, so a net's second can crowd out another's only one.
 - A net with no test point is in the report, but doesn't change the exit code.
