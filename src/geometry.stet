@@ -1,12 +1,22 @@
 // Points and rectangles on a panel. Everything is in whole micrometres, and distances are compared
-// by their squares, so nothing is ever rounded.
+// by their squares, so a distance is never rounded.
 
 // A kilometre each way is about the most for which a squared distance fits in an Int.
 pub type Coordinate = Int where -1_000_000_000 <= it <= 1_000_000_000
 pub type Length = Int where 0 <= it <= 1_000_000_000
 pub type PositiveLength = Int where 1 <= it <= 1_000_000_000
 
-pub data Point { x: Coordinate, y: Coordinate }
+// How far a drill moves at a time.
+pub type Step = Int where 1 <= it <= 100
+
+// Rounding to a step can take a coordinate up to half a step out of its range.
+type Position = Int where -1_000_000_050 <= it <= 1_000_000_050
+
+pub data Point { x: Position, y: Position }
+
+// A point as a file gives it.
+pub type GivenPoint = Point
+  where -1_000_000_000 <= it.x <= 1_000_000_000, -1_000_000_000 <= it.y <= 1_000_000_000
 
 // A rectangle includes its edges.
 pub data Rect { low: Point, high: Point } where low.x <= high.x, low.y <= high.y
@@ -58,6 +68,24 @@ pub fn Point.is_closer_than_half(self, span: Length, other: Point) -> Bool {
 
   // Four times the squared distance could overflow. It's whole, so this comparison is as exact.
   @squared_distance(other) < (span * span).ceil_div(4)
+}
+
+// Whether `rounded` is the multiple of the step that's nearest to `exact`, or the larger of two.
+pub spec fn is_nearest_multiple(rounded: Int, exact: Int, step: Step) -> Bool {
+  rounded % step == 0 and -step < 2 * (rounded - exact) <= step
+}
+
+pub fn on_step(point: GivenPoint, step: Step) -> Point {
+  claim is_nearest_multiple(result.x, point.x, step)
+    and is_nearest_multiple(result.y, point.y, step)
+
+  Point { x: nearest_multiple(point.x, step), y: nearest_multiple(point.y, step) }
+}
+
+fn nearest_multiple(exact: Coordinate, step: Step) -> Position {
+  claim is_nearest_multiple(result, exact, step)
+
+  (exact + step / 2).floor_div(step) * step
 }
 
 // Returns the rectangle that has these opposite corners.

@@ -26,3 +26,25 @@ test "cells are the same size on both sides of the origin" {
   expect Point { x: 9, y: 10 }.cell(10) == Cell { column: 0, row: 1 }
   expect Point { x: -10, y: -11 }.cell(10) == Cell { column: -1, row: -2 }
 }
+
+test nearest_multiple {
+  14, 10  => 10
+  15, 10  => 20
+  -15, 10 => -10
+  -16, 10 => -20
+  -4, 10  => 0
+  12, 25  => 0
+  13, 25  => 25
+  -12, 25 => 0
+  -13, 25 => -25
+  -7, 1   => -7
+}
+
+test "the farthest points can be put on any step, and still don't overflow" {
+  step = each(1..=100)
+  low = on_step(Point { x: -1_000_000_000, y: -1_000_000_000 }, step)
+  high = on_step(Point { x: 1_000_000_000, y: 1_000_000_000 }, step)
+  expect high.x % step == 0 and 2 * (high.x - 1_000_000_000).abs() <= step
+  expect low == Point { x: -high.x, y: -high.y }
+  expect low.squared_distance(high) == 8 * high.x * high.y
+}

@@ -1,7 +1,7 @@
 // What the engineer loads, and how it's read from three CSV files.
 import csv
 import unicode
-import ./geometry { Coordinate, Point, PositiveLength, Rect }
+import ./geometry { Coordinate, GivenPoint, Point, PositiveLength, Rect }
 
 // A tab or a line break in a name could forge a field or a line of the output.
 pub type Name = Text
@@ -9,7 +9,7 @@ pub type Name = Text
     it.chars.all(c => not c.is_unsafe_to_print()), "can't have control characters"
 
 // Copper that a probe could land on: a test point's pad, or a via.
-pub data Land { name: Name, net: Name, at: Point, diameter: PositiveLength }
+pub data Land { name: Name, net: Name, at: GivenPoint, diameter: PositiveLength }
 
 // The outline of a tall part.
 pub data KeepOut { name: Name, area: Rect }

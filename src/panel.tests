@@ -29,10 +29,12 @@ fn problem(
 test "the three files are joined by name" { expect parse(netlist, pads, keep_outs) == sample }
 
 test "any position and diameter is read as it's written" (
-  at: Point,
+  at: GivenPoint,
   diameter: PositiveLength,
-  area: Rect,
+  corner: GivenPoint,
+  opposite: GivenPoint,
 ) {
+  area = Rect.between(corner, opposite)
   loaded = parse(
     "net,name,role\nGND,TP1,test\n",
     "name,x,y,diameter\nTP1,{at.x},{at.y},{diameter}\n",
@@ -40,6 +42,13 @@ test "any position and diameter is read as it's written" (
   )
   expect loaded.test_points == [Land { name: "TP1", net: "GND", at, diameter }]
   expect loaded.keep_outs == [KeepOut { name: "U1", area }]
+}
+
+test "a position that's over a kilometre out is refused, though a hole's may be" {
+  expect problem(keep_out_text: keep_outs + "U2,0,-1000000001,0,0\n")
+    == "keep_outs: y1: must be -1000000000 to 1000000000, on line 3"
+  expect problem(pad_text: pads + "TP2,1000000001,0,600\n")
+    == "pads: x: must be -1000000000 to 1000000000, on line 5"
 }
 
 test "columns are found by name, in a file as a spreadsheet saves it" {
