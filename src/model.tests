@@ -40,9 +40,20 @@ pub fn least_size_of(land: Land, spacing: Spacing) -> Text {
   if pitch_of(down_to) < pitch_of(size_of(land)) { down_to } else { size_of(land) }
 }
 
+// Looks outward for a multiple of the step, trying the larger number first.
+fn rounded(exact: Int, spacing: Spacing) -> Int {
+  step = spacing.step else return exact
+  var distance = 0
+  loop {
+    if (exact + distance) % step == 0 { return exact + distance }
+    if (exact - distance) % step == 0 { return exact - distance }
+    distance += 1
+  }
+}
+
 pub fn hole_on(land: Land, pad: Land, spacing: Spacing) -> Hole {
-  size = least_size_of(land, spacing)
-  Hole { test_point: pad.name, target: land.name, x: land.at.x, y: land.at.y, size }
+  (x, y) = (rounded(land.at.x, spacing), rounded(land.at.y, spacing))
+  Hole { test_point: pad.name, target: land.name, x, y, size: least_size_of(land, spacing) }
 }
 
 pub fn hole_at(site: Site) -> Hole {

@@ -1,6 +1,6 @@
 // Finds where each test point could be probed, by a probe of its least size, leaving aside the
 // other probes.
-import ./geometry { PositiveLength, Rect, are_within, is_inside }
+import ./geometry { Point, PositiveLength, Rect, Step, are_within, is_inside }
 import ./grid { Grid }
 import ./panel { KeepOut, Land, Name, Panel }
 import ./probes { ProbeSize }
@@ -11,6 +11,13 @@ pub data Spacing {
   // The farthest that a via may be from the test point that it stands in for.
   reach: PositiveLength,
   down_to: ProbeSize? = none,  // How far a probe may be stepped down from the table's size.
+  step: Step? = none,          // What each hole's x and y have to be multiples of.
+}
+
+// Returns where the land's hole would be drilled. Room is judged there, since rounding a finished
+// plan could bring a hole too close to another, or to a keep-out.
+pub fn Spacing.hole_for(self, land: Land) -> Point {
+  if @step is some(step) { geometry.on_step(land.at, step) } else { land.at }
 }
 
 pub fn Spacing.least_size(self, land: Land) -> ProbeSize? {
@@ -19,8 +26,12 @@ pub fn Spacing.least_size(self, land: Land) -> ProbeSize? {
 
 pub fn Spacing.widest_gap(self) -> PositiveLength { room.widest_gap(@clearance) }
 
-// Something at least this far from a test point can't be in the way of any of its sites.
-pub fn Spacing.influence(self) -> Int { @reach + @widest_gap() }
+// The farthest that a site can be from its test point, in x or y.
+pub fn Spacing.leeway(self) -> Int { @reach + (@step else 0) / 2 }
+
+// Something at least this far from a test point, in x or y, can't be in the way of any of its
+// sites.
+pub fn Spacing.influence(self) -> Int { @leeway() + @widest_gap() }
 
 // The test point's own pad, or a via by its index in the panel.
 pub type Target = pad | via(Size)
@@ -66,14 +77,15 @@ pub spec fn is_ceiling_of(
   ceiling: Ceiling,
   land: Land,
   keep_outs: [KeepOut],
-  clearance: Int,
+  spacing: Spacing,
 ) -> Bool {
   full = probes.size_for(land.diameter) else return false
-  is_clear_of_all(Site { at: land.at, size: ceiling.size }, keep_outs, clearance)
+  at = spacing.hole_for(land)
+  is_clear_of_all(Site { at, size: ceiling.size }, keep_outs, spacing.clearance)
     and if ceiling.keep_out is some(index) {
       ceiling.size.pitch < full.pitch
         and probes.next_size(ceiling.size) is some(size)
-        and is_first_too_close(index, keep_outs, Site { at: land.at, size }, clearance)
+        and is_first_too_close(index, keep_outs, Site { at, size }, spacing.clearance)
     } else {
       ceiling.size == full
     }
@@ -85,16 +97,17 @@ pub spec fn is_true_of(
   keep_outs: [KeepOut],
   spacing: Spacing,
 ) -> Bool {
+  at = spacing.hole_for(land)
   match verdict {
-    :usable(site, ceiling) => site.at == land.at
+    :usable(site, ceiling) => site.at == at
       and spacing.least_size(land) == site.size
       and is_clear_of_all(site, keep_outs, spacing.clearance)
       and site.size.pitch <= ceiling.size.pitch
-      and is_ceiling_of(ceiling, land, keep_outs, spacing.clearance)
+      and is_ceiling_of(ceiling, land, keep_outs, spacing)
     :too_small => spacing.least_size(land) is none
     :kept_out(name) => spacing.least_size(land) is some(size) and any index, keep_out in keep_outs {
       keep_out.name == name
-        and is_first_too_close(index, keep_outs, Site { at: land.at, size }, spacing.clearance)
+        and is_first_too_close(index, keep_outs, Site { at, size }, spacing.clearance)
     }
   }
 }
@@ -206,7 +219,7 @@ fn Surveyor.judge(self, land: Land, pad: Land, nearby: Nearby) -> Verdict {
   claim is_true_of(result, land, @panel.keep_outs, @spacing)
 
   size = @spacing.least_size(land) else return :too_small
-  site = Site { at: land.at, size }
+  site = Site { at: @spacing.hole_for(land), size }
   if @first_too_close(site, pad, nearby) is some(index) {
     return :kept_out(@panel.keep_outs[index].name)
   }
@@ -219,16 +232,17 @@ fn Surveyor.ceiling(self, land: Land, least: ProbeSize, pad: Land, nearby: Nearb
     are_within(pad.at, land.at, @spacing.reach)
   proved require @spacing.least_size(land) == least
   proved require is_clear_of_all(
-    Site { at: land.at, size: least },
+    Site { at: @spacing.hole_for(land), size: least },
     @panel.keep_outs,
     @spacing.clearance,
   )
   claim least.pitch <= result.size.pitch
-  claim is_ceiling_of(result, land, @panel.keep_outs, @spacing.clearance)
+  claim is_ceiling_of(result, land, @panel.keep_outs, @spacing)
 
+  at = @spacing.hole_for(land)
   var size = least
   while size != probes.size_for(land.diameter) and probes.next_size(size) is some(larger) {
-    keep_out = @first_too_close(Site { at: land.at, size: larger }, pad, nearby)
+    keep_out = @first_too_close(Site { at, size: larger }, pad, nearby)
     if keep_out is not none { return Ceiling { size, keep_out } }
     size = larger
   }

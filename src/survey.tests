@@ -89,3 +89,36 @@ test "a spot's ceiling is set by the table, or by the first keep-out that stops 
   surveyor = Surveyor.new(panel, Spacing { clearance: 1, reach: 1, down_to: :p39 })
   expect surveyor.survey([0])[0].spots[0].verdict is :usable(_, ceiling) and ceiling == expected
 }
+
+fn spots_on_step(panel: Panel, step: Step, reach: PositiveLength = 500) -> List<Spot> {
+  Surveyor.new(panel, Spacing { ..spacing, reach, step }).survey([0])[0].spots
+}
+
+test "a spot is judged where its hole would be" {
+  toward = Panel { test_points: [land("A", 13, 0)], keep_outs: [wall_from(1283)] }
+  expect first_spots(toward)[0].verdict is :usable(_, _)
+  expect spots_on_step(toward, 25)[0].verdict == :kept_out("wall")
+
+  away = Panel { test_points: [land("A", 12, -13)], keep_outs: [wall_from(1270)] }
+  expect first_spots(away)[0].verdict == :kept_out("wall")
+  expect spots_on_step(away, 25)[0].verdict
+    == :usable(Site { at: Point { x: 0, y: -25 }, size: :p100 }, Ceiling { size: :p100 })
+}
+
+test "a keep-out is found though only rounding brings it near" {
+  var panel = Panel { test_points: [land("A", 50, 0)], vias: [land("A", 550, 0)] }
+  panel.keep_outs = [wall_from(3599)]
+  surveyor = Surveyor.new(panel, Spacing { clearance: 3000, reach: 500, step: 100 })
+  expect surveyor.survey([0])[0].spots[1].verdict == :kept_out("wall")
+}
+
+test "a via's reach, and which is nearest, go by the pad file and not by the holes" {
+  panel = Panel {
+    test_points: [land("A", 0, 0)],
+    vias: [land("A", -461, 0), land("A", 460, 0), land("A", 149, 0), land("A", 51, 0)],
+  }
+
+  expect spots_on_step(panel, 100, 460).map(spot => spot.target)
+    == [:pad, :via(3), :via(2), :via(1)]
+  expect spots_on_step(panel, 100, 148).map(spot => spot.target) == [:pad, :via(3)]
+}
