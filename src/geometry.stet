@@ -169,6 +169,23 @@ pub fn Cell.neighbourhood(self) -> [Cell; 9] {
   ]
 }
 
+// Whether the cells are at most this many columns apart, and this many rows.
+pub spec fn are_within_rings(a: Cell, b: Cell, rings: Int) -> Bool {
+  -rings <= a.column - b.column <= rings and -rings <= a.row - b.row <= rings
+}
+
+// Returns this cell and the rings of cells around it, row by row.
+pub fn Cell.with_rings(self, rings: Size) -> List<Cell> {
+  claim every other: Cell { result.has(other) == are_within_rings(self, other, rings) }
+
+  var cells = List<Cell>()
+  for row in @row - rings..@row + rings + 1 {
+    for column in @column - rings..@column + rings + 1 { cells.push(Cell { column, row }) }
+  }
+
+  cells
+}
+
 pub proof fn near_points_have_touching_cells(a: Point, b: Point, side: PositiveLength) {
   require -side <= a.x - b.x <= side, -side <= a.y - b.y <= side
   claim are_touching(a.cell(side), b.cell(side))

@@ -4,9 +4,15 @@ import ./geometry { Cell, Point, PositiveLength, are_apart, are_touching, are_wi
 import ./panel { Panel }
 import ./survey { Spacing }
 
-// With tiles this wide, only tiles that touch can want sites that clash.
+// With tiles this wide, only tiles that touch can want pads or vias that clash.
 pub data Layout { spacing: Spacing, tile_side: PositiveLength }
   where tile_side >= spacing.widest_gap() + 2 * spacing.reach
+
+// How many tiles away a site that clashes can come from. If tiles are about as narrow as they may
+// be, rounding to a step can bring together the holes of two that have another between them.
+fn Layout.rings(self) -> Size {
+  if @tile_side >= @spacing.widest_gap() + 2 * @spacing.leeway() { 1 } else { 2 }
+}
 
 proof fn only_neighbours_clash(
   layout: Layout,
@@ -33,7 +39,7 @@ proof fn only_neighbours_clash(
 pub data Tile {
   index: Size,
   test_points: List<Size>,  // In the netlist's order.
-  // The indexes of this tile and of those that touch it, even at a corner.
+  // The indexes of this tile and of those in the rings around it, corners included.
   neighbourhood: List<Int>,
 }
 
@@ -79,7 +85,7 @@ pub fn split(panel: Panel, layout: Layout) -> List<Tile> {
   tiles = List.filled_by(cells.size, index => Tile {
     index,
     test_points: members[cells[index]],
-    neighbourhood: cells[index].neighbourhood().filter_map(cell => indexes.get(cell)),
+    neighbourhood: cells[index].with_rings(layout.rings()).filter_map(cell => indexes.get(cell)),
   })
 
   prove every i, tile in tiles {

@@ -1,7 +1,8 @@
+import ./geometry { Step }
 import ./panel { Land }
 
 // Takes positions in millimetres, and makes tiles of 10.
-fn split_pads(pads: [(Int, Int)]) -> List<Tile> {
+fn split_pads(pads: [(Int, Int)], step: Step? = none, reach: PositiveLength = 3000) -> List<Tile> {
   test_points = pads.map(((x, y)) => Land {
     name: "TP",
     net: "N",
@@ -11,7 +12,7 @@ fn split_pads(pads: [(Int, Int)]) -> List<Tile> {
 
   split(
     Panel { test_points },
-    Layout { spacing: Spacing { clearance: 4000, reach: 3000 }, tile_side: 10_000 },
+    Layout { spacing: Spacing { clearance: 4000, reach, step }, tile_side: 10_000 },
   )
 }
 
@@ -22,6 +23,13 @@ test "tiles come row by row, and know the tiles that they touch" {
     Tile { index: 2, test_points: [2], neighbourhood: [2] },
     Tile { index: 3, test_points: [0], neighbourhood: [1, 3] },
   ]
+}
+
+test "a step widens the neighbourhood only if the tiles are too narrow to allow for it" {
+  pads = [(0, 0), (10, 0), (20, 20), (30, 0)]
+  expect split_pads(pads, 100, 2950)[0].neighbourhood == [0, 1]
+  expect split_pads(pads, 100, 2951)[0].neighbourhood == [0, 1, 3]
+  expect split_pads(pads, 1)[0].neighbourhood == [0, 1]
 }
 
 test "a panel with no test points has no tiles" { expect split_pads([]).is_empty() }

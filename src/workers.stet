@@ -145,7 +145,7 @@ fn assign_tile(surveyor: Surveyor, tile: Tile, _all_tiles: [Tile]) -> List<Outco
     taken = sites_around(tile, area, spacing)
     settled = tile_draft.settle(taken)
 
-    // allow(slow-guard): it looks for this tile among the nine at most that are held.
+    // allow(slow-guard): it looks for this tile among the 25 at most that are held.
     Claims.claim_sites(tile.index, settled.filter_map(probe => probe?.site))
     (settled, taken)
   }

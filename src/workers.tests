@@ -103,3 +103,15 @@ test "of two tiles that clash twice, one wins both times" {
   holes = holes_of(simulate(only: [], () => assign(panel, wide_tiles)), panel)
   expect holes.size == 2 and holes[0].x == holes[1].x
 }
+
+test "two tiles that don't touch race for sites that rounding brings together" {
+  // The vias are 2541 apart, and their holes 2500. The pads are too small.
+  panel = Panel {
+    test_points: pads_at([(-1, 0), (4540, 0)]).test_points.map(pad => Land { ..pad, diameter: 1 }),
+    vias: pads_at([(999, 0), (3540, 0)]).test_points,
+  }
+
+  layout = Layout { spacing: Spacing { clearance: 10, reach: 1000, step: 100 }, tile_side: 4540 }
+  race_tiles(panel, layout)
+  expect holes_of(assign(panel, layout), panel).size == 1
+}
