@@ -53,7 +53,8 @@ pub fn Drawing.files(self) -> List<(Text, Text)> {
 pub fn Drawing.options(self) -> Text {
   spacing = @layout.spacing
   down_to = spacing.down_to.map(size => " --down-to {size.label}") else ""
-  "--clearance {spacing.clearance} --reach {spacing.reach} --tile {@layout.tile_side}{down_to}"
+  step = spacing.step.map(length => " --step {length}") else ""
+  "--clearance {spacing.clearance} --reach {spacing.reach} --tile {@layout.tile_side}{down_to}{step}"
 }
 
 pub fn Drawing.row_named(self, name: Str) -> Row {

@@ -4,7 +4,7 @@ import cores
 import file_trees
 import io
 import system
-import ./geometry { PositiveLength }
+import ./geometry { PositiveLength, Step }
 import ./output
 import ./panel { Panel, Source }
 import ./plan { Plan }
@@ -23,6 +23,7 @@ data Options {
   reach: PositiveLength = 2500,   // how far a via may be from its test point
   tile: PositiveLength = 50_000,  // the side of a tile
   down_to: ProbeSize?,            // the smallest size that a crowded probe may step down to
+  step: Step?,                    // round each hole's x and y to a multiple of this
   workers: WorkerCount?,          // the most tiles to work on at once, up to one for each core
 }
   where tile >= room.widest_gap(clearance) + 2 * reach,
@@ -38,7 +39,8 @@ Options is cli.Cli {
   clearance as "--clearance LENGTH",
   reach as "--reach LENGTH",
   tile as "--tile LENGTH",
-  down_to as "--down-to SIZE"
+  down_to as "--down-to SIZE",
+  step as "--step LENGTH"
 }
 
 table Exit    | code: u8 {
@@ -91,7 +93,8 @@ fn run(options: Options) -> Exit {
         and layout.spacing.clearance == options.clearance
         and layout.spacing.reach == options.reach
         and layout.spacing.down_to == options.down_to
-        and drill_file.bytes == output.drill_text(loaded, made, options.clearance)
+        and layout.spacing.step == options.step
+        and drill_file.bytes == output.drill_text(loaded, made, options.clearance, options.step)
     }
   }
 
@@ -99,7 +102,13 @@ fn run(options: Options) -> Exit {
 
   if options.workers is some(count) { cores.at_most(count) }
   loaded = load(options)
-  spacing = Spacing { clearance: options.clearance, reach: options.reach, down_to: options.down_to }
+  spacing = Spacing {
+    clearance: options.clearance,
+    reach: options.reach,
+    down_to: options.down_to,
+    step: options.step,
+  }
+
   made = plan.make(loaded, Layout { spacing, tile_side: options.tile })
   save(options.out, output.drill_file(loaded, made), output.report(loaded, made))
   Console.print(output.summary(made))

@@ -4,6 +4,7 @@ import server/scenarios {
 }
 import ./drawing { Drawing }
 import ./example
+import ./geometry { Point }
 import ./model { Hole }
 
 const command = "netlist.csv pads.csv keep-outs.csv --out plate"
@@ -218,19 +219,22 @@ test "each saved hole is on the pad or via that it names, and clear of parts and
 ) with scenarios {
   drawn = Drawing.new(seed)
   Spacing { clearance, reach, .. } = drawn.layout.spacing
+  step = drawn.layout.spacing.step else 1
   with_holes(
     drawn,
     3,
     holes => for i, hole in holes {
       (pad, target) = (drawn.row_named(hole.test_point), drawn.row_named(hole.target))
-      expect (hole.x, hole.y) == (target.land.at.x, target.land.at.y)
+      Point { x, y } = target.land.at
+      expect hole.x % step == 0 and 2 * (hole.x - x).abs() <= step
+      expect hole.y % step == 0 and 2 * (hole.y - y).abs() <= step
       expect target.land.diameter >= 400
         and model.pitch_of(model.least_size_of(target.land, drawn.layout.spacing))
           <= model.pitch_of(hole.size)
           <= model.pitch_of(model.size_of(target.land))
       expect pad.role == "test"
       expect target == pad or (target.role == "via" and target.land.net == pad.land.net)
-      expect model.squared(hole.x - pad.land.at.x, hole.y - pad.land.at.y) <= reach * reach
+      expect model.squared(x - pad.land.at.x, y - pad.land.at.y) <= reach * reach
       for outline in drawn.outlines {
         distance = outline.squared_distance(hole)
         expect distance >= clearance * clearance
@@ -271,12 +275,16 @@ fn write_panel(pads: [Str], keep_outs: Str = "", via: Str? = none) {
   write_file("keep-outs.csv", "name,x1,y1,x2,y2\n{keep_outs}")
 }
 
-// Returns the pad or via of each saved hole, and its size.
-fn saved_sizes() -> Text {
+// Returns the pad or via of each saved hole, and what `describe` makes of its fields.
+fn saved_holes(describe: fn([Str]) -> Text) -> Text {
   lines = (read_file("plate/drill.txt") else panic("no drill file")).lines()
   holes = lines.map(line => line.split('\t').list()).filter(fields => fields[0] == "HOLE")
-  holes.map(fields => "{fields[6]} {fields[3]}").join(", ")
+  holes.map(fields => "{fields[6]} {describe(fields)}").join(", ")
 }
+
+fn saved_sizes() -> Text { saved_holes(fields => fields[3]) }
+
+fn saved_positions() -> Text { saved_holes(fields => "{fields[1]} {fields[2]}") }
 
 test "two probes are the mean of their pitches apart" with scenarios {
   scenarios.run(main, autostart: false, () => {
@@ -365,5 +373,63 @@ test "stepping down never gives up the clearance" with scenarios {
     }
 
     expect not (read_file("plate/report.txt") else panic("no report")).contains("Stepped down:")
+  })
+}
+
+test "--step takes only a whole number from 1 to 100" with scenarios {
+  (step, problem) = each(
+    ("0", "must be 1 to 100"),
+    ("101", "must be 1 to 100"),
+    ("-25", "must be 1 to 100"),
+    ("2.5", "has to be an integer"),
+    ("25um", "has to be an integer"),
+  )
+  with_example(() => {
+    expect run_command("{command} --clearance 1000 --step {step}")
+      == refused(2, "--step {problem} (see --help)")
+    expect read_file("plate/drill.txt") is none
+  })
+}
+
+test "rounding never brings a hole too close to another, or to a keep-out" with scenarios {
+  // As the pad file has them, TP2 and TP3 have just the room that they need.
+  scenarios.run(main, autostart: false, () => {
+    write_panel(["13,0,1000", "2553,0,1000", "8740,0,1000"], "U1,10010,0,15000,5000\n")
+    expect run_command("{command} --clearance 1000 --step 25").exit_code == 1
+    expect saved_positions() == "TP1 25 0"
+    expect (read_file("plate/report.txt") else "").ends_with("""
+
+      Net N2 has no probe.
+        TP2: its pad is too close to the site of TP1; no via of its net is within reach
+
+      Net N3 has no probe.
+        TP3: its pad is in or too close to keep-out U1; no via of its net is within reach
+
+      """)
+  })
+}
+
+test "a probe that rounding crowds takes a via, or steps down" with scenarios {
+  (options, sizes) = each(("", "TP1 P100, V1 P100"), (" --down-to P75", "TP1 P100, TP2 P75"))
+  scenarios.run(main, autostart: false, () => {
+    write_panel(["13,0,1000", "2553,0,1000"], via: "4000,0,1000")
+    expect run_command("{command} --clearance 1000 --step 25{options}").exit_code == 0
+    expect saved_sizes() == sizes
+  })
+}
+
+test "room that rounding makes is used" with scenarios {
+  scenarios.run(main, autostart: false, () => {
+    write_panel(["12,0,1000", "2538,0,1000"])
+    expect run_command("{command} --clearance 1000 --step 25").exit_code == 0
+    expect saved_positions() == "TP1 0 0, TP2 2550 0"
+  })
+}
+
+test "a hole may be rounded to just over a kilometre from the origin" with scenarios {
+  scenarios.run(main, autostart: false, () => {
+    write_panel(["1000000000,1000000000,1000", "-1000000000,-1000000000,1000"])
+    expect run_command("{command} --clearance 1000 --step 7").exit_code == 0
+    expect saved_positions() == "TP1 1000000001 1000000001, TP2 -1000000001 -1000000001"
   })
 }

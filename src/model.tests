@@ -1,7 +1,7 @@
 // A slow, plain version of the assignment and the report, written from the spec's words, and small
 // crowded panels to try it on. It shares only its records with the real code.
 import random
-import ./geometry { Point, Rect }
+import ./geometry { Point, Rect, Step }
 import ./panel { KeepOut, Land, Panel }
 import ./probes { ProbeSize }
 import ./room { Site }
@@ -252,7 +252,8 @@ pub fn random_layout(edit rng: random.Rng, most_reach: Int) -> Layout {
   reach = random_length(edit rng, 1, most_reach)
   tile_side = max(clearance, 2540) + 2 * reach + rng.below(2)
   down_to = ProbeSize.all.get(rng.below(6))
-  Layout { spacing: Spacing { clearance, reach, down_to }, tile_side }
+  step: Step? = if rng.below(2) == 0 { rng.between(1, 100) } else { none }
+  Layout { spacing: Spacing { clearance, reach, down_to, step }, tile_side }
 }
 
 // Returns a panel that reaches `extent` steps each way from the origin, where four tiles meet.

@@ -1,5 +1,5 @@
 // Writes a plan as a drill file and as a report. README.md describes both.
-import ./geometry { Length }
+import ./geometry { Length, Step }
 import ./growth { Obstacle }
 import ./panel { Name, Panel }
 import ./plan { Plan, Refusal }
@@ -8,30 +8,33 @@ import ./survey
 import ./workers { Outcome }
 
 // The drill file for this plan. Each hole's position comes from the panel's pad or via that it
-// names, and not from the plan's site.
-pub spec fn drill_text(panel: Panel, plan: Plan, clearance: Length) -> [u8] {
+// names and from the step, and not from the plan's site.
+pub spec fn drill_text(panel: Panel, plan: Plan, clearance: Length, step: Step?) -> [u8] {
   "PROBE-PLATE\t1\nUNITS\tum\nCLEARANCE\t{clearance}\n".bytes
-    + plan.outcomes.flat_map(outcome => hole_text(panel, plan, outcome))
+    + plan.outcomes.flat_map(outcome => hole_text(panel, plan, outcome, step))
     + "END\t{plan.outcomes.count(outcome => outcome.probe is not none)}\n".bytes
 }
 
-spec fn hole_text(panel: Panel, plan: Plan, outcome: Outcome) -> [u8] {
+spec fn hole_text(panel: Panel, plan: Plan, outcome: Outcome, step: Step?) -> [u8] {
   probe = outcome.probe else return []
   pad = panel.test_points.get(outcome.survey.test_point) else return []
   land = (if probe.target is :via(index) { panel.vias.get(index) } else { pad }) else return []
   some(some(site)) = plan.sites.get(outcome.survey.test_point) else return []
-  "HOLE\t{land.at.x}\t{land.at.y}\t{site.size.label}\t{land.net}\t{pad.name}\t{land.name}\n".bytes
+  at = geometry.on_step(land.at, step else 1)
+  "HOLE\t{at.x}\t{at.y}\t{site.size.label}\t{land.net}\t{pad.name}\t{land.name}\n".bytes
 }
 
 pub fn drill_file(panel: Panel, plan: Plan) -> Text {
   proved require every outcome in plan.outcomes { workers.is_sound(outcome, panel, plan.spacing) }
-  claim result.bytes == drill_text(panel, plan, plan.spacing.clearance)
+  claim result.bytes == drill_text(panel, plan, plan.spacing.clearance, plan.spacing.step)
 
   var text = "PROBE-PLATE\t1\nUNITS\tum\nCLEARANCE\t{plan.spacing.clearance}\n"
   for test_point, outcome in plan.outcomes {
     invariant text.bytes
       == "PROBE-PLATE\t1\nUNITS\tum\nCLEARANCE\t{plan.spacing.clearance}\n".bytes
-        + plan.outcomes[..test_point].flat_map(done => hole_text(panel, plan, done))
+        + plan.outcomes[..test_point].flat_map(
+          done => hole_text(panel, plan, done, plan.spacing.step)
+        )
 
     probe = outcome.probe else continue
     pad = panel.test_points[test_point]
