@@ -111,7 +111,7 @@ fn run(options: Options) -> Exit {
 
   made = plan.make(loaded, Layout { spacing, tile_side: options.tile })
   save(options.out, output.drill_file(loaded, made), output.report(loaded, made))
-  Console.print(output.summary(made))
+  Console.print(output.summary(loaded, made))
   if made.is_complete() { :all_probed } else { :some_missed }
 }
 

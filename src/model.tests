@@ -178,6 +178,16 @@ pub fn summary(holes: [Hole], panel: Panel, spacing: Spacing) -> Text {
     text.add("{stepped_down(holes, panel).size} stepped down\n")
   }
 
+  if spacing.step is not none {
+    shifts = holes.map(hole => {
+      Point { x, y } = land_of(hole, panel).at
+      [(hole.x - x).abs(), (hole.y - y).abs()]
+    })
+
+    text.add("Holes moved: {shifts.count(shift => shift != [0, 0])} of {holes.size}, ")
+    text.add("by at most {shifts.filter_map(shift => shift.max()).max() else 0} in x or y\n")
+  }
+
   text
 }
 

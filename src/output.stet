@@ -49,13 +49,30 @@ pub fn drill_file(panel: Panel, plan: Plan) -> Text {
   text
 }
 
-pub fn summary(plan: Plan) -> Text {
-  probed = "Test points probed: {plan.probe_count} of {plan.outcomes.size}"
-  if plan.spacing.down_to is none { return probed }
+pub fn summary(panel: Panel, plan: Plan) -> Text {
+  var text = "Test points probed: {plan.probe_count} of {plan.outcomes.size}"
+  if plan.spacing.down_to is not none { text.add("\n{describe_sizes(plan)}") }
+  if plan.spacing.step is not none { text.add("\n{describe_moves(panel, plan)}") }
 
+  text
+}
+
+fn describe_sizes(plan: Plan) -> Text {
   counts = ProbeSize.all.map(size => "{plan.sites.count(site => site?.size == size)} {size.label}")
   stepped_down = plan.obstacles.count(obstacle => obstacle is not none)
-  "{probed}\nProbes: {counts.join(", ")}; {stepped_down} stepped down"
+  "Probes: {counts.join(", ")}; {stepped_down} stepped down"
+}
+
+fn describe_moves(panel: Panel, plan: Plan) -> Text {
+  var moved = 0, largest = 0
+  for test_point, outcome in plan.outcomes {
+    probe = outcome.probe else continue
+    (hole, centre) = (probe.site.at, survey.land_of(panel, test_point, probe.target).at)
+    if hole != centre { moved += 1 }
+    largest = max(largest, max((hole.x - centre.x).abs(), (hole.y - centre.y).abs()))
+  }
+
+  "Holes moved: {moved} of {plan.probe_count}, by at most {largest} in x or y"
 }
 
 // Lists each net that has no probe, or has a test point without one, and then each probe that's
@@ -65,7 +82,7 @@ pub fn report(panel: Panel, plan: Plan) -> Text {
   for net in panel.nets { test_points_by_net[net] = [] }
   for index, pad in panel.test_points { test_points_by_net[pad.net].push(index) }
 
-  var text = "{summary(plan)}\n"
+  var text = "{summary(panel, plan)}\n"
   for net, test_points in test_points_by_net {
     missed = test_points.filter(index => plan.outcomes[index].probe is none)
     if test_points.is_empty() {
