@@ -79,7 +79,12 @@ def least_size(diameter, down_to):
     return min(size_of(diameter), down_to or "P100", key=PITCHES.get)
 
 
-def run(points, vias, folder, down_to, *options):
+def rounded(exact, step):
+    below = exact - exact % (step or 1)
+    return min(below + (step or 1), below, key=lambda multiple: abs(multiple - exact))
+
+
+def run(points, vias, folder, down_to, step, *options):
     """Checks each hole against the pad or via that it names, its room, and that nothing is left
     out. Returns each probed test point's site, and the diameter of what it lands on.
     """
@@ -87,6 +92,8 @@ def run(points, vias, folder, down_to, *options):
     command = [os.environ["PROGRAM"], *files, "--clearance", str(CLEARANCE), *options]
     if down_to:
         command += ["--down-to", down_to]
+    if step:
+        command += ["--step", str(step)]
     assert subprocess.run(command, timeout=120).returncode == 1
 
     with open(f"{folder}/drill.txt") as drill:
@@ -101,7 +108,7 @@ def run(points, vias, folder, down_to, *options):
     lands = {name: land for name, *land in points + vias}
     for _, x, y, size, net, test_point, target in holes:
         land_net, land_x, land_y, diameter = lands[target]
-        assert (net, int(x), int(y)) == (land_net, land_x, land_y), target
+        assert (net, int(x), int(y)) == (land_net, rounded(land_x, step), rounded(land_y, step))
         assert PITCHES[least_size(diameter, down_to)] <= PITCHES[size] <= PITCHES[size_of(diameter)]
         assert net == lands[test_point][0], test_point
 
@@ -132,21 +139,24 @@ def grow(sites, diameters, keep_outs):
     return sites
 
 
-def list_options(points, vias, keep_outs, down_to):
+def list_options(points, vias, keep_outs, down_to, step):
     """Returns each test point's usable places, with the preferred ones first."""
 
+    def site_on(x, y, diameter):
+        return rounded(x, step), rounded(y, step), least_size(diameter, down_to)
+
     def is_usable(x, y, diameter):
-        return diameter >= 400 and is_clear(x, y, least_size(diameter, down_to), keep_outs)
+        return diameter >= 400 and is_clear(*site_on(x, y, diameter), keep_outs)
 
     vias_by_net, options = defaultdict(list), {}
     for _, net, x, y, diameter in vias:
         if is_usable(x, y, diameter):
-            vias_by_net[net].append((x, y, least_size(diameter, down_to)))
+            vias_by_net[net].append((x, y, diameter))
     for name, net, x, y, diameter in points:
         near = [at for at in vias_by_net[net] if (at[0] - x) ** 2 + (at[1] - y) ** 2 <= REACH**2]
         near.sort(key=lambda via: (via[0] - x) ** 2 + (via[1] - y) ** 2)
-        own = [(x, y, least_size(diameter, down_to))] if is_usable(x, y, diameter) else []
-        options[name] = own + near
+        own = [(x, y, diameter)] if is_usable(x, y, diameter) else []
+        options[name] = [site_on(*land) for land in own + near]
     return options
 
 
@@ -183,12 +193,12 @@ def check_some_order(points, options, sites, side, must_be_by_rows):
 
 
 points, vias, keep_outs = write_panel(10_000)
-for down_to in [None, "P39"]:
-    options = list_options(points, vias, keep_outs, down_to)
+for down_to, step in [(None, None), ("P39", None), (None, 25), ("P39", 100)]:
+    options = list_options(points, vias, keep_outs, down_to, step)
     for side, workers in itertools.product([WIDEST_GAP + 2 * REACH, 50_000], [1, 2, 8]):
-        folder = f"plate-{down_to}-{side}-{workers}"
+        folder = f"plate-{down_to}-{step}-{side}-{workers}"
         arguments = ["--tile", str(side), "--workers", str(workers)]
-        sites, diameters = run(points, vias, folder, down_to, *arguments)
+        sites, diameters = run(points, vias, folder, down_to, step, *arguments)
         chosen = {
             name: (x, y, least_size(diameters[name], down_to)) for name, (x, y, _) in sites.items()
         }
@@ -197,5 +207,6 @@ for down_to in [None, "P39"]:
 
 # This is far larger than any real panel.
 points, vias, _ = write_panel(int(os.environ.get("TEST_POINTS", 200_000)))
-run(points, vias, "plate-large", None)
-run(points, vias, "plate-large-stepped-down", "P39")
+run(points, vias, "plate-large", None, None)
+run(points, vias, "plate-large-stepped-down", "P39", None)
+run(points, vias, "plate-large-on-a-step", "P39", 25)
