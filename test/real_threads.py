@@ -1,5 +1,6 @@
 #!/usr/bin/env python3
 """Runs the built program, $PROGRAM, on large crowded panels with real threads."""
+import functools
 import itertools
 import os
 import random
@@ -36,7 +37,7 @@ def write_panel(test_point_count):
     with open("keep-outs.csv", "w") as file:
         file.write("name,x1,y1,x2,y2\n")
         file.writelines("U,%d,%d,%d,%d\n" % keep_out for keep_out in keep_outs)
-    return points, vias, keep_outs
+    return points, vias, frozenset(keep_outs)
 
 
 class Plate:
@@ -62,6 +63,7 @@ class Plate:
         self.squares[x // WIDEST_GAP, y // WIDEST_GAP].remove((x, y, size))
 
 
+@functools.cache
 def is_clear(x, y, size, keep_outs):
     least = max(2 * CLEARANCE, PITCHES[size]) ** 2
     return all(
