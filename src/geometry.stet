@@ -34,6 +34,10 @@ pub spec fn are_within(a: Point, b: Point, distance: Int) -> Bool {
   (a.x - b.x) * (a.x - b.x) + (a.y - b.y) * (a.y - b.y) <= distance * distance
 }
 
+pub spec fn are_within_on_each_axis(a: Point, b: Point, distance: Int) -> Bool {
+  -distance <= a.x - b.x <= distance and -distance <= a.y - b.y <= distance
+}
+
 pub spec fn is_inside(point: Point, rect: Rect) -> Bool {
   rect.low.x <= point.x <= rect.high.x and rect.low.y <= point.y <= rect.high.y
 }
@@ -180,7 +184,19 @@ pub fn Cell.with_rings(self, rings: Size) -> List<Cell> {
 
   var cells = List<Cell>()
   for row in @row - rings..@row + rings + 1 {
-    for column in @column - rings..@column + rings + 1 { cells.push(Cell { column, row }) }
+    invariant every other: Cell {
+      cells.has(other) == (are_within_rings(self, other, rings) and other.row < row)
+    }
+
+    for column in @column - rings..@column + rings + 1 {
+      invariant every other: Cell {
+        cells.has(other)
+          == (are_within_rings(self, other, rings)
+            and (other.row < row or (other.row == row and other.column < column)))
+      }
+
+      cells.push(Cell { column, row })
+    }
   }
 
   cells
@@ -191,9 +207,14 @@ pub proof fn near_points_have_touching_cells(a: Point, b: Point, side: PositiveL
   claim are_touching(a.cell(side), b.cell(side))
 }
 
+pub proof fn near_points_are_within_two_rings(a: Point, b: Point, side: PositiveLength) {
+  require are_within_on_each_axis(a, b, 2 * side)
+  claim are_within_rings(a.cell(side), b.cell(side), 2)
+}
+
 pub proof fn within_on_each_axis(a: Point, b: Point, distance: Length) {
   require are_within(a, b, distance)
-  claim -distance <= a.x - b.x <= distance and -distance <= a.y - b.y <= distance
+  claim are_within_on_each_axis(a, b, distance)
 }
 
 pub proof fn apart_on_one_axis(a: Point, b: Point, distance: Length) {
@@ -201,20 +222,19 @@ pub proof fn apart_on_one_axis(a: Point, b: Point, distance: Length) {
   claim are_apart(a, b, distance)
 }
 
-// What isn't near an area is clear of everything within reach of it.
+// What isn't near an area is clear of everything within the leeway of it.
 pub proof fn far_is_clear(
   area: Rect,
   start: Point,
   moved: Point,
   far: Rect,
-  reach: Length,
+  leeway: Int,
   clearance: Length,
 ) {
-  require is_inside(start, area), are_within(start, moved, reach)
-  require not area.is_near(far, reach + clearance)
+  require is_inside(start, area), are_within_on_each_axis(start, moved, leeway)
+  require 0 <= leeway <= 2_000_000_000, not area.is_near(far, leeway + clearance)
   claim is_clear_of(moved, far, clearance)
 
-  within_on_each_axis(start, moved, reach)
   prove every other: Point {
     if is_inside(other, far) { are_apart(moved, other, clearance) }
   } by {

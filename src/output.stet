@@ -20,7 +20,7 @@ spec fn hole_text(panel: Panel, plan: Plan, outcome: Outcome, step: Step?) -> [u
   pad = panel.test_points.get(outcome.survey.test_point) else return []
   land = (if probe.target is :via(index) { panel.vias.get(index) } else { pad }) else return []
   some(some(site)) = plan.sites.get(outcome.survey.test_point) else return []
-  at = geometry.on_step(land.at, step else 1)
+  at = if step is some(length) { geometry.on_step(land.at, length) } else { land.at }
   "HOLE\t{at.x}\t{at.y}\t{site.size.label}\t{land.net}\t{pad.name}\t{land.name}\n".bytes
 }
 
@@ -40,6 +40,10 @@ pub fn drill_file(panel: Panel, plan: Plan) -> Text {
     pad = panel.test_points[test_point]
     target = survey.land_of(panel, test_point, probe.target)
     site = plan.sites[test_point] else panic("each probe has a site")
+    prove site.at == probe.site.at
+    prove site.at == plan.spacing.hole_for(target)
+    prove hole_text(panel, plan, outcome, plan.spacing.step)
+      == "HOLE\t{site.at.x}\t{site.at.y}\t{site.size.label}\t{pad.net}\t{pad.name}\t{target.name}\n".bytes
     text.add(
       "HOLE\t{site.at.x}\t{site.at.y}\t{site.size.label}\t{pad.net}\t{pad.name}\t{target.name}\n"
     )

@@ -70,14 +70,14 @@ pub spec fn is_reason_against(
 // Whether one more probe could go on the land, with no other being moved and all at their least.
 pub spec fn is_free(land: Land, outcomes: [Outcome], panel: Panel, spacing: Spacing) -> Bool {
   size = spacing.least_size(land) else return false
-  site = Site { at: land.at, size }
+  site = Site { at: spacing.hole_for(land), size }
   survey.is_clear_of_all(site, panel.keep_outs, spacing.clearance)
     and has_room(site, sites_of(outcomes), spacing.clearance)
 }
 
 // Whether the probe is between its least size and the table's, and is clear of every keep-out.
 pub spec fn suits(site: Site, land: Land, panel: Panel, spacing: Spacing) -> Bool {
-  site.at == land.at
+  site.at == spacing.hole_for(land)
     and spacing.least_size(land) is some(least)
     and probes.size_for(land.diameter) is some(full)
     and least.pitch <= site.size.pitch <= full.pitch
@@ -155,6 +155,7 @@ pub fn make(panel: Panel, layout: Layout) -> Plan {
 // Growth only looks at a probe's ceiling, which stands for the table and all of the keep-outs.
 proof fn ceiling_is_enough(plan: Plan, index: Size, probe: Probe, land: Land, panel: Panel) {
   spec clearance = plan.spacing.clearance
+  spec at = plan.spacing.hole_for(land)
 
   require index < plan.outcomes.size, plan.outcomes[index].probe == probe
   require survey.is_true_of(:usable(probe.site, probe.ceiling), land, panel.keep_outs, plan.spacing)
@@ -164,15 +165,15 @@ proof fn ceiling_is_enough(plan: Plan, index: Size, probe: Probe, land: Land, pa
 
   prove every size: ProbeSize {
     if size.pitch <= probe.ceiling.size.pitch {
-      survey.is_clear_of_all(Site { at: land.at, size }, panel.keep_outs, clearance)
+      survey.is_clear_of_all(Site { at, size }, panel.keep_outs, clearance)
     }
   } by {
     prove every keep_out in panel.keep_outs {
-      room.stays_clear(Site { at: land.at, size }, keep_out.area, clearance)
+      room.stays_clear(Site { at, size }, keep_out.area, clearance)
     } by {
       room.smaller_stays_clear(
-        Site { at: land.at, size },
-        Site { at: land.at, size: probe.ceiling.size },
+        Site { at, size },
+        Site { at, size: probe.ceiling.size },
         keep_out.area,
         clearance,
       )

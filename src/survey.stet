@@ -1,6 +1,8 @@
 // Finds where each test point could be probed, by a probe of its least size, leaving aside the
 // other probes.
-import ./geometry { Point, PositiveLength, Rect, Step, are_within, is_inside }
+import ./geometry {
+  Point, PositiveLength, Rect, Step, are_within, are_within_on_each_axis, is_inside,
+}
 import ./grid { Grid }
 import ./panel { KeepOut, Land, Name, Panel }
 import ./probes { ProbeSize }
@@ -17,6 +19,12 @@ pub data Spacing {
 // Returns where the land's hole would be drilled. Room is judged there, since rounding a finished
 // plan could bring a hole too close to another, or to a keep-out.
 pub fn Spacing.hole_for(self, land: Land) -> Point {
+  claim geometry.is_nearest_multiple(result.x, land.at.x, @step else 1)
+    and geometry.is_nearest_multiple(result.y, land.at.y, @step else 1)
+
+  // However coarse the step, a probe lands in the middle half of its pad or via.
+  claim if @least_size(land) is not none { are_within(land.at, result, land.diameter / 4) }
+
   if @step is some(step) { geometry.on_step(land.at, step) } else { land.at }
 }
 
@@ -28,6 +36,17 @@ pub fn Spacing.widest_gap(self) -> PositiveLength { room.widest_gap(@clearance) 
 
 // The farthest that a site can be from its test point, in x or y.
 pub fn Spacing.leeway(self) -> Int { @reach + (@step else 0) / 2 }
+
+pub spec fn is_in_leeway(pad: Point, site: Point, spacing: Spacing) -> Bool {
+  are_within_on_each_axis(pad, site, spacing.leeway())
+}
+
+pub proof fn hole_is_in_leeway(pad: Land, land: Land, spacing: Spacing) {
+  require are_within(pad.at, land.at, spacing.reach)
+  claim is_in_leeway(pad.at, spacing.hole_for(land), spacing)
+
+  geometry.within_on_each_axis(pad.at, land.at, spacing.reach)
+}
 
 // Something at least this far from a test point, in x or y, can't be in the way of any of its
 // sites.
@@ -218,6 +237,7 @@ fn Surveyor.judge(self, land: Land, pad: Land, nearby: Nearby) -> Verdict {
     are_within(pad.at, land.at, @spacing.reach)
   claim is_true_of(result, land, @panel.keep_outs, @spacing)
 
+  proof hole_is_in_leeway(pad, land, @spacing)
   size = @spacing.least_size(land) else return :too_small
   site = Site { at: @spacing.hole_for(land), size }
   if @first_too_close(site, pad, nearby) is some(index) {
@@ -229,7 +249,7 @@ fn Surveyor.judge(self, land: Land, pad: Land, nearby: Nearby) -> Verdict {
 
 fn Surveyor.ceiling(self, land: Land, least: ProbeSize, pad: Land, nearby: Nearby) -> Ceiling {
   proved require is_enough(nearby, pad, @panel, @spacing),
-    are_within(pad.at, land.at, @spacing.reach)
+    is_in_leeway(pad.at, @spacing.hole_for(land), @spacing)
   proved require @spacing.least_size(land) == least
   proved require is_clear_of_all(
     Site { at: @spacing.hole_for(land), size: least },
@@ -252,8 +272,7 @@ fn Surveyor.ceiling(self, land: Land, least: ProbeSize, pad: Land, nearby: Nearb
 
 // Returns the index of the first keep-out in the file that's too close to a site for this pad.
 fn Surveyor.first_too_close(self, site: Site, pad: Land, nearby: Nearby) -> Size? {
-  proved require is_enough(nearby, pad, @panel, @spacing),
-    are_within(pad.at, site.at, @spacing.reach)
+  proved require is_enough(nearby, pad, @panel, @spacing), is_in_leeway(pad.at, site.at, @spacing)
   claim if result is some(index) {
     is_first_too_close(index, @panel.keep_outs, site, @spacing.clearance)
   } else {
@@ -270,7 +289,7 @@ fn Surveyor.first_too_close(self, site: Site, pad: Land, nearby: Nearby) -> Size
       pad.at,
       site.at,
       keep_out.area,
-      @spacing.reach,
+      @spacing.leeway(),
       @spacing.widest_gap(),
     )
   }

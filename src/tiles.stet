@@ -1,8 +1,8 @@
 // Splits a panel into square tiles. A test point belongs to the tile that its pad is in, though its
 // site may be on a via just over the seam.
-import ./geometry { Cell, Point, PositiveLength, are_apart, are_touching, are_within }
+import ./geometry { Cell, Point, PositiveLength, are_apart, are_within_rings }
 import ./panel { Panel }
-import ./survey { Spacing }
+import ./survey { Spacing, is_in_leeway }
 
 // With tiles this wide, only tiles that touch can want pads or vias that clash.
 pub data Layout { spacing: Spacing, tile_side: PositiveLength }
@@ -14,6 +14,10 @@ fn Layout.rings(self) -> Size {
   if @tile_side >= @spacing.widest_gap() + 2 * @spacing.leeway() { 1 } else { 2 }
 }
 
+spec fn are_neighbours(a: Cell, b: Cell, layout: Layout) -> Bool {
+  are_within_rings(a, b, layout.rings())
+}
+
 proof fn only_neighbours_clash(
   layout: Layout,
   pad: Point,
@@ -21,16 +25,18 @@ proof fn only_neighbours_clash(
   other_pad: Point,
   other_site: Point,
 ) {
-  require are_within(pad, site, layout.spacing.reach),
-    are_within(other_pad, other_site, layout.spacing.reach)
-  require not are_touching(pad.cell(layout.tile_side), other_pad.cell(layout.tile_side))
+  require is_in_leeway(pad, site, layout.spacing),
+    is_in_leeway(other_pad, other_site, layout.spacing)
+  require not are_neighbours(pad.cell(layout.tile_side), other_pad.cell(layout.tile_side), layout)
   claim are_apart(site, other_site, layout.spacing.widest_gap())
 
-  geometry.within_on_each_axis(pad, site, layout.spacing.reach)
-  geometry.within_on_each_axis(other_pad, other_site, layout.spacing.reach)
   side = layout.tile_side
   if -side <= pad.x - other_pad.x <= side and -side <= pad.y - other_pad.y <= side {
     geometry.near_points_have_touching_cells(pad, other_pad, side)
+  }
+
+  if geometry.are_within_on_each_axis(pad, other_pad, 2 * side) {
+    geometry.near_points_are_within_two_rings(pad, other_pad, side)
   }
 
   geometry.apart_on_one_axis(site, other_site, layout.spacing.widest_gap())
@@ -43,10 +49,10 @@ pub data Tile {
   neighbourhood: List<Int>,
 }
 
-// Whether the point is within reach of one of the tile's test points, as all of its sites are.
+// Whether the point is in the leeway of one of the tile's test points, as all of its sites are.
 pub spec fn Tile.reaches(self, site: Point, panel: Panel, spacing: Spacing) -> Bool {
   any index in @test_points {
-    index < panel.test_points.size and are_within(panel.test_points[index].at, site, spacing.reach)
+    index < panel.test_points.size and is_in_leeway(panel.test_points[index].at, site, spacing)
   }
 }
 
@@ -96,12 +102,12 @@ pub fn split(panel: Panel, layout: Layout) -> List<Tile> {
 
   prove every i, tile in tiles {
     every j in 0..tiles.size {
-      if are_touching(cells[i], cells[j]) { tile.neighbourhood.has(j) }
+      if are_neighbours(cells[i], cells[j], layout) { tile.neighbourhood.has(j) }
     }
   }
 
   prove every i, tile in tiles { tile.knows_its_rivals(tiles, panel, layout.spacing) } by {
-    touching_tiles_are_enough(i, tiles, cells, panel, layout)
+    neighbours_are_enough(i, tiles, cells, panel, layout)
   }
 
   tiles
@@ -134,13 +140,7 @@ fn index_by_cell(cells: [Cell]) -> Map<Cell, Int> {
   indexes
 }
 
-proof fn touching_tiles_are_enough(
-  i: Int,
-  tiles: [Tile],
-  cells: [Cell],
-  panel: Panel,
-  layout: Layout,
-) {
+proof fn neighbours_are_enough(i: Int, tiles: [Tile], cells: [Cell], panel: Panel, layout: Layout) {
   require 0 <= i < tiles.size, cells.size == tiles.size
   require every j, tile in tiles {
     every index in tile.test_points {
@@ -150,15 +150,19 @@ proof fn touching_tiles_are_enough(
   }
 
   require every j in 0..tiles.size {
-    if are_touching(cells[i], cells[j]) { tiles[i].neighbourhood.has(j) }
+    if are_neighbours(cells[i], cells[j], layout) { tiles[i].neighbourhood.has(j) }
   }
 
   claim tiles[i].knows_its_rivals(tiles, panel, layout.spacing)
 
   prove every pad: Point, site: Point, other_pad: Point, other_site: Point {
-    if are_within(pad, site, layout.spacing.reach)
-        and are_within(other_pad, other_site, layout.spacing.reach)
-        and not are_touching(pad.cell(layout.tile_side), other_pad.cell(layout.tile_side)) {
+    if is_in_leeway(pad, site, layout.spacing)
+        and is_in_leeway(other_pad, other_site, layout.spacing)
+        and not are_neighbours(
+          pad.cell(layout.tile_side),
+          other_pad.cell(layout.tile_side),
+          layout,
+        ) {
       are_apart(site, other_site, layout.spacing.widest_gap())
     }
   } by {

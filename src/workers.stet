@@ -7,10 +7,10 @@ part proofs/workers
 
 import cores
 import ./draft { Draft, Options, Probe }
-import ./geometry { Point, Rect, are_apart, are_within, is_inside }
-import ./panel { Panel }
+import ./geometry { Point, Rect, are_apart, is_inside }
+import ./panel { Land, Panel }
 import ./room { Site }
-import ./survey { Spacing, Survey, Surveyor }
+import ./survey { Spacing, Spot, Survey, Surveyor, is_in_leeway }
 import ./tiles { Layout, Tile }
 
 pub data Outcome { survey: Survey, probe: Probe? }
@@ -40,7 +40,7 @@ spec fn has_all_near(found: [Site], claimed: [Site], area: Rect, spacing: Spacin
 
 spec fn is_out_of_the_way(site: Point, area: Rect, spacing: Spacing) -> Bool {
   every pad: Point, own_site: Point {
-    if is_inside(pad, area) and are_within(pad, own_site, spacing.reach) {
+    if is_inside(pad, area) and is_in_leeway(pad, own_site, spacing) {
       are_apart(own_site, site, spacing.widest_gap())
     }
   }
@@ -83,7 +83,7 @@ pub fn assign(panel: Panel, layout: Layout) -> List<Outcome> {
   }
 }
 
-// Whether each tile's claimed sites are within reach of its test points.
+// Whether each tile's claimed sites are in the leeway of its test points.
 spec fn are_in_reach(claimed: [List<Site>], all_tiles: [Tile], surveyor: Surveyor) -> Bool {
   claimed.size == all_tiles.size and every i, sites in claimed {
     every site in sites {
@@ -135,6 +135,19 @@ fn assign_tile(surveyor: Surveyor, tile: Tile, _all_tiles: [Tile]) -> List<Outco
 
   surveys = survey_in_turn(surveyor, tile)
   tile_draft = Draft.new(surveys.map(options_of), spacing.clearance)
+  prove every surveyed in surveys {
+    every spot in surveyed.spots {
+      if spot.verdict is :usable(site, _) { tile.reaches(site.at, surveyor.panel, spacing) }
+    }
+  } by {
+    spot_is_in_leeway(
+      spot,
+      surveyor.panel.test_points[surveyed.test_point],
+      surveyor.panel,
+      spacing,
+    )
+  }
+
   prove every options in tile_draft.wanted {
     every probe in options { tile.reaches(probe.site.at, surveyor.panel, spacing) }
   }

@@ -1,12 +1,20 @@
 // Why a tile can leave out the sites that aren't near it.
 part of workers
 
+proof fn spot_is_in_leeway(spot: Spot, pad: Land, panel: Panel, spacing: Spacing) {
+  require survey.is_sound(spot, pad, panel, spacing)
+  claim if spot.verdict is :usable(site, _) { is_in_leeway(pad.at, site.at, spacing) }
+
+  land = if spot.target is :via(index) { panel.vias[index] } else { pad }
+  survey.hole_is_in_leeway(pad, land, spacing)
+}
+
 proof fn far_is_out_of_the_way(site: Point, area: Rect, spacing: Spacing) {
   require not area.is_near(Rect { low: site, high: site }, spacing.influence())
   claim is_out_of_the_way(site, area, spacing)
 
   prove every pad: Point, own_site: Point {
-    if is_inside(pad, area) and are_within(pad, own_site, spacing.reach) {
+    if is_inside(pad, area) and is_in_leeway(pad, own_site, spacing) {
       are_apart(own_site, site, spacing.widest_gap())
     }
   } by {
@@ -15,7 +23,7 @@ proof fn far_is_out_of_the_way(site: Point, area: Rect, spacing: Spacing) {
       pad,
       own_site,
       Rect { low: site, high: site },
-      spacing.reach,
+      spacing.leeway(),
       spacing.widest_gap(),
     )
   }
