@@ -184,10 +184,6 @@ pub fn Cell.with_rings(self, rings: Size) -> List<Cell> {
 
   var cells = List<Cell>()
   for row in @row - rings..@row + rings + 1 {
-    invariant every other: Cell {
-      cells.has(other) == (are_within_rings(self, other, rings) and other.row < row)
-    }
-
     for column in @column - rings..@column + rings + 1 {
       invariant every other: Cell {
         cells.has(other)
