@@ -21,6 +21,7 @@ example/. All lengths are in whole micrometres.
 | `--reach LENGTH` | How far a via may be from its test point. 2500 by default |
 | `--tile LENGTH` | A tile's side, at least twice the reach plus the larger of the clearance and 2540. 50000 by default |
 | `--down-to SIZE` | Lets probes step down from the table's size, as far as `P39`, `P50`, `P75` or `P100` |
+| `--step LENGTH` | Rounds each hole's x and y to a multiple of the drill's step, from 1 to 100 |
 | `--workers N` | The most tiles to work on at once. By default, and at most, one for each core |
 
 With several workers, two runs may settle a seam differently. `--workers 1` always gives the same
@@ -28,8 +29,8 @@ plan.
 
 It exits with 0 if every test point has a probe, 1 if the plan was saved but some have none, 2 for a
 bad option or input, and 3 if the plan couldn't be saved. 101 means that one of its own checks
-failed, or that it saved the plan but couldn't print the summary. Stepping down doesn't affect the
-exit code.
+failed, or that it saved the plan but couldn't print the summary. A probe that's stepped down, or
+a hole that has moved, doesn't affect the exit code.
 
 ## Input
 
@@ -77,6 +78,17 @@ No site moves, so a probe may be stepped down on its pad though a via had room f
 `--down-to` usually probes more test points, but can probe fewer, if a place that only a smaller
 probe can use crowds out two others.
 
+### On the drill's step
+
+With `--step`, each hole's x and y are those of its pad or via, rounded to the nearest multiple of the
+step, counted from the origin. Halfway goes to the larger number, so at a step of 10, 15 becomes 20
+and -15 becomes -10.
+
+Room is judged at the rounded positions, in choosing sites, in growing probes and in the report. So
+**the plan can differ from one without `--step`.** Two P100 pads at 13 and 2553 have just enough room,
+but at a step of 25 their holes would be at 25 and 2550. One then takes a via, steps down or is
+reported. Rounding can also make room. Don't round a drill file by hand, since that skips these checks.
+
 ## Output
 
 drill.txt has a record on each line, with tabs between its fields. A `HOLE` has its x, y, final probe
@@ -105,6 +117,11 @@ first such keep-out in the file, or else the nearest site in the way.
       TP1: P50 in place of P100; P75 is too close to the site of TP2
       TP3: P75 in place of P100; P100 is too close to keep-out U1
 
+With `--step`, the summary ends with how many of the plate's holes aren't at the centre of their pad
+or via, and the largest difference in any one x or y.
+
+    Holes moved: 2 of 3, by at most 12 in x or y
+
 ## How sure it is
 
 The proofs start at the panel as it was loaded, and stop at the text that's handed over to be saved
@@ -113,7 +130,9 @@ as drill.txt.
 **Proved,** of the drill file:
 - It has one `HOLE` for each probe of the plan, in the netlist's order, and `END` counts them.
 - Each hole is at the centre of the pad or via that it names, which is its test point's own pad, or
-  a via of the same net within `--reach`.
+  a via of the same net within `--reach`. With `--step`, its x and y are the multiples of the step
+  that are nearest to that centre's, or the larger of two, and it's still within a quarter of the
+  diameter from the centre. All that's said below of holes and sites is at those positions.
 - Each hole is outside every keep-out, and at least `--clearance` and half its final pitch from it.
 - Each hole's probe is no larger than the table gives for its pad or via, and no smaller than its
   least size. In the table, a larger pad never gets a smaller probe. The table's own numbers, and the
@@ -156,8 +175,8 @@ program would stop and save nothing.
   against their rows. Stray quotes in a column of notes never lose a row.
 - The order of preference, the order in which probes grow, and that the site that's blamed is the
   nearest in the way.
-- The report's text, its counts for each net and size, and the exit code, which are compared with a
-  plain model's on those random files.
+- The report's text, its counts for each net and size, the line about moved holes and the exit code,
+  which are compared with a plain model's on those random files.
 - Both files are saved or neither is, despite a kill, a power cut, a failing disk or a second run.
 
 On four cores, a million test points take about 9 seconds and 1 GB, or 11 with `--down-to`. Most of
