@@ -125,56 +125,57 @@ or via, and the largest difference in any one x or y.
 ## How sure it is
 
 The proofs start at the panel as it was loaded, and stop at the text that's handed over to be saved
-as drill.txt.
+as drill.txt. Reading the files, saving them and writing the report are only tested. So are the
+numbers in the table of sizes and pitches. With `--step`, all that's said of room is about the
+rounded positions.
 
 **Proved,** of the drill file:
 - It has one `HOLE` for each probe of the plan, in the netlist's order, and `END` counts them.
-- Each hole is at the centre of the pad or via that it names, which is its test point's own pad, or
-  a via of the same net within `--reach`. With `--step`, its x and y are the multiples of the step
-  that are nearest to that centre's, or the larger of two, and it's still within a quarter of the
-  diameter from the centre. All that's said below of holes and sites is at those positions.
-- Each hole is outside every keep-out, and at least `--clearance` and half its final pitch from it.
+- Each hole names its test point's own pad, or a via of the same net within `--reach`.
+- Each hole is at the centre of that pad or via. With `--step`, its x and y are that centre's,
+  rounded to the nearest multiple, with halfway going to the larger. That moves it by no more than a
+  quarter of the diameter.
+- Each hole is outside every keep-out that was loaded, and at least `--clearance` and half its final
+  pitch from it.
 - Each hole's probe is no larger than the table gives for its pad or via, and no smaller than its
-  least size. In the table, a larger pad never gets a smaller probe. The table's own numbers, and the
-  pitches, are only tested.
+  least size. In the table, a larger pad never gets a smaller probe.
+
+**Checked on every run,** before the probes grow. These checks are proved to let no breach through.
+If one failed, the program would stop and save nothing.
+- No two sites on the panel are closer than the clearance or their pitches allow, even across a seam.
+- Each test point has either one site, or the reasons why it has none.
+- A test point goes without only if its pad, and each via that could stand in for it, is too small,
+  is too close to a keep-out or has a site in the way. A site that's blamed really is in the way.
 
 **Proved,** of growing the probes:
-- No site moves, and probes that had room before still have it at their final sizes.
+- No site moves, and the probes still have room at their final sizes.
 - No probe that's stepped down has room for the next size.
-- The plan has a reason for each of those, and for no other. It's the first keep-out in the file
-  that's too close for the next size, or if there's none, another site that's in that size's way.
 
-**Proved,** of the plan's reasons for a test point that has no probe, at the least sizes:
-- There's one for its pad, and for each via of its net within reach.
-- What's ruled out as too small really is. Otherwise, a keep-out that's blamed is the first in the
-  file that's too close.
+**Proved,** of the reasons that the report is written from:
+- A test point with no probe has a reason for its pad, and for each via of its net within reach. One
+  that's called too small really is.
+- Each probe that's stepped down has a reason, and no other probe does. It's a keep-out that's too
+  close for the next size, or if there's none, a site that's in that size's way.
+- A keep-out that's blamed is the first in the file that's too close.
 
-**Proved,** of the tiles:
-- Each test point is in just one tile. A tile's neighbours include every tile that could want a site
-  in the way of its own, and asking one for its nearby sites gives all that could be in the way.
-- A tile's test points take turns that don't depend on other workers, and each gets its first usable
-  place that has room. That's room among every site claimed on the whole panel, though the tile only
-  looks at those nearby. It then claims just the sites that it chose.
-- That proof is about one tile, and supposes that its neighbours' sites stay as they are from its
-  first look until its claim. The lock that sees to that is only tested, and so is the step from
-  there to the whole run.
-
-**Checked on every run.** These checks are proved to let no breach through. If one failed, the
-program would stop and save nothing.
-- Before the probes grow, no two sites on the panel are closer than the clearance or their pitches
-  allow, and each test point has exactly one outcome.
-- A test point goes without only if its pad, and each via that could stand in for it, is too small,
-  is too close to a keep-out or has a site in the way, with every probe at its least size. The site
-  that's blamed is in the way.
+**Proved,** of each tile by itself:
+- No test point is in two tiles, or in none.
+- A tile's test points go in an order that doesn't depend on other workers. Each gets its first usable
+  place that has room among all the sites taken so far, anywhere on the panel. The tile then takes
+  just the sites that it chose.
+- That supposes that the tiles around it take no sites while it chooses. The lock that sees to that
+  is only tested.
 
 **Only tested:**
 - The whole plan is one that assigning the tiles one at a time, and then growing the probes, could
-  give. The sites are compared with a plain model under simulated races, where no two that are
-  claimed may clash at any step, and the finished plate with real threads on 10,000 test points.
+  give. The sites are compared with a plain model under simulated races, where no two may clash at
+  any step. The finished plate is compared too, with real threads on 10,000 test points.
 - Reading the three files. The command is run on random ones, and each saved `HOLE` is checked
-  against their rows. Stray quotes in a column of notes never lose a row.
-- The order of preference, the order in which probes grow, and that the site that's blamed is the
-  nearest in the way.
+  against their rows. Stray quotes in a column of notes, such as ditto marks, are usually refused.
+  But **two of them can hide a row with no warning,** as when one is in a row that leaves off its
+  last cell. REVIEWS.md has an example.
+- Which test point goes first, which place it prefers and the order in which probes grow.
+- That the site that's blamed is the nearest of those in the way.
 - The report's text, its counts for each net and size, the line about moved holes and the exit code,
   which are compared with a plain model's on those random files.
 - Both files are saved or neither is, despite a kill, a power cut, a failing disk or a second run.
