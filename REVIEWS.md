@@ -62,3 +62,49 @@ The owner has already accepted these. They still happen, and the first four exit
   and kills, one of them during the save. Each left a whole plan or none.
 - A million test points took 7 to 10 s and 0.9 GB, and 20,000 with 100,000 vias took 0.3 s. Only a
   very long `--reach` was slow: that smaller panel took 15 s and 1 GB at 50000.
+
+## 2027-01-07, of 6adc812
+
+A second review of the same code, which looked where the first didn't. **No new bug was found.** The
+ditto marks above are still open. Each example below uses `--clearance 1000`.
+
+### For the owner to decide
+
+The first three follow README.md's rules, but exit with 0 and give no warning.
+
+- **A file that's all on one line is read as a header with no rows,** if it has a last column of
+  notes. This keep-out file has lost its only line break:
+  `name,x1,y1,x2,y2,noteU1,-500,-400,500,400,tall`. A pad at 0,0 then gets a hole, in the middle of
+  U1. Several rows are lost alike if spaces or U+2028 stand in for all the line breaks. It's refused
+  if a row follows on its own line, or there's no extra column, so it should be rare. Should a
+  heading that's a number be refused?
+- **A keep-out's other columns are ignored, even if they give its shape.** With the header
+  `name,x1,y1,x2,y2,x3,y3,x4,y4`, the square `U1,-5000,-5000,5000,-5000,5000,5000,-5000,5000` is read
+  as just its bottom edge, and a pad at 0,0 gets a hole. A `rotation` column is ignored too.
+- **A placeholder such as `N/C` is a net like any other.** If an export gives that name to all
+  unconnected copper, an `N/C` via is probed for an `N/C` test point that it isn't joined to. A
+  blank net is refused, so a user may well type one in.
+- **Positions in millimetres can make a huge report.** With 5,000 test points and 20,000 vias, a
+  third of them on GND, and x and y in whole millimetres, every via is within reach. It took 6 s and
+  1.6 GB, and saved a report of 470 MB. The summary, `1 of 5000`, does show that something's wrong.
+
+### What was tried
+
+All of it was on the release build.
+
+- Races: 200 panels of 784 narrow tiles, with most pads on a seam, each run ten times with 2 to 4
+  workers, with and without `--step` and `--down-to`. No two runs gave the same plan. In all 2,000,
+  the holes had their room, and a model written for this review found an order of the tiles that
+  gives those sites. None hung.
+- 20,000 copies of a keep-out file with notes, each with one character added, dropped or changed.
+  Each was refused, or still kept all three pads out.
+- Names that look like comments, formulas, missing values or drill records, or that differ only in
+  case or in characters that don't show. Each was taken exactly, or refused.
+- About 70 command lines: odd paths for `--out` and the inputs, `..` through a link, and options at
+  their limits. An option that's given twice takes its last value.
+- Umasks, one core, and limits on open files and on a file's size. Each left a whole plan or none,
+  though running out of open files can leave a hidden `.partial-tree-of-` folder. With a full or
+  closed standard output the plan is saved, and the exit code is 101, or 1 if some have no probe.
+- Speed: 20,000 test points and 100,000 vias with 10,000 keep-outs took under 2 s, even as one tile.
+  With 200,000 keep-outs they took under 1 s, but 21 to 43 s as one tile (`--tile 1000000`). 100,000
+  pads at one spot, and 250,000 tiles in a row, each took under 1 s.
