@@ -1,11 +1,7 @@
 # Notes
 
 ## Open questions
-- **May `--step` change which test points are probed, and by what size?** The ticket only says that
-  holes move. But rounding a finished plan can put two holes too close together, or one too close to
-  a keep-out, which rules 1 and 2 forbid. So room is judged at the rounded positions. Where there was
-  only just enough, a probe may move to a via, step down or be left out, and the exit code follows.
-  Where rounding makes room, it's used, or the report's reasons would be untrue of the plate.
+None.
 
 ## Rules that must always hold
 1. No two sites are closer than the clearance, or than the mean of their probes' final pitches, even
@@ -30,6 +26,8 @@
 - With `--down-to`, a place that only a smaller probe can use counts like any other.
 - `--step` moves only holes. Keep-outs stay as they are, and a via's reach, which via is nearest and
   a test point's tile go by the pad file. It doesn't change the least `--tile`.
+- `--step` may change which test points are probed, and by what size. Holes that rounding leaves
+  under the pitch by any amount, even 15 µm, are too close.
 - `--step 1` moves nothing, but still adds the summary's last line. A hole may be rounded to just
   over a kilometre from the origin.
 - Every `test` row is a required test point, even if its net has others. Two never share a site,
