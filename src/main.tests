@@ -536,3 +536,41 @@ test "an empty plate has no holes that moved" with scenarios {
     )
   })
 }
+
+// Runs the command on these files, and expects it to save nothing and give this message.
+fn expect_refusal(
+  message: Str,
+  netlist: Str = "net,name,role\nA,TP1,test\n",
+  pads: Str = "name,x,y,diameter\nTP1,0,0,1000\nTP2,10000,0,1000\n",
+  keep_outs: Str = "name,x1,y1,x2,y2\n",
+) {
+  scenarios.run(main, autostart: false, () => {
+    write_file("netlist.csv", netlist)
+    write_file("pads.csv", pads)
+    write_file("keep-outs.csv", keep_outs)
+    expect run_command("{command} --clearance 1000") == refused(2, message)
+    expect read_file("plate/drill.txt") is none and read_file("plate/report.txt") is none
+  })
+}
+
+test "ditto marks beside a short row don't hide a keep-out" with scenarios {
+  expect_refusal(
+    "keep-outs.csv: a quoted cell has a line break inside it, on line 2",
+    keep_outs: """
+      name,x1,y1,x2,y2,note,checked
+      U1,9000,9000,9500,9500,"
+      U2,-500,-500,500,500,",yes
+
+      """,
+  )
+}
+
+test "ditto marks don't hide a test point, beside a short row or a lone CR" with scenarios {
+  expect_refusal(
+    "netlist.csv: a quoted cell has a line break inside it, on line 2",
+    netlist: each(
+      "net,name,role,note,checked\nA,TP1,test,\"\nB,TP2,test,\",yes\n",
+      "net,name,role,note\nA,TP1,test,\"\rB,TP2,test,\"\n",
+    ),
+  )
+}
