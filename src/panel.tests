@@ -150,3 +150,55 @@ test "notes as a spreadsheet saves them change nothing" (seed: Int) {
   notes = ["note", `"0.5"" tall"`, `"1, 2, 3, 4, 5, 6, 7"`, "\"tall,\r\nsee page 2, top\"", `""""`]
   expect parse_with_notes(drawn, each(0..6), index => notes[index % notes.size]) == drawn.panel()
 }
+
+// Returns the file as a careless typist might have it. It has up to three columns of notes, some
+// with stray quotes. A row may leave off its last notes, and a line may end in any way.
+fn typed_by_hand(plain: Str, edit rng: random.Rng) -> Text {
+  (before, after) = (rng.below(2), rng.below(3))
+  var text = ""
+  for line in plain.lines() {
+    notes = List.filled_by(before + after, _ => ["", "", "", `"`, `"`, `"a`, `1"`][rng.below(7)])
+    kept = if rng.below(3) == 0 { rng.between(0, after) } else { after }
+    for note in notes[..before] { text.add("{note},") }
+    text.add(line)
+    for note in notes[before..before + kept] { text.add(",{note}") }
+    text.add(["\n", "\n", "\r\n", "\n\n", "\r"][rng.below(5)])
+  }
+
+  text
+}
+
+test "however a file is typed, each line is read as a row of its own or it's refused" (seed: Int) {
+  whole = Drawing.new(seed)
+  drawn = Drawing {
+    ..whole,
+    rows: whole.rows.first_items(2),
+    outlines: whole.outlines.first_items(2),
+  }
+
+  var rng = random.new(seed +% 1)
+  for _ in 0..300 {
+    var texts = drawn.files().map(file => file.1)
+    typed = rng.below(3)
+    texts[typed] = typed_by_hand(texts[typed], edit rng)
+    loaded = parse(texts[0], texts[1], texts[2]) catch _ { continue }
+    expect loaded == drawn.panel()
+  }
+}
+
+test "a cell or heading is refused, with its line, just if it has a CR or LF inside it" {
+  inside = each("\n", "\r", "\r\n", "\t", "\u{2028}")
+  note = each("\"{inside}a\"", "\"a{inside}b\"", "\"a{inside}\"")
+  (heading, cell, line) = each((note, "", 2), ("note", note, 4))
+  (source, found) = each(
+    ("netlist", problem("\nnet,name,role,{heading}\n\nGND,TP1,test,{cell}\n")),
+    ("pads", problem(pad_text: "\n{heading},name,x,y,diameter\n,V1,0,0,1\n{cell},TP1,0,0,1")),
+    ("keep_outs", problem(keep_out_text: "\nname,{heading},x1,y1,x2,y2\n\nU1,{cell},0,0,0,0\n")),
+  )
+  expect found
+    == if inside.has('\n') or inside.has('\r') {
+      "{source}: a quoted cell has a line break inside it, on line {line}"
+    } else {
+      "accepted"
+    }
+}
