@@ -17,6 +17,7 @@ None.
 7. A drill file is never half written, and never beside another run's report.
 8. With `--step`, a hole's x and y are multiples of the step, each within half a step of that of its
    pad or via. A site is where its hole is drilled, so the rules above hold of the rounded positions.
+9. In a file that's accepted, each line after the header that isn't blank is read as a row of its own.
 
 ## Other rules
 - A site with exactly the room that it needs is allowed, and so is a via at exactly the reach. Half
@@ -44,7 +45,5 @@ None.
   control characters. A pad's or via's name is unique on the panel.
 - A `test` or `via` row that isn't in the pad file is refused. A pad that isn't in the netlist isn't
   used, but its row has to be as valid as any other.
-- A quoted cell may have line breaks, but is then refused if it has as many commas as a row. That's
-  what two stray quotes, such as ditto marks, make of the rows between them.
 - A file needs its header even if it has no rows. Coordinates may be up to a kilometre from the
   origin.

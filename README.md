@@ -37,6 +37,10 @@ a hole that has moved, doesn't affect the exit code.
 Three CSV files in UTF-8 for the whole panel, each with a header row. Other columns are ignored, but
 no two may have the same heading.
 
+Each row has a line of its own. A cell or heading with a CR or LF inside it is refused, and the
+message gives the line. That's what two stray quotes, such as ditto marks, make of the rows between
+them. A real note of several lines is refused too.
+
 Give each board's pads, vias and nets a prefix of their own. If two boards share a net's name, a via
 on one could be probed in place of a test point on the other.
 
@@ -171,9 +175,8 @@ If one failed, the program would stop and save nothing.
   give. The sites are compared with a plain model under simulated races, where no two may clash at
   any step. The finished plate is compared too, with real threads on 10,000 test points.
 - Reading the three files. The command is run on random ones, and each saved `HOLE` is checked
-  against their rows. Stray quotes in a column of notes, such as ditto marks, are usually refused.
-  But **two of them can hide a row with no warning,** as when one is in a row that leaves off its
-  last cell. REVIEWS.md has an example.
+  against their rows. Random files with stray quotes, short rows and lone CRs have to be refused, or
+  else have every row read.
 - Which test point goes first, which place it prefers and the order in which probes grow.
 - That the site that's blamed is the nearest of those in the way.
 - The report's text, its counts for each net and size, the line about moved holes and the exit code,

@@ -143,8 +143,7 @@ test "ditto marks in a column of notes don't hide a keep-out" with scenarios {
     )
     ran = run_command("{command} --clearance 2000")
     expect read_file("plate/drill.txt") is none
-    expect ran
-      == refused(2, "keep-outs.csv: a quoted cell takes in what looks like another row, on line 3")
+    expect ran == refused(2, "keep-outs.csv: a quoted cell has a line break inside it, on line 3")
   })
 }
 

@@ -87,7 +87,7 @@ fn each_row<Row: csv.Csv + Owned>(
   handle: fn(Int, Row) fails InvalidInput,
 ) {
   var reader = csv.named_reader(text, ',') catch e { fail InvalidInput { source, message: "{e}" } }
-  reject_hidden_rows(source, 1, reader.names)  // Before trimming, which could drop a line break.
+  reject_line_breaks(source, reader.line, reader.names)  // Before trimming, which could drop one.
   reader.rename_columns(name => unicode.trim(name)) catch e {
     fail InvalidInput { source, message: "{e}" }
   }
@@ -98,7 +98,7 @@ fn each_row<Row: csv.Csv + Owned>(
   }
 
   while reader.next() catch e { fail InvalidInput { source, message: "{e}" } } {
-    reject_hidden_rows(source, reader.line, reader.row)
+    reject_line_breaks(source, reader.line, reader.row)
     row = reader.decode<Row>(csv.RecordOptions { trim_cells: true }) catch e {
       fail InvalidInput { source, message: "{e}" }
     }
@@ -108,10 +108,10 @@ fn each_row<Row: csv.Csv + Owned>(
 }
 
 // Two stray quotes, such as ditto marks, make one cell of all that's between them, and the result
-// is valid CSV. Such a cell has a line break and at least a whole row's commas, which few notes do.
-fn reject_hidden_rows(source: Source, line: Int, cells: [Text]) {
-  if cells.any(cell => cell.has('\n') and cell.count(",") >= cells.size - 1) {
-    reject(source, line, "a quoted cell takes in what looks like another row")
+// is valid CSV. It can't be told from a note of several lines, so those are refused too.
+fn reject_line_breaks(source: Source, line: Int, cells: [Text]) {
+  if cells.any(cell => cell.has('\n') or cell.has('\r')) {
+    reject(source, line, "a quoted cell has a line break inside it")
   }
 }
 

@@ -100,7 +100,7 @@ test "a bad cell is refused, with its line" {
     ("A,0,0", "a row has a different number of cells than the header"),
     (" ,0,0,600", "name: can't be blank"),
     ("A\tB,0,0,600", "name: can't have control characters"),
-    ("\"A\nB\",0,0,600", "name: can't have control characters"),
+    ("\"A\nB\",0,0,600", "a quoted cell has a line break inside it"),
   )
   expect problem(pad_text: pads + row) == "pads: {expected}, on line 5"
 }
@@ -112,7 +112,7 @@ test "a misspelled role is refused, so that no test point is overlooked" {
 
 test "a stray quote at the end of the header doesn't hide the first row" {
   expect problem(keep_out_text: "name,x1,y1,x2,y2,\"\nU1,30,10,20,40,\"\n")
-    == "keep_outs: a quoted cell takes in what looks like another row, on line 1"
+    == "keep_outs: a quoted cell has a line break inside it, on line 1"
 }
 
 // Reads a drawn panel's files, each with a column of notes put in somewhere. `note` gets a line's
@@ -147,7 +147,7 @@ test "wherever stray quotes are typed in notes, every row is read or the files a
 
 test "notes as a spreadsheet saves them change nothing" (seed: Int) {
   drawn = Drawing.new(seed)
-  notes = ["note", `"0.5"" tall"`, `"1, 2, 3, 4, 5, 6, 7"`, "\"tall,\r\nsee page 2, top\"", `""""`]
+  notes = ["note", `"0.5"" tall"`, `"1, 2, 3, 4, 5, 6, 7"`, `"tall, see page 2, top"`, `""""`]
   expect parse_with_notes(drawn, each(0..6), index => notes[index % notes.size]) == drawn.panel()
 }
 
