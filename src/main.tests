@@ -573,3 +573,45 @@ test "ditto marks don't hide a test point, beside a short row or a lone CR" with
     ),
   )
 }
+
+test "test points on both sides of the board don't go on one plate" with scenarios {
+  expect_refusal(
+    "pads.csv: TP1 is on the top side and TP2 is on the bottom, but a plate reaches only one",
+    netlist: "net,name,role\nA,TP1,test\nB,TP2,test\n",
+    pads: "name,x,y,diameter,Side\nTP1,0,0,1000,top\nTP2,10000,0,1000, BOTTOM\n",
+  )
+}
+
+test "other values for a side, and the sides of pads that can't be probed, are ignored"
+    with scenarios {
+  scenarios.run(main, autostart: false, () => {
+    write_file(
+      "netlist.csv",
+      "net,name,role\nA,TP1,test\nB,TP2,test\nB,V1,via\nC,TP3,test\nC,R1.1,other\n",
+    )
+    write_file(
+      "pads.csv",
+      """
+        name,x,y,diameter,side\r
+        TP1,0,0,1000,bottom\r
+        TP2,10000,0,300,Bottom\r
+        V1,11000,0,500,both\r
+        TP3,20000,0,1000,\r
+        R1.1,30000,0,600,top\r
+        FID1,40000,0,1000,top\r
+
+        """,
+    )
+    write_file(
+      "keep-outs.csv",
+      """
+        name,x1,y1,x2,y2,note,rev 2
+        U1,19000,-1000,21000,1000,"0.5"" tall, 1, 2, 3, 4, 5, 6",7
+
+        """,
+    )
+    expect run_command("{command} --clearance 1000")
+      == CommandResult { exit_code: 1, stdout: "Test points probed: 2 of 3\n" }
+    expect saved_sizes() == "TP1 P100, V1 P39"
+  })
+}
