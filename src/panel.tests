@@ -115,21 +115,23 @@ test "a stray quote at the end of the header doesn't hide the first row" {
     == "keep_outs: a quoted cell has a line break inside it, on line 1"
 }
 
-// Reads a drawn panel's files, each with a column of notes put in somewhere. `note` gets a line's
-// index, which is 0 for the header. Returns none if the files are refused.
-fn parse_with_notes(drawn: Drawing, column: Size, note: fn(Int) -> Text) -> Panel? {
-  var texts = List<Text>()
-  for (_, plain) in drawn.files() {
-    var text = ""
-    for index, line in plain.lines() {
-      var cells: List<Text> = line.split(',').map(cell => "{cell}")
-      cells.insert(min(column, cells.size), note(index))
-      text.add("{cells.join(",")}\n")
-    }
-
-    texts.push(text)
+// Returns the file with one more column, at `column` or else last. `cell_for` gets a line's index,
+// which is 0 for the header, and its cells.
+fn with_column(file: Str, column: Size, cell_for: fn(Int, [Text]) -> Text) -> Text {
+  var text = ""
+  for index, line in file.lines() {
+    var cells: List<Text> = line.split(',').map(cell => "{cell}")
+    cells.insert(min(column, cells.size), cell_for(index, cells))
+    text.add("{cells.join(",")}\n")
   }
 
+  text
+}
+
+// Reads a drawn panel's files, each with a column of notes put in somewhere. `note` gets a line's
+// index. Returns none if the files are refused.
+fn parse_with_notes(drawn: Drawing, column: Size, note: fn(Int) -> Text) -> Panel? {
+  texts = drawn.files().map(file => with_column(file.1, column, (index, _) => note(index)))
   parse(texts[0], texts[1], texts[2]) catch _ { none }
 }
 
@@ -201,4 +203,43 @@ test "a cell or heading is refused, with its line, just if it has a CR or LF ins
     } else {
       "accepted"
     }
+}
+
+// Returns the word with any of its letters in capitals, and perhaps with spaces around it.
+fn respelled(word: Str, edit rng: random.Rng) -> Text {
+  spaces = ["", "", " ", "\t", "\u{a0} "]
+  var text: Text = spaces[rng.below(5)]
+  for at in 0..word.size {
+    letter = word[at..at + 1]
+    text.add(if rng.below(2) == 0 { letter.upper_ascii() } else { letter })
+  }
+
+  text + spaces[rng.below(5)]
+}
+
+test "a pad file is refused just if the pads that could be probed are on both sides" (seed: Int) {
+  var rng = random.new(seed +% 1)
+  whole = Drawing.new(seed)
+  drawn = Drawing { ..whole, rows: whole.rows.first_items(rng.below(8)) }
+  var texts = drawn.files().map(file => file.1)
+  var sides = Set<(Text, Text)>()
+
+  // Two headings that differ only in capitals both give sides.
+  for heading in rng.sample(["side", " Side", "SIDE\u{a0}", "sides", "layer"], rng.between(1, 3)) {
+    texts[1] = with_column(texts[1], rng.between(1, 6), (index, cells) => {
+      if index == 0 { return heading }
+      side = ["top", "top", "bottom", "bottom", "both", "", "bot", "top side"][rng.below(8)]
+      if heading is not "sides" | "layer" { _ = sides.add((cells[0], side)) }
+      respelled(side, edit rng)
+    })
+  }
+
+  names = drawn.rows.filter(row => row.role != "other").map(row => row.land.name)
+  if names.first_where(name => sides.has((name, "top"))) is some(top)
+      and names.first_where(name => sides.has((name, "bottom"))) is some(bottom) {
+    expect problem(texts[0], texts[1], texts[2])
+      == "pads: {top} is on the top side and {bottom} is on the bottom, but a plate reaches only one"
+  } else {
+    expect parse(texts[0], texts[1], texts[2]) == drawn.panel()
+  }
 }
