@@ -18,6 +18,7 @@ None.
 8. With `--step`, a hole's x and y are multiples of the step, each within half a step of that of its
    pad or via. A site is where its hole is drilled, so the rules above hold of the rounded positions.
 9. In a file that's accepted, each line after the header that isn't blank is read as a row of its own.
+10. No plate has holes on both a `top` and a `bottom` pad.
 
 ## Other rules
 - A site with exactly the room that it needs is allowed, and so is a via at exactly the reach. Half
@@ -45,5 +46,7 @@ None.
   control characters. A pad's or via's name is unique on the panel.
 - A `test` or `via` row that isn't in the pad file is refused. A pad that isn't in the netlist isn't
   used, but its row has to be as valid as any other.
+- A pad file with both sides is refused with the netlist's first `top` and first `bottom`. If it has
+  several side columns, such as `side` and `Side`, each counts, so one pad can be on both sides.
 - A file needs its header even if it has no rows. Coordinates may be up to a kilometre from the
   origin.

@@ -34,8 +34,8 @@ a hole that has moved, doesn't affect the exit code.
 
 ## Input
 
-Three CSV files in UTF-8 for the whole panel, each with a header row. Other columns are ignored, but
-no two may have the same heading.
+Three CSV files in UTF-8 for the whole panel, each with a header row. No two columns may have the
+same heading. Extra columns are ignored, except as this section says.
 
 Each row has a line of its own. A cell or heading with a CR or LF inside it is refused, and the
 message gives the line. That's what two stray quotes, such as ditto marks, make of the rows between
@@ -53,6 +53,12 @@ with no `test` row gives an empty plate, and exits with 0.
 | Netlist | `net,name,role` | A pad or via on a net. Its role is `test` if it needs a probe, `via` if it may stand in for a test point, or else `other` |
 | Pads | `name,x,y,diameter` | The centre and diameter of a pad or via |
 | Keep-outs | `name,x1,y1,x2,y2` | Two opposite corners of a tall part. Use several rows for other shapes |
+
+**A plate reaches one side of the board.** If the pad file has a `side` column, it's refused when the
+pads of the netlist's `test` and `via` rows include both a `top` and a `bottom`, and the message names
+one of each. Those three words match in capitals or not, and spaces around them don't count. Any
+other value, such as `both` or a blank, is ignored. So is the side of a pad whose role is `other`, or
+that isn't in the netlist. Other headings for a side, such as `layer`, aren't noticed.
 
 ## How sites are chosen
 

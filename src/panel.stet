@@ -35,38 +35,65 @@ NetlistRow is csv.Csv
 PadRow is csv.Csv
 KeepOutRow is csv.Csv
 
+// What the pad file says of a pad or via. It may be marked as on neither side of the board.
+data Pad { at: GivenPoint, diameter: PositiveLength, is_top: Bool, is_bottom: Bool }
+
 pub fn parse(netlist: Str, pads: Str, keep_outs: Str) -> Panel {
   pads_by_name = parse_pads(pads)
   var panel = Panel { keep_outs: parse_keep_outs(keep_outs) }
   var nets = Set<Name>(), names = Set<Name>()
-  each_row<NetlistRow>(:netlist, netlist, (line, written) => {
-    row = NetlistRow { ..written, net: unicode.trim(written.net), name: unicode.trim(written.name) }
-    if not names.add(row.name) { reject(:netlist, line, "{row.name} is listed twice") }
-    if nets.add(row.net) { panel.nets.push(row.net) }
-    match row.role {
-      :test => panel.test_points.push(locate(row, line, pads_by_name))
-      :via => panel.vias.push(locate(row, line, pads_by_name))
-      :other => {}
+  var first_top: Name? = none, first_bottom: Name? = none
+  each_row<NetlistRow>(:netlist, netlist, (reader, row) => {
+    net: Name = unicode.trim(row.net)
+    name: Name = unicode.trim(row.name)
+    if not names.add(name) { reject(:netlist, reader.line, "{name} is listed twice") }
+    if nets.add(net) { panel.nets.push(net) }
+    edit lands = match row.role {
+      :test => panel.test_points
+      :via => panel.vias
+      :other => return
     }
+
+    pad = pads_by_name.get(name) else reject(:netlist, reader.line, "{name} isn't in the pad file")
+    if pad.is_top and first_top is none { first_top = name }
+    if pad.is_bottom and first_bottom is none { first_bottom = name }
+    lands.push(Land { name, net, at: pad.at, diameter: pad.diameter })
   })
+
+  if first_top is some(top) and first_bottom is some(bottom) {
+    message = "{top} is on the top side and {bottom} is on the bottom, but a plate reaches only one"
+    fail InvalidInput { source: :pads, message }
+  }
 
   panel
 }
 
-fn locate(row: NetlistRow, line: Int, pads: Map<Name, PadRow>) -> Land {
-  pad = pads.get(row.name) else reject(:netlist, line, "{row.name} isn't in the pad file")
-  Land { name: row.name, net: row.net, at: Point { x: pad.x, y: pad.y }, diameter: pad.diameter }
-}
-
-fn parse_pads(text: Str) -> Map<Name, PadRow> {
-  var pads = Map<Name, PadRow>()
-  each_row<PadRow>(:pads, text, (line, row) => {
+fn parse_pads(text: Str) -> Map<Name, Pad> {
+  var pads = Map<Name, Pad>()
+  each_row<PadRow>(:pads, text, (reader, row) => {
     name: Name = unicode.trim(row.name)
-    if pads.has(name) { reject(:pads, line, "{name} is listed twice") }
-    pads[name] = row
+    if pads.has(name) { reject(:pads, reader.line, "{name} is listed twice") }
+    pads[name] = Pad {
+      at: Point { x: row.x, y: row.y },
+      diameter: row.diameter,
+      is_top: is_on_side(reader, "top"),
+      is_bottom: is_on_side(reader, "bottom"),
+    }
   })
 
   pads
+}
+
+// Whether the reader's row has this side. A file may have both `side` and `Side`, and each counts.
+fn is_on_side(reader: csv.Reader, side: Str) -> Bool {
+  for column, heading in reader.names {
+    if heading.equals_no_case_ascii("side")
+        and unicode.trim(reader.row[column]).equals_no_case_ascii(side) {
+      return true
+    }
+  }
+
+  false
 }
 
 // Names may repeat here, so that a part of any shape can be covered by several rectangles.
@@ -80,11 +107,11 @@ fn parse_keep_outs(text: Str) -> List<KeepOut> {
   keep_outs
 }
 
-// Calls `handle` with each row and its line number.
+// Calls `handle` with each row, and with the reader for its line number and its other cells.
 fn each_row<Row: csv.Csv + Owned>(
   source: Source,
   text: Str,
-  handle: fn(Int, Row) fails InvalidInput,
+  handle: fn(csv.Reader, Row) fails InvalidInput,
 ) {
   var reader = csv.named_reader(text, ',') catch e { fail InvalidInput { source, message: "{e}" } }
   reject_line_breaks(source, reader.line, reader.names)  // Before trimming, which could drop one.
@@ -103,7 +130,7 @@ fn each_row<Row: csv.Csv + Owned>(
       fail InvalidInput { source, message: "{e}" }
     }
 
-    handle(reader.line, row)
+    handle(reader, row)
   }
 }
 
