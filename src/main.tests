@@ -615,3 +615,17 @@ test "other values for a side, and the sides of pads that can't be probed, are i
     expect saved_sizes() == "TP1 P100, V1 P39"
   })
 }
+
+test "a keep-out with four corners isn't read as one edge" with scenarios {
+  expect_refusal(
+    `keep-outs.csv: the column "x3" gives a shape that can't be read, on line 1`,
+    keep_outs: "name,x1,y1,x2,y2,x3,y3,x4,y4\nU1,-5000,-5000,5000,-5000,5000,5000,-5000,5000\n",
+  )
+}
+
+test "a keep-out that's rotated isn't read as if it weren't" with scenarios {
+  expect_refusal(
+    `keep-outs.csv: the column "Rotation" gives a shape that can't be read, on line 1`,
+    keep_outs: "name,x1,y1,x2,y2, Rotation\nU1,-5000,3000,5000,4000,90\n",
+  )
+}
