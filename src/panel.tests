@@ -243,3 +243,37 @@ test "a pad file is refused just if the pads that could be probed are on both si
     expect parse(texts[0], texts[1], texts[2]) == drawn.panel()
   }
 }
+
+test "a keep-out file is refused just if a heading gives more of a shape, and the first is named" (
+  seed: Int,
+) {
+  var rng = random.new(seed +% 1)
+  drawn = Drawing.new(seed)
+  shapes = ["x3", "y3", "x4", "y4", "rotation"]
+  var texts = drawn.files().map(file => file.1)
+  var shape_headings = List<Text>()
+
+  // The other two files get the same columns, which mean nothing there.
+  for word in rng.sample(shapes[..] + ["x5", "z3", "x33", "x 3", "angle"], rng.between(1, 3)) {
+    heading = respelled(word, edit rng)
+    if shapes.has(word) { shape_headings.push(heading) }
+    (column, cell) = (rng.below(8), ["", "0", "90", "tall"][rng.below(4)])
+    for edit text in texts {
+      text = with_column(text, column, (index, _) => if index == 0 { heading } else { cell })
+    }
+  }
+
+  if texts[2].lines()[0].split(',').first_where(heading => shape_headings.has(heading))
+      is some(first) {
+    expect problem(texts[0], texts[1], texts[2])
+      == "keep_outs: the column \"{unicode.trim(first)}\" gives a shape that can't be read, on line 1"
+  } else {
+    expect parse(texts[0], texts[1], texts[2]) == drawn.panel()
+  }
+}
+
+test "a heading for a shape is named, whatever the rows hold and whichever columns are missing" {
+  expect problem(
+    keep_out_text: each("name,x1,y1,x2,y2,y4\n", "name,x1,y1,x2,y2,y4\nU1,\"\n", "name,y4,x3\n")
+  ) == `keep_outs: the column "y4" gives a shape that can't be read, on line 1`
+}
