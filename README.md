@@ -60,6 +60,11 @@ one of each. Those three words match in capitals or not, and spaces around them 
 other value, such as `both` or a blank, is ignored. So is the side of a pad whose role is `other`, or
 that isn't in the netlist. Other headings for a side, such as `layer`, aren't noticed.
 
+**A keep-out is a rectangle along the axes.** A keep-out file with the heading `x3`, `y3`, `x4`, `y4` or
+`rotation` is refused, whatever its rows hold, and the message names the first. These match in
+capitals or not, and spaces around them don't count. Other headings for a shape, such as `angle`,
+aren't noticed.
+
 ## How sites are chosen
 
 In each tile, the test points with the fewest usable places go first. Each takes its own pad if it

@@ -113,17 +113,7 @@ fn each_row<Row: csv.Csv + Owned>(
   text: Str,
   handle: fn(csv.Reader, Row) fails InvalidInput,
 ) {
-  var reader = csv.named_reader(text, ',') catch e { fail InvalidInput { source, message: "{e}" } }
-  reject_line_breaks(source, reader.line, reader.names)  // Before trimming, which could drop one.
-  reader.rename_columns(name => unicode.trim(name)) catch e {
-    fail InvalidInput { source, message: "{e}" }
-  }
-
-  // Without this, an empty file or a lone row with no header would pass for a file of no rows.
-  for column in csv.column_names<Row>() {
-    if not reader.names.has(column) { reject(source, 1, "the header has no column \"{column}\"") }
-  }
-
+  var reader = read_header(source, text, csv.column_names<Row>())
   while reader.next() catch e { fail InvalidInput { source, message: "{e}" } } {
     reject_line_breaks(source, reader.line, reader.row)
     row = reader.decode<Row>(csv.RecordOptions { trim_cells: true }) catch e {
@@ -131,6 +121,35 @@ fn each_row<Row: csv.Csv + Owned>(
     }
 
     handle(reader, row)
+  }
+}
+
+// Returns a reader that's ready for the first row, with the spaces dropped from its headings.
+fn read_header(source: Source, text: Str, columns: [Text]) -> csv.Reader {
+  var reader = csv.named_reader(text, ',') catch e { fail InvalidInput { source, message: "{e}" } }
+  reject_line_breaks(source, reader.line, reader.names)  // Before trimming, which could drop one.
+  reader.rename_columns(name => unicode.trim(name)) catch e {
+    fail InvalidInput { source, message: "{e}" }
+  }
+
+  if source is :keep_outs { reject_other_shapes(reader) }
+
+  // Without this, an empty file or a lone row with no header would pass for a file of no rows.
+  for column in columns {
+    if not reader.names.has(column) {
+      reject(source, reader.line, "the header has no column \"{column}\"")
+    }
+  }
+
+  reader
+}
+
+// To ignore one of these columns would leave some of a tall part outside its keep-out.
+fn reject_other_shapes(reader: csv.Reader) {
+  for heading in reader.names {
+    if heading.lower_ascii() is "x3" | "y3" | "x4" | "y4" | "rotation" {
+      reject(:keep_outs, reader.line, "the column \"{heading}\" gives a shape that can't be read")
+    }
   }
 }
 
