@@ -629,3 +629,10 @@ test "a keep-out that's rotated isn't read as if it weren't" with scenarios {
     keep_outs: "name,x1,y1,x2,y2, Rotation\nU1,-5000,3000,5000,4000,90\n",
   )
 }
+
+test "a lost line break doesn't turn a keep-out into headings" with scenarios {
+  expect_refusal(
+    `keep-outs.csv: the heading "-500" is a number, so a line break may be missing, on line 1`,
+    keep_outs: "name,x1,y1,x2,y2,noteU1,-500,-400,500,400,tall",
+  )
+}
