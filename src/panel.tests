@@ -277,3 +277,50 @@ test "a heading for a shape is named, whatever the rows hold and whichever colum
     keep_out_text: each("name,x1,y1,x2,y2,y4\n", "name,x1,y1,x2,y2,y4\nU1,\"\n", "name,y4,x3\n")
   ) == `keep_outs: the column "y4" gives a shape that can't be read, on line 1`
 }
+
+test "whichever line breaks are lost, each keep-out is read or the file is refused" (seed: Int) {
+  var rng = random.new(seed +% 1)
+  whole = Drawing.new(seed)
+  drawn = Drawing { ..whole, rows: [], outlines: whole.outlines.first_items(rng.between(1, 3)) }
+  texts = drawn.files().map(file => file.1)
+  for column in 0..=5 {
+    lines = with_column(texts[2], column, (index, _) => "note {index}").lines()
+    damaged = lines.map(line => line + ["", "", " ", ",", "\u{2028}", "\n"][rng.below(6)]).join("")
+    loaded = parse(texts[0], texts[1], damaged) catch _ { continue }
+    expect loaded == drawn.panel()
+  }
+}
+
+// Returns what's said of the sample's files, if this one has one more heading.
+fn problem_with_heading(source: Source, heading: Str) -> Text {
+  var texts: List<Text> = [netlist, pads, keep_outs]
+  edit text = texts[Int(source)]
+  text = with_column(text, 9, (index, _) => if index == 0 { heading } else { "7" })
+  problem(texts[0], texts[1], texts[2])
+}
+
+fn number_refusal(source: Source, heading: Str) -> Text {
+  "{source}: the heading \"{heading}\" is a number, so a line break may be missing, on line 1"
+}
+
+test "a short heading is refused just if it would be read as a whole number in a row" {
+  var headings: List<Text> = [""]
+  for _ in 0..4 {
+    headings =
+      headings.flat_map(start => ["0", "7", "-", "+", ".", " ", "e"].map(next => start + next))
+  }
+
+  source = each(Source.all)
+  for heading in headings {
+    is_number = problem(pad_text: pads + "TP2,{heading},0,600\n") == "accepted"
+    expect problem_with_heading(source, heading)
+      == if is_number { number_refusal(source, heading.trim()) } else { "accepted" }
+  }
+}
+
+test "a heading is a whole number however long it is, and whatever spaces are around it" {
+  number =
+    each("500", "-400", "-400.000", "1000000001", "99999999999999999999999999999999999999999")
+  source = each(Source.all)
+  expect problem_with_heading(source, "\u{a0}{number}\t") == number_refusal(source, number)
+}
