@@ -1,7 +1,9 @@
 # Notes
 
 ## Open questions
-None.
+- **Should a netlist with no rows be refused?** The ticket refuses a heading that's a whole number, to
+  catch a lost line break. But the one-line netlist `net,name,role,noteA,TP1,test,ok` has no number,
+  and the ticket keeps every other input as it was. So it gives `0 of 0`, an empty plate and exit 0.
 
 ## Rules that must always hold
 1. No two sites are closer than the clearance, or than the mean of their probes' final pitches, even
@@ -48,5 +50,6 @@ None.
   used, but its row has to be as valid as any other.
 - A pad file with both sides is refused with the netlist's first `top` and first `bottom`. If it has
   several side columns, such as `side` and `Side`, each counts, so one pad can be on both sides.
+- A heading such as `+500`, `500.0` or `5E+02` is a whole number, as it is in a row. `1.5` isn't.
 - A file needs its header even if it has no rows. Coordinates may be up to a kilometre from the
   origin.

@@ -41,6 +41,10 @@ Each row has a line of its own. A cell or heading with a CR or LF inside it is r
 message gives the line. That's what two stray quotes, such as ditto marks, make of the rows between
 them. A real note of several lines is refused too.
 
+A heading that's a whole number, such as `500` or `-400`, is refused, with or without spaces around
+it. That's what a lost line break makes of a row. A netlist's rows needn't have a number, so one
+that's all on one line can still pass for a header, and give an empty plate.
+
 Give each board's pads, vias and nets a prefix of their own. If two boards share a net's name, a via
 on one could be probed in place of a test point on the other.
 
@@ -187,7 +191,8 @@ If one failed, the program would stop and save nothing.
   any step. The finished plate is compared too, with real threads on 10,000 test points.
 - Reading the three files. The command is run on random ones, and each saved `HOLE` is checked
   against their rows. Random files with stray quotes, short rows and lone CRs have to be refused, or
-  else have every row read.
+  else have every row read. So do keep-out files that have lost line breaks. The rules for sides,
+  shapes and headings that are numbers are tested too, so it isn't proved that a plate has one side.
 - Which test point goes first, which place it prefers and the order in which probes grow.
 - That the site that's blamed is the nearest of those in the way.
 - The report's text, its counts for each net and size, the line about moved holes and the exit code,

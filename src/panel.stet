@@ -141,7 +141,28 @@ fn read_header(source: Source, text: Str, columns: [Text]) -> csv.Reader {
     }
   }
 
+  // A file with a column of notes can lose its line breaks, and still be a valid header.
+  if reader.names.first_where(heading => is_whole_number(heading)) is some(number) {
+    problem = "the heading \"{number}\" is a number, so a line break may be missing"
+    reject(source, reader.line, problem)
+  }
+
   reader
+}
+
+data NumberRow { value: Int }
+NumberRow is csv.Csv
+
+// Asks the CSV reader, since a row's number may be written in many ways, such as 500.0 or 5E+02.
+fn is_whole_number(heading: Text) -> Bool {
+  // It would turn down one that overflows, and 5.000, which may mean 5 or 5000.
+  digits = (heading.strip_prefix("-") else heading.trim_prefix("+")).trim_suffix(".000")
+  if not digits.is_empty() and digits.bytes.all(byte => byte.is_digit()) { return true }
+
+  var file = "value\n"
+  csv.add_exact_row(edit file, [heading], ',')
+  rows = csv.decode<NumberRow>(file, ',') catch _ { return false }
+  not rows.is_empty()
 }
 
 // To ignore one of these columns would leave some of a tall part outside its keep-out.
