@@ -636,3 +636,58 @@ test "a lost line break doesn't turn a keep-out into headings" with scenarios {
     keep_outs: "name,x1,y1,x2,y2,noteU1,-500,-400,500,400,tall",
   )
 }
+
+test "an unconnected via isn't probed in place of a test point, or reported" with scenarios {
+  scenarios.run(main, autostart: false, () => {
+    write_panel(["0,0,300"], via: "1000,0,500")
+    write_file("netlist.csv", "net,name,role\nN/C,TP1,test\n{each("N/C", " N/C ")},V1,via\n")
+    expect_summary("", "Test points probed: 0 of 1\n", exit_code: 1)
+    expect saved_sizes() == ""
+    expect read_file("plate/report.txt") == """
+      Test points probed: 0 of 1
+
+      Net N/C has no probe.
+        TP1: its pad is too small for any probe; no via of its net is within reach
+
+      """
+  })
+}
+
+test "an N/C test point gets its own pad, and a net with a similar name keeps its vias"
+    with scenarios {
+  net = each("NC", "n/c", "N/C1")
+  scenarios.run(main, autostart: false, () => {
+    write_file(
+      "netlist.csv",
+      "net,name,role\nN/C,TP1,test\nN/C,V1,via\nN/C,TP2,test\n{net},TP3,test\n{net},V2,via\n",
+    )
+    write_file(
+      "pads.csv",
+      """
+        name,x,y,diameter
+        TP1,0,0,300
+        V1,1000,0,500
+        TP2,10000,0,1000
+        TP3,20000,0,300
+        V2,21000,0,500
+        """,
+    )
+    write_file("keep-outs.csv", "name,x1,y1,x2,y2\n")
+    expect_summary("", "Test points probed: 2 of 3\n", exit_code: 1)
+    expect saved_sizes() == "TP2 P100, V2 P39"
+  })
+}
+
+test "an N/C via still needs a pad, and its net is still reported" with scenarios {
+  scenarios.run(main, autostart: false, () => {
+    write_panel(["0,0,1000"])
+    write_file("netlist.csv", "net,name,role\nN/C,V1,via\n")
+    expect run_command("{command} --clearance 1000")
+      == refused(2, "netlist.csv: V1 isn't in the pad file, on line 2")
+
+    write_file("pads.csv", "name,x,y,diameter\nV1,0,0,500\n")
+    expect run_command("{command} --clearance 1000").exit_code == 0
+    expect read_file("plate/report.txt")
+      == "Test points probed: 0 of 0\n\nNet N/C has no probe, as it has no test point.\n"
+  })
+}
