@@ -21,7 +21,7 @@ pub fn Drawing.new(seed: Int) -> Drawing {
     role: ["test", "test", "via", "via", "via", "other"][rng.below(6)],
     land: Land {
       name: "P{i}",
-      net: ["GND", "GND", "GND", "VCC", "VCC", "N{rng.below(9)}"][rng.below(6)],
+      net: ["GND", "GND", "GND", "VCC", "VCC", "N/C", "N/C", "N{rng.below(9)}"][rng.below(8)],
       at: model.random_point(edit rng, 14),
       diameter: 399 + 200 * rng.below(4) + rng.below(2),
     },

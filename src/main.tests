@@ -233,6 +233,7 @@ test "each saved hole is on the pad or via that it names, and clear of parts and
           <= model.pitch_of(model.size_of(target.land))
       expect pad.role == "test"
       expect target == pad or (target.role == "via" and target.land.net == pad.land.net)
+      expect not (target.role == "via" and target.land.net == "N/C")
       expect model.squared(x - pad.land.at.x, y - pad.land.at.y) <= reach * reach
       for outline in drawn.outlines {
         distance = outline.squared_distance(hole)

@@ -86,6 +86,7 @@ fn nearest_clash(hole: Hole, holes: [Hole], clearance: Int) -> Text? {
 fn lands_for(pad: Land, panel: Panel, spacing: Spacing) -> List<Land> {
   var lands = panel.vias.filter(
     via => via.net == pad.net
+      and via.net != "N/C"
       and squared(via.at.x - pad.at.x, via.at.y - pad.at.y) <= spacing.reach * spacing.reach
   )
   lands.sort_by(via => squared(via.at.x - pad.at.x, via.at.y - pad.at.y))

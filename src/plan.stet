@@ -121,6 +121,19 @@ pub fn make(panel: Panel, layout: Layout) -> Plan {
     }
   }
 
+  // Unconnected copper is never probed for a test point, or named among its reasons.
+  claim every outcome in result.outcomes {
+    if outcome.probe is some(probe) and probe.target is :via(index) {
+      panel.vias[index].net != "N/C"
+    }
+  }
+
+  claim every refusals in result.refusals {
+    every refusal in refusals {
+      if refusal.target is :via(index) { panel.vias[index].net != "N/C" }
+    }
+  }
+
   // No test point goes without while its pad, or a via that could stand in for it, is free.
   // Like the room between sites, this rests on the check in `Plan.checked`.
   claim every i, pad in panel.test_points {

@@ -72,8 +72,9 @@ pub fn land_of(panel: Panel, test_point: Size, target: Target) -> read Land {
   }
 }
 
+// A via has to be joined to the pad, and N/C is the net of all copper that's joined to nothing.
 pub spec fn can_stand_in(via: Land, pad: Land, spacing: Spacing) -> Bool {
-  via.net == pad.net and are_within(pad.at, via.at, spacing.reach)
+  via.net == pad.net and via.net != "N/C" and are_within(pad.at, via.at, spacing.reach)
 }
 
 // Whether the keep-out at `index` is the first in the file that's too close to the site.

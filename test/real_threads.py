@@ -19,7 +19,7 @@ def write_panel(test_point_count):
     points, vias, keep_outs = [], [], []
     for i in range(test_point_count):
         x, y = rng.randint(-half, half), rng.randint(-half, half)
-        net = "GND" if i % 4 == 0 else f"N{i}"
+        net = "GND" if i % 4 == 0 else "N/C" if i % 10 == 1 else f"N{i}"
         points.append((f"TP{i}", net, x, y, rng.randint(300, 1200)))
         for k in range(rng.randint(0, 3)):
             dx, dy = rng.randint(-REACH, REACH), rng.randint(-REACH, REACH)
@@ -113,6 +113,7 @@ def run(points, vias, folder, down_to, step, *options):
         assert (net, int(x), int(y)) == (land_net, rounded(land_x, step), rounded(land_y, step))
         assert PITCHES[least_size(diameter, down_to)] <= PITCHES[size] <= PITCHES[size_of(diameter)]
         assert net == lands[test_point][0], test_point
+        assert net != "N/C" or target == test_point, test_point
 
     diameters = {hole[5]: lands[hole[6]][3] for hole in holes}
     assert stepped_down == [hole[5] for hole in holes if hole[3] != size_of(diameters[hole[5]])]
@@ -152,7 +153,7 @@ def list_options(points, vias, keep_outs, down_to, step):
 
     vias_by_net, options = defaultdict(list), {}
     for _, net, x, y, diameter in vias:
-        if is_usable(x, y, diameter):
+        if net != "N/C" and is_usable(x, y, diameter):
             vias_by_net[net].append((x, y, diameter))
     for name, net, x, y, diameter in points:
         near = [at for at in vias_by_net[net] if (at[0] - x) ** 2 + (at[1] - y) ** 2 <= REACH**2]
