@@ -11,7 +11,8 @@
 2. No site is inside a keep-out, or closer to one than the clearance or half its probe's final pitch.
 3. Every test point gets exactly one site, or is in the report with the true reason, judged with
    every probe at its least size.
-4. A site is on its test point's own pad, or on a nearby via of the same net.
+4. A site is on its test point's own pad, or on a nearby via of the same net. A via on `N/C` never has
+   one, and is never in the report.
 5. However many workers run, the plan is one that assigning the tiles one at a time, and then growing
    the probes, could give.
 6. A probe is never above the table's size for the pad or via that it lands on, or below its least
@@ -51,5 +52,6 @@
 - A pad file with both sides is refused with the netlist's first `top` and first `bottom`. If it has
   several side columns, such as `side` and `Side`, each counts, so one pad can be on both sides.
 - A heading such as `+500`, `500.0` or `5E+02` is a whole number, as it is in a row. `1.5` isn't.
+- An `N/C` via is still a `via` row, so it has to be in the pad file, and its side counts.
 - A file needs its header even if it has no rows. Coordinates may be up to a kilometre from the
   origin.

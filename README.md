@@ -75,6 +75,10 @@ In each tile, the test points with the fewest usable places go first. Each takes
 can, or else the nearest via of its net that has room. It doesn't search for the plan with the most
 probes, so a test point in the report might have fitted if others had moved.
 
+The net `N/C`, written exactly so, is copper that's joined to nothing. A via on it never stands in for
+a test point, and is never in the report. An `N/C` test point still gets its own pad if it can. Other
+names for unconnected copper, such as `NC` or `n/c`, aren't noticed, and are nets like any other.
+
 | Diameter of the pad or via | under 400 | 400 to 599 | 600 to 799 | 800 to 999 | 1000 or more |
 |-|-|-|-|-|-|
 | Probe size | none | P39 | P50 | P75 | P100 |
@@ -150,7 +154,8 @@ rounded positions.
 
 **Proved,** of the drill file:
 - It has one `HOLE` for each probe of the plan, in the netlist's order, and `END` counts them.
-- Each hole names its test point's own pad, or a via of the same net within `--reach`.
+- Each hole names its test point's own pad, or a via of the same net within `--reach`. No hole is on
+  an `N/C` via.
 - Each hole is at the centre of that pad or via. With `--step`, its x and y are that centre's,
   rounded to the nearest multiple, with halfway going to the larger. That moves it by no more than a
   quarter of the diameter.
@@ -171,8 +176,8 @@ If one failed, the program would stop and save nothing.
 - No probe that's stepped down has room for the next size.
 
 **Proved,** of the reasons that the report is written from:
-- A test point with no probe has a reason for its pad, and for each via of its net within reach. One
-  that's called too small really is.
+- A test point with no probe has a reason for its pad, and for each via of its net within reach,
+  except that none is about an `N/C` via. One that's called too small really is.
 - Each probe that's stepped down has a reason, and no other probe does. It's a keep-out that's too
   close for the next size, or if there's none, a site that's in that size's way.
 - A keep-out that's blamed is the first in the file that's too close.

@@ -228,6 +228,8 @@ fn Surveyor.vias_for(self, pad: Land) -> List<Size> {
     if can_stand_in(via, pad, @spacing) { result.has(i) }
   }
 
+  if pad.net == "N/C" { return [] }
+
   var found = @vias.within_radius(pad.at).filter(i => @panel.vias[i].net == pad.net)
   found.sort_by(i => (pad.at.squared_distance(@panel.vias[i].at), i))
   found
