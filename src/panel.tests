@@ -179,8 +179,9 @@ test "however a file is typed, each line is read as a row of its own or it's ref
   }
 
   var rng = random.new(seed +% 1)
+  plain = drawn.files().map(file => file.1)
   for _ in 0..300 {
-    var texts = drawn.files().map(file => file.1)
+    var texts = copy plain
     typed = rng.below(3)
     texts[typed] = typed_by_hand(texts[typed], edit rng)
     loaded = parse(texts[0], texts[1], texts[2]) catch _ { continue }
