@@ -69,15 +69,16 @@ that isn't in the netlist. Other headings for a side, such as `layer`, aren't no
 capitals or not, and spaces around them don't count. Other headings for a shape, such as `angle`,
 aren't noticed.
 
+**An `N/C` via is never probed.** The net `N/C`, written exactly so, is copper that's joined to
+nothing. A via on it never stands in for a test point, and is never in the report. An `N/C` test
+point still gets its own pad if it can. Other names for unconnected copper, such as `NC` or `n/c`,
+aren't noticed, and are nets like any other.
+
 ## How sites are chosen
 
 In each tile, the test points with the fewest usable places go first. Each takes its own pad if it
 can, or else the nearest via of its net that has room. It doesn't search for the plan with the most
 probes, so a test point in the report might have fitted if others had moved.
-
-The net `N/C`, written exactly so, is copper that's joined to nothing. A via on it never stands in for
-a test point, and is never in the report. An `N/C` test point still gets its own pad if it can. Other
-names for unconnected copper, such as `NC` or `n/c`, aren't noticed, and are nets like any other.
 
 | Diameter of the pad or via | under 400 | 400 to 599 | 600 to 799 | 800 to 999 | 1000 or more |
 |-|-|-|-|-|-|
@@ -196,8 +197,9 @@ If one failed, the program would stop and save nothing.
   any step. The finished plate is compared too, with real threads on 10,000 test points.
 - Reading the three files. The command is run on random ones, and each saved `HOLE` is checked
   against their rows. Random files with stray quotes, short rows and lone CRs have to be refused, or
-  else have every row read. So do keep-out files that have lost line breaks. The rules for sides,
-  shapes and headings that are numbers are tested too, so it isn't proved that a plate has one side.
+  else have every row read. So do keep-out files that have lost line breaks.
+- That a plate has only one side of the board, and that headings for a shape, or that are numbers,
+  are refused.
 - Which test point goes first, which place it prefers and the order in which probes grow.
 - That the site that's blamed is the nearest of those in the way.
 - The report's text, its counts for each net and size, the line about moved holes and the exit code,
