@@ -325,3 +325,28 @@ test "a heading is a whole number however long it is, and whatever spaces are ar
   source = each(Source.all)
   expect problem_with_heading(source, "\u{a0}{number}\t") == number_refusal(source, number)
 }
+
+test "an exponent makes a whole number only as 5e+02, in a row or as a heading" {
+  expect problem(pad_text: pads + "TP2,5e+02,0,600\n") == "accepted"
+  expect problem_with_heading(:pads, "5e+02") == number_refusal(:pads, "5e+02")
+
+  expect problem(pad_text: pads + "TP2,5E+02,0,600\n")
+    == "pads: x: must be a whole number, on line 5"
+  expect problem_with_heading(:pads, "5E+02") == "accepted"
+}
+
+test "two columns can't have the same heading, unless it's empty" {
+  expect problem(keep_out_text: "name,x1,y1,x2,y2,{each("note,note", "note, note", " , ")}\n")
+    == "keep_outs: two columns have the same name, on line 1"
+  expect problem(keep_out_text: "name,x1,y1,x2,y2,,\n") == "accepted"
+}
+
+test "a header with several faults is refused for the one that's checked first" {
+  (header, expected) = each(
+    ("500,x3,a, a,\"b\n\"", "a quoted cell has a line break inside it"),
+    ("500,x3,a, a", "two columns have the same name"),
+    ("500,x3", `the column "x3" gives a shape that can't be read`),
+    ("500", `the header has no column "name"`),
+  )
+  expect problem(keep_out_text: header) == "keep_outs: {expected}, on line 1"
+}
