@@ -2,6 +2,7 @@
 import csv
 import unicode
 import ./geometry { Coordinate, GivenPoint, Point, PositiveLength, Rect }
+import ./sheet { BadLine, each_row, reject }
 
 // A tab or a line break in a name could forge a field or a line of the output.
 pub type Name = Text
@@ -39,14 +40,14 @@ KeepOutRow is csv.Csv
 data Pad { at: GivenPoint, diameter: PositiveLength, is_top: Bool, is_bottom: Bool }
 
 pub fn parse(netlist: Str, pads: Str, keep_outs: Str) -> Panel {
-  pads_by_name = parse_pads(pads)
-  var panel = Panel { keep_outs: parse_keep_outs(keep_outs) }
+  pads_by_name = blame(:pads, () => parse_pads(pads))
+  var panel = Panel { keep_outs: blame(:keep_outs, () => parse_keep_outs(keep_outs)) }
   var nets = Set<Name>(), names = Set<Name>()
   var first_top: Name? = none, first_bottom: Name? = none
-  each_row<NetlistRow>(:netlist, netlist, (reader, row) => {
+  blame(:netlist, () => each_row<NetlistRow>(sheet.open(netlist), (reader, row) => {
     net: Name = unicode.trim(row.net)
     name: Name = unicode.trim(row.name)
-    if not names.add(name) { reject(:netlist, reader.line, "{name} is listed twice") }
+    if not names.add(name) { reject(reader, "{name} is listed twice") }
     if nets.add(net) { panel.nets.push(net) }
     edit lands = match row.role {
       :test => panel.test_points
@@ -54,11 +55,11 @@ pub fn parse(netlist: Str, pads: Str, keep_outs: Str) -> Panel {
       :other => return
     }
 
-    pad = pads_by_name.get(name) else reject(:netlist, reader.line, "{name} isn't in the pad file")
+    pad = pads_by_name.get(name) else reject(reader, "{name} isn't in the pad file")
     if pad.is_top and first_top is none { first_top = name }
     if pad.is_bottom and first_bottom is none { first_bottom = name }
     lands.push(Land { name, net, at: pad.at, diameter: pad.diameter })
-  })
+  }))
 
   if first_top is some(top) and first_bottom is some(bottom) {
     message = "{top} is on the top side and {bottom} is on the bottom, but a plate reaches only one"
@@ -68,11 +69,26 @@ pub fn parse(netlist: Str, pads: Str, keep_outs: Str) -> Panel {
   panel
 }
 
+// Runs `parse_file`, and says that any fault which it finds is in this file.
+fn blame<T>(
+  source: Source,
+  parse_file: fn() -> T fails BadLine | csv.ParseError | csv.RecordError,
+) -> T {
+  parse_file() catch e {
+    message = match e {
+      BadLine(bad) => "{bad.problem}, on line {bad.line}"
+      else => "{e}"
+    }
+
+    fail InvalidInput { source, message }
+  }
+}
+
 fn parse_pads(text: Str) -> Map<Name, Pad> {
   var pads = Map<Name, Pad>()
-  each_row<PadRow>(:pads, text, (reader, row) => {
+  each_row<PadRow>(sheet.open(text), (reader, row) => {
     name: Name = unicode.trim(row.name)
-    if pads.has(name) { reject(:pads, reader.line, "{name} is listed twice") }
+    if pads.has(name) { reject(reader, "{name} is listed twice") }
     pads[name] = Pad {
       at: Point { x: row.x, y: row.y },
       diameter: row.diameter,
@@ -98,8 +114,11 @@ fn is_on_side(reader: csv.Reader, side: Str) -> Bool {
 
 // Names may repeat here, so that a part of any shape can be covered by several rectangles.
 fn parse_keep_outs(text: Str) -> List<KeepOut> {
+  reader = sheet.open(text)
+  reject_other_shapes(reader)
+
   var keep_outs = List<KeepOut>()
-  each_row<KeepOutRow>(:keep_outs, text, (_, row) => {
+  each_row<KeepOutRow>(reader, (_, row) => {
     area = Rect.between(Point { x: row.x1, y: row.y1 }, Point { x: row.x2, y: row.y2 })
     keep_outs.push(KeepOut { name: unicode.trim(row.name), area })
   })
@@ -107,81 +126,11 @@ fn parse_keep_outs(text: Str) -> List<KeepOut> {
   keep_outs
 }
 
-// Calls `handle` with each row, and with the reader for its line number and its other cells.
-fn each_row<Row: csv.Csv + Owned>(
-  source: Source,
-  text: Str,
-  handle: fn(csv.Reader, Row) fails InvalidInput,
-) {
-  var reader = read_header(source, text, csv.column_names<Row>())
-  while reader.next() catch e { fail InvalidInput { source, message: "{e}" } } {
-    reject_line_breaks(source, reader.line, reader.row)
-    row = reader.decode<Row>(csv.RecordOptions { trim_cells: true }) catch e {
-      fail InvalidInput { source, message: "{e}" }
-    }
-
-    handle(reader, row)
-  }
-}
-
-// Returns a reader that's ready for the first row, with the spaces dropped from its headings.
-fn read_header(source: Source, text: Str, columns: [Text]) -> csv.Reader {
-  var reader = csv.named_reader(text, ',') catch e { fail InvalidInput { source, message: "{e}" } }
-  reject_line_breaks(source, reader.line, reader.names)  // Before trimming, which could drop one.
-  reader.rename_columns(name => unicode.trim(name)) catch e {
-    fail InvalidInput { source, message: "{e}" }
-  }
-
-  if source is :keep_outs { reject_other_shapes(reader) }
-
-  // Without this, an empty file or a lone row with no header would pass for a file of no rows.
-  for column in columns {
-    if not reader.names.has(column) {
-      reject(source, reader.line, "the header has no column \"{column}\"")
-    }
-  }
-
-  // A file with a column of notes can lose its line breaks, and still be a valid header.
-  if reader.names.first_where(heading => is_whole_number(heading)) is some(number) {
-    problem = "the heading \"{number}\" is a number, so a line break may be missing"
-    reject(source, reader.line, problem)
-  }
-
-  reader
-}
-
-data NumberRow { value: Int }
-NumberRow is csv.Csv
-
-// Asks the CSV reader, since a row's number may be written in many ways, such as 500.0 or 5E+02.
-fn is_whole_number(heading: Text) -> Bool {
-  // It would turn down one that overflows, and 5.000, which may mean 5 or 5000.
-  digits = (heading.strip_prefix("-") else heading.trim_prefix("+")).trim_suffix(".000")
-  if not digits.is_empty() and digits.bytes.all(byte => byte.is_digit()) { return true }
-
-  var file = "value\n"
-  csv.add_exact_row(edit file, [heading], ',')
-  rows = csv.decode<NumberRow>(file, ',') catch _ { return false }
-  not rows.is_empty()
-}
-
 // To ignore one of these columns would leave some of a tall part outside its keep-out.
 fn reject_other_shapes(reader: csv.Reader) {
   for heading in reader.names {
     if heading.lower_ascii() is "x3" | "y3" | "x4" | "y4" | "rotation" {
-      reject(:keep_outs, reader.line, "the column \"{heading}\" gives a shape that can't be read")
+      reject(reader, "the column \"{heading}\" gives a shape that can't be read")
     }
   }
-}
-
-// Two stray quotes, such as ditto marks, make one cell of all that's between them, and the result
-// is valid CSV. It can't be told from a note of several lines, so those are refused too.
-fn reject_line_breaks(source: Source, line: Int, cells: [Text]) {
-  if cells.any(cell => cell.has('\n') or cell.has('\r')) {
-    reject(source, line, "a quoted cell has a line break inside it")
-  }
-}
-
-fn reject(source: Source, line: Int, problem: Str) -> never {
-  fail InvalidInput { source, message: "{problem}, on line {line}" }
 }
