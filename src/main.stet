@@ -5,8 +5,9 @@ import file_trees
 import io
 import system
 import ./geometry { PositiveLength, Step }
+import ./input { Source }
 import ./output
-import ./panel { Panel, Source }
+import ./panel { Panel }
 import ./plan { Plan }
 import ./probes { ProbeSize }
 import ./room
@@ -68,7 +69,7 @@ fn load(options: Options) -> Panel {
   netlist = read_input(options.netlist)
   pads = read_input(options.pads)
   keep_outs = read_input(options.keep_outs)
-  panel.parse(netlist, pads, keep_outs) catch e {
+  input.parse(netlist, pads, keep_outs) catch e {
     fail Failure { exit: :bad_input, message: "{options.file(e.source).text()}: {e.message}" }
   }
 }

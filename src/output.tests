@@ -1,6 +1,7 @@
 import cores
 import ./example
 import ./geometry { Point }
+import ./input
 import ./model
 import ./panel { Land }
 import ./survey { Spacing }
@@ -11,14 +12,14 @@ fn layout_with(clearance: Int) -> Layout {
 }
 
 test "the example's drill file and report" {
-  board = panel.parse(example.netlist, example.pads, example.keep_outs)
+  board = input.parse(example.netlist, example.pads, example.keep_outs)
   made = plan.make(board, layout_with(2000))
   expect drill_file(board, made) == example.drill_file
   expect report(board, made) == example.report
 }
 
 test "the report names the test point whose site is in the way" {
-  board = panel.parse(example.netlist, example.pads, example.keep_outs)
+  board = input.parse(example.netlist, example.pads, example.keep_outs)
   expect report(board, plan.make(board, layout_with(3001))).contains(
     "\nNet CLK has no probe.\n  TP3: its pad is too close to the site of TP1; via V1 is too close to the site of TP1\n"
   )
