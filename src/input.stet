@@ -4,6 +4,7 @@ import unicode
 import ./geometry { Coordinate, GivenPoint, Point, PositiveLength, Rect }
 import ./panel { KeepOut, Land, Name, Panel }
 import ./sheet { BadLine, each_row, reject }
+import ./sides { Sides, SidesInUse }
 
 pub type Source = netlist | pads | keep_outs
 pub data InvalidInput { source: Source, message: Text }
@@ -18,37 +19,18 @@ NetlistRow is csv.Csv
 PadRow is csv.Csv
 KeepOutRow is csv.Csv
 
-// What the pad file says of a pad or via. It may be marked as on neither side of the board.
-data Pad { at: GivenPoint, diameter: PositiveLength, is_top: Bool, is_bottom: Bool }
+// What the pad file says of a pad or via.
+data Pad { at: GivenPoint, diameter: PositiveLength, sides: Sides }
 
-pub fn parse(netlist: Str, pads: Str, keep_outs: Str) -> Panel {
-  pads_by_name = blame(:pads, () => parse_pads(pads))
-  var panel = Panel { keep_outs: blame(:keep_outs, () => parse_keep_outs(keep_outs)) }
-  var nets = Set<Name>(), names = Set<Name>()
-  var first_top: Name? = none, first_bottom: Name? = none
-  blame(:netlist, () => each_row<NetlistRow>(sheet.open(netlist), (reader, row) => {
-    net: Name = unicode.trim(row.net)
-    name: Name = unicode.trim(row.name)
-    if not names.add(name) { reject(reader, "{name} is listed twice") }
-    if nets.add(net) { panel.nets.push(net) }
-    edit lands = match row.role {
-      :test => panel.test_points
-      :via => panel.vias
-      :other => return
-    }
+// Only the first fault is reported, so the order of these steps decides the message.
+pub fn parse(netlist_text: Str, pad_text: Str, keep_out_text: Str) -> Panel {
+  pads = blame(:pads, () => parse_pads(pad_text))
+  keep_outs = blame(:keep_outs, () => parse_keep_outs(keep_out_text))
+  Netlist { nets, test_points, vias, sides } =
+    blame(:netlist, () => parse_netlist(netlist_text, pads))
+  if sides.problem() is some(message) { fail InvalidInput { source: :pads, message } }
 
-    pad = pads_by_name.get(name) else reject(reader, "{name} isn't in the pad file")
-    if pad.is_top and first_top is none { first_top = name }
-    if pad.is_bottom and first_bottom is none { first_bottom = name }
-    lands.push(Land { name, net, at: pad.at, diameter: pad.diameter })
-  }))
-
-  if first_top is some(top) and first_bottom is some(bottom) {
-    message = "{top} is on the top side and {bottom} is on the bottom, but a plate reaches only one"
-    fail InvalidInput { source: :pads, message }
-  }
-
-  panel
+  Panel { nets, test_points, vias, keep_outs }
 }
 
 // Runs `parse_file`, and says that any fault which it finds is in this file.
@@ -74,24 +56,11 @@ fn parse_pads(text: Str) -> Map<Name, Pad> {
     pads[name] = Pad {
       at: Point { x: row.x, y: row.y },
       diameter: row.diameter,
-      is_top: is_on_side(reader, "top"),
-      is_bottom: is_on_side(reader, "bottom"),
+      sides: Sides.of_row(reader),
     }
   })
 
   pads
-}
-
-// Whether the reader's row has this side. A file may have both `side` and `Side`, and each counts.
-fn is_on_side(reader: csv.Reader, side: Str) -> Bool {
-  for column, heading in reader.names {
-    if heading.equals_no_case_ascii("side")
-        and unicode.trim(reader.row[column]).equals_no_case_ascii(side) {
-      return true
-    }
-  }
-
-  false
 }
 
 // Names may repeat here, so that a part of any shape can be covered by several rectangles.
@@ -115,4 +84,33 @@ fn reject_other_shapes(reader: csv.Reader) {
       reject(reader, "the column \"{heading}\" gives a shape that can't be read")
     }
   }
+}
+
+// The netlist, with each `test` and `via` row joined to its row of the pad file.
+data Netlist {
+  nets: List<Name> = [],
+  test_points: List<Land> = [],
+  vias: List<Land> = [],
+  sides: SidesInUse = SidesInUse {},
+}
+
+fn parse_netlist(text: Str, pads: Map<Name, Pad>) -> Netlist {
+  var netlist = Netlist {}, nets = Set<Name>(), names = Set<Name>()
+  each_row<NetlistRow>(sheet.open(text), (reader, row) => {
+    net: Name = unicode.trim(row.net)
+    name: Name = unicode.trim(row.name)
+    if not names.add(name) { reject(reader, "{name} is listed twice") }
+    if nets.add(net) { netlist.nets.push(net) }
+    edit lands = match row.role {
+      :test => netlist.test_points
+      :via => netlist.vias
+      :other => return
+    }
+
+    pad = pads.get(name) else reject(reader, "{name} isn't in the pad file")
+    netlist.sides.add(name, pad.sides)
+    lands.push(Land { name, net, at: pad.at, diameter: pad.diameter })
+  })
+
+  netlist
 }
