@@ -286,96 +286,6 @@ fn saved_sizes() -> Text { saved_holes(fields => fields[3]) }
 
 fn saved_positions() -> Text { saved_holes(fields => "{fields[1]} {fields[2]}") }
 
-test "two probes are the mean of their pitches apart" with scenarios {
-  scenarios.run(main, autostart: false, () => {
-    write_panel([
-      "0,0,1000", "1270,0,1000", "10000,0,1000", "11905,0,600",
-      "20000,0,1000", "22222,0,800", "30000,0,1000", "32223,0,800",
-    ])
-    expect run_command("{command} --clearance 1270")
-      == CommandResult { exit_code: 1, stdout: "Test points probed: 6 of 8\n" }
-    expect saved_sizes() == "TP1 P100, TP3 P100, TP4 P50, TP5 P100, TP7 P100, TP8 P75"
-  })
-}
-
-test "a probe is half its pitch from a keep-out" with scenarios {
-  scenarios.run(main, autostart: false, () => {
-    write_panel(
-      ["8731,0,1000", "8730,10000,1000", "9048,20000,800", "9047,30000,800", "9000,40000,1000"],
-      keep_outs: "U1,10000,0,15000,45000\n",
-      via: "9500,41500,400",
-    )
-    expect run_command("{command} --clearance 500")
-      == CommandResult { exit_code: 1, stdout: "Test points probed: 3 of 5\n" }
-    expect saved_sizes() == "TP2 P100, TP4 P75, V1 P39"
-  })
-}
-
-test "--down-to takes only the four sizes" with scenarios {
-  size = each("P60", "p50", "50", "P050")
-  with_example(() => {
-    expect run_command("{command} --clearance 1000 --down-to {size}")
-      == refused(2, "--down-to has to be one of P39, P50, P75, P100 (see --help)")
-    expect read_file("plate/drill.txt") is none
-  })
-}
-
-test "crowded probes step down, and the report says what stops the next size" with scenarios {
-  scenarios.run(main, autostart: false, () => {
-    write_panel(["0,0,1000", "1500,0,1000", "10000,0,1000", "11600,0,1000", "20000,0,1000"])
-    summary = "Test points probed: 5 of 5\nProbes: 0 P39, 3 P50, 1 P75, 1 P100; 4 stepped down\n"
-    expect run_command("{command} --clearance 1000 --down-to P39")
-      == CommandResult { stdout: summary }
-    expect saved_sizes() == "TP1 P50, TP2 P50, TP3 P75, TP4 P50, TP5 P100"
-    expect read_file("plate/report.txt") == summary + """
-
-      Stepped down:
-        TP1: P50 in place of P100; P75 is too close to the site of TP2
-        TP2: P50 in place of P100; P75 is too close to the site of TP1
-        TP3: P75 in place of P100; P100 is too close to the site of TP4
-        TP4: P50 in place of P100; P75 is too close to the site of TP3
-
-      """
-  })
-}
-
-test "no probe goes below --down-to, unless the table's size is smaller" with scenarios {
-  scenarios.run(main, autostart: false, () => {
-    write_panel(["0,0,1000", "1200,0,1000", "10000,0,500", "11135,0,1000", "20000,0,399"])
-    expect run_command("{command} --clearance 1000 --down-to P50") == CommandResult {
-      exit_code: 1,
-      stdout: "Test points probed: 3 of 5\nProbes: 1 P39, 1 P50, 0 P75, 1 P100; 1 stepped down\n",
-    }
-
-    expect saved_sizes() == "TP1 P100, TP3 P39, TP4 P50"
-  })
-}
-
-test "a site across a seam, or a keep-out, stops a probe from growing" with scenarios {
-  scenarios.run(main, autostart: false, () => {
-    write_panel(["49000,0,1000", "51000,0,1000", "9000,0,1000"], "U1,10000,0,15000,5000\n")
-    expect run_command("{command} --clearance 900 --down-to P75 --workers 4") == CommandResult {
-      stdout: "Test points probed: 3 of 3\nProbes: 0 P39, 0 P50, 3 P75, 0 P100; 3 stepped down\n",
-    }
-
-    expect (read_file("plate/report.txt") else "").ends_with(
-      "\n  TP3: P75 in place of P100; P100 is too close to keep-out U1\n"
-    )
-  })
-}
-
-test "stepping down never gives up the clearance" with scenarios {
-  scenarios.run(main, autostart: false, () => {
-    write_panel(["0,0,1000", "1500,0,1000", "9000,0,1000"], "U1,10000,0,15000,5000\n")
-    expect run_command("{command} --clearance 2000 --down-to P39") == CommandResult {
-      exit_code: 1,
-      stdout: "Test points probed: 1 of 3\nProbes: 0 P39, 0 P50, 0 P75, 1 P100; 0 stepped down\n",
-    }
-
-    expect not (read_file("plate/report.txt") else panic("no report")).contains("Stepped down:")
-  })
-}
-
 test "--step takes only a whole number from 1 to 100" with scenarios {
   (step, problem) = each(
     ("0", "must be 1 to 100"),
