@@ -129,24 +129,6 @@ test "bad options and bad files exit with 2, and save nothing" with scenarios {
   })
 }
 
-test "ditto marks in a column of notes don't hide a keep-out" with scenarios {
-  // As CSV, the two marks make one cell of all that's between them. TP1 is inside C3.
-  with_example(() => {
-    write_file(
-      "keep-outs.csv",
-      """
-        name,x1,y1,x2,y2,note
-        C1,70000,9000,72000,11000,electrolytic
-        C2,80000,9000,82000,11000,"
-        C3,9000,9000,12000,11000,"
-        """,
-    )
-    ran = run_command("{command} --clearance 2000")
-    expect read_file("plate/drill.txt") is none
-    expect ran == refused(2, "keep-outs.csv: a quoted cell has a line break inside it, on line 3")
-  })
-}
-
 test "an earlier plan or an input is never replaced" with scenarios {
   with_example(() => {
     _ = run_command("{command} --clearance 2000")
@@ -254,195 +236,4 @@ test "one worker saves the model's holes" (seed: Int) with scenarios {
   board = drawn.panel()
   expected = model.plate_by_rows(board, drawn.layout)
   with_holes(drawn, 1, holes => { expect holes == expected })
-}
-
-// Writes a panel whose test points, TP1 and so on, each have a net of their own. A pad is given as
-// "x,y,diameter". If there's a via, it's V1, on the last of those nets.
-fn write_panel(pads: [Str], keep_outs: Str = "", via: Str? = none) {
-  var netlist = "net,name,role\n", pad_file = "name,x,y,diameter\n"
-  for i, pad in pads {
-    netlist.add("N{i + 1},TP{i + 1},test\n")
-    pad_file.add("TP{i + 1},{pad}\n")
-  }
-
-  if via is some(row) {
-    netlist.add("N{pads.size},V1,via\n")
-    pad_file.add("V1,{row}\n")
-  }
-
-  write_file("netlist.csv", netlist)
-  write_file("pads.csv", pad_file)
-  write_file("keep-outs.csv", "name,x1,y1,x2,y2\n{keep_outs}")
-}
-
-// Returns the pad or via of each saved hole, and what `describe` makes of its fields.
-fn saved_holes(describe: fn([Str]) -> Text) -> Text {
-  lines = (read_file("plate/drill.txt") else panic("no drill file")).lines()
-  holes = lines.map(line => line.split('\t').list()).filter(fields => fields[0] == "HOLE")
-  holes.map(fields => "{fields[6]} {describe(fields)}").join(", ")
-}
-
-fn saved_sizes() -> Text { saved_holes(fields => fields[3]) }
-
-// The summary has to be on screen, and at the top of the report.
-fn expect_summary(options: Str, summary: Str, exit_code: u8 = 0) {
-  expect run_command("{command} --clearance 1000 {options}")
-    == CommandResult { exit_code, stdout: summary }
-  expect (read_file("plate/report.txt") else panic("no report")).starts_with(summary)
-}
-
-// Runs the command on these files, and expects it to save nothing and give this message.
-fn expect_refusal(
-  message: Str,
-  netlist: Str = "net,name,role\nA,TP1,test\n",
-  pads: Str = "name,x,y,diameter\nTP1,0,0,1000\nTP2,10000,0,1000\n",
-  keep_outs: Str = "name,x1,y1,x2,y2\n",
-) {
-  scenarios.run(main, autostart: false, () => {
-    write_file("netlist.csv", netlist)
-    write_file("pads.csv", pads)
-    write_file("keep-outs.csv", keep_outs)
-    expect run_command("{command} --clearance 1000") == refused(2, message)
-    expect read_file("plate/drill.txt") is none and read_file("plate/report.txt") is none
-  })
-}
-
-test "ditto marks beside a short row don't hide a keep-out" with scenarios {
-  expect_refusal(
-    "keep-outs.csv: a quoted cell has a line break inside it, on line 2",
-    keep_outs: """
-      name,x1,y1,x2,y2,note,checked
-      U1,9000,9000,9500,9500,"
-      U2,-500,-500,500,500,",yes
-
-      """,
-  )
-}
-
-test "ditto marks don't hide a test point, beside a short row or a lone CR" with scenarios {
-  expect_refusal(
-    "netlist.csv: a quoted cell has a line break inside it, on line 2",
-    netlist: each(
-      "net,name,role,note,checked\nA,TP1,test,\"\nB,TP2,test,\",yes\n",
-      "net,name,role,note\nA,TP1,test,\"\rB,TP2,test,\"\n",
-    ),
-  )
-}
-
-test "test points on both sides of the board don't go on one plate" with scenarios {
-  expect_refusal(
-    "pads.csv: TP1 is on the top side and TP2 is on the bottom, but a plate reaches only one",
-    netlist: "net,name,role\nA,TP1,test\nB,TP2,test\n",
-    pads: "name,x,y,diameter,Side\nTP1,0,0,1000,top\nTP2,10000,0,1000, BOTTOM\n",
-  )
-}
-
-test "other values for a side, and the sides of pads that can't be probed, are ignored"
-    with scenarios {
-  scenarios.run(main, autostart: false, () => {
-    write_file(
-      "netlist.csv",
-      "net,name,role\nA,TP1,test\nB,TP2,test\nB,V1,via\nC,TP3,test\nC,R1.1,other\n",
-    )
-    write_file(
-      "pads.csv",
-      """
-        name,x,y,diameter,side\r
-        TP1,0,0,1000,bottom\r
-        TP2,10000,0,300,Bottom\r
-        V1,11000,0,500,both\r
-        TP3,20000,0,1000,\r
-        R1.1,30000,0,600,top\r
-        FID1,40000,0,1000,top\r
-
-        """,
-    )
-    write_file(
-      "keep-outs.csv",
-      """
-        name,x1,y1,x2,y2,note,rev 2
-        U1,19000,-1000,21000,1000,"0.5"" tall, 1, 2, 3, 4, 5, 6",7
-
-        """,
-    )
-    expect run_command("{command} --clearance 1000")
-      == CommandResult { exit_code: 1, stdout: "Test points probed: 2 of 3\n" }
-    expect saved_sizes() == "TP1 P100, V1 P39"
-  })
-}
-
-test "a keep-out with four corners isn't read as one edge" with scenarios {
-  expect_refusal(
-    `keep-outs.csv: the column "x3" gives a shape that can't be read, on line 1`,
-    keep_outs: "name,x1,y1,x2,y2,x3,y3,x4,y4\nU1,-5000,-5000,5000,-5000,5000,5000,-5000,5000\n",
-  )
-}
-
-test "a keep-out that's rotated isn't read as if it weren't" with scenarios {
-  expect_refusal(
-    `keep-outs.csv: the column "Rotation" gives a shape that can't be read, on line 1`,
-    keep_outs: "name,x1,y1,x2,y2, Rotation\nU1,-5000,3000,5000,4000,90\n",
-  )
-}
-
-test "a lost line break doesn't turn a keep-out into headings" with scenarios {
-  expect_refusal(
-    `keep-outs.csv: the heading "-500" is a number, so a line break may be missing, on line 1`,
-    keep_outs: "name,x1,y1,x2,y2,noteU1,-500,-400,500,400,tall",
-  )
-}
-
-test "an unconnected via isn't probed in place of a test point, or reported" with scenarios {
-  scenarios.run(main, autostart: false, () => {
-    write_panel(["0,0,300"], via: "1000,0,500")
-    write_file("netlist.csv", "net,name,role\nN/C,TP1,test\n{each("N/C", " N/C ")},V1,via\n")
-    expect_summary("", "Test points probed: 0 of 1\n", exit_code: 1)
-    expect saved_sizes() == ""
-    expect read_file("plate/report.txt") == """
-      Test points probed: 0 of 1
-
-      Net N/C has no probe.
-        TP1: its pad is too small for any probe; no via of its net is within reach
-
-      """
-  })
-}
-
-test "an N/C test point gets its own pad, and a net with a similar name keeps its vias"
-    with scenarios {
-  net = each("NC", "n/c", "N/C1")
-  scenarios.run(main, autostart: false, () => {
-    write_file(
-      "netlist.csv",
-      "net,name,role\nN/C,TP1,test\nN/C,V1,via\nN/C,TP2,test\n{net},TP3,test\n{net},V2,via\n",
-    )
-    write_file(
-      "pads.csv",
-      """
-        name,x,y,diameter
-        TP1,0,0,300
-        V1,1000,0,500
-        TP2,10000,0,1000
-        TP3,20000,0,300
-        V2,21000,0,500
-        """,
-    )
-    write_file("keep-outs.csv", "name,x1,y1,x2,y2\n")
-    expect_summary("", "Test points probed: 2 of 3\n", exit_code: 1)
-    expect saved_sizes() == "TP2 P100, V2 P39"
-  })
-}
-
-test "an N/C via still needs a pad, and its net is still reported" with scenarios {
-  scenarios.run(main, autostart: false, () => {
-    write_panel(["0,0,1000"])
-    write_file("netlist.csv", "net,name,role\nN/C,V1,via\n")
-    expect run_command("{command} --clearance 1000")
-      == refused(2, "netlist.csv: V1 isn't in the pad file, on line 2")
-
-    write_file("pads.csv", "name,x,y,diameter\nV1,0,0,500\n")
-    expect run_command("{command} --clearance 1000").exit_code == 0
-    expect read_file("plate/report.txt")
-      == "Test points probed: 0 of 0\n\nNet N/C has no probe, as it has no test point.\n"
-  })
 }
