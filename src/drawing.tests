@@ -37,16 +37,16 @@ pub fn Drawing.new(seed: Int) -> Drawing {
   Drawing { rows, outlines, layout }
 }
 
-// Returns each file's name and text. The pad file isn't in the netlist's order.
-pub fn Drawing.files(self) -> List<(Text, Text)> {
+// Returns the netlist, the pad file and the keep-out file. The pads aren't in the netlist's order.
+pub fn Drawing.texts(self) -> List<Text> {
   netlist = @rows.map(row => "{row.land.net},{row.land.name},{row.role}\n")
   lands = @rows.map(row => row.land).sorted_by(land => land.at.x)
   pads = lands.map(land => "{land.name},{land.at.x},{land.at.y},{land.diameter}\n")
   keep_outs = @outlines.map(part => "{part.name},{part.x1},{part.y1},{part.x2},{part.y2}\n")
   [
-    ("netlist.csv", "net,name,role\n{netlist.join("")}"),
-    ("pads.csv", "name,x,y,diameter\nUNUSED,0,0,1000\n{pads.join("")}"),
-    ("keep-outs.csv", "name,x1,y1,x2,y2\n{keep_outs.join("")}"),
+    "net,name,role\n{netlist.join("")}",
+    "name,x,y,diameter\nUNUSED,0,0,1000\n{pads.join("")}",
+    "name,x1,y1,x2,y2\n{keep_outs.join("")}",
   ]
 }
 

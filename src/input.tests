@@ -131,7 +131,7 @@ fn with_column(file: Str, column: Size, cell_for: fn(Int, [Text]) -> Text) -> Te
 // Reads a drawn panel's files, each with a column of notes put in somewhere. `note` gets a line's
 // index. Returns none if the files are refused.
 fn parse_with_notes(drawn: Drawing, column: Size, note: fn(Int) -> Text) -> Panel? {
-  texts = drawn.files().map(file => with_column(file.1, column, (index, _) => note(index)))
+  texts = drawn.texts().map(text => with_column(text, column, (index, _) => note(index)))
   parse(texts[0], texts[1], texts[2]) catch _ { none }
 }
 
@@ -179,7 +179,7 @@ test "however a file is typed, each line is read as a row of its own or it's ref
   }
 
   var rng = random.new(seed +% 1)
-  plain = drawn.files().map(file => file.1)
+  plain = drawn.texts()
   for _ in 0..300 {
     var texts = copy plain
     typed = rng.below(3)
@@ -222,7 +222,7 @@ test "a pad file is refused just if the pads that could be probed are on both si
   var rng = random.new(seed +% 1)
   whole = Drawing.new(seed)
   drawn = Drawing { ..whole, rows: whole.rows.first_items(rng.below(8)) }
-  var texts = drawn.files().map(file => file.1)
+  var texts = drawn.texts()
   var sides = Set<(Text, Text)>()
 
   // Two headings that differ only in capitals both give sides.
@@ -251,7 +251,7 @@ test "a keep-out file is refused just if a heading gives more of a shape, and th
   var rng = random.new(seed +% 1)
   drawn = Drawing.new(seed)
   shapes = ["x3", "y3", "x4", "y4", "rotation"]
-  var texts = drawn.files().map(file => file.1)
+  var texts = drawn.texts()
   var shape_headings = List<Text>()
 
   // The other two files get the same columns, which mean nothing there.
@@ -283,7 +283,7 @@ test "whichever line breaks are lost, each keep-out is read or the file is refus
   var rng = random.new(seed +% 1)
   whole = Drawing.new(seed)
   drawn = Drawing { ..whole, rows: [], outlines: whole.outlines.first_items(rng.between(1, 3)) }
-  texts = drawn.files().map(file => file.1)
+  texts = drawn.texts()
   for column in 0..=5 {
     lines = with_column(texts[2], column, (index, _) => "note {index}").lines()
     damaged = lines.map(line => line + ["", "", " ", ",", "\u{2028}", "\n"][rng.below(6)]).join("")
