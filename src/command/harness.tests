@@ -36,7 +36,7 @@ pub fn Files.of_pads(pads: [Str], keep_outs: Str = "", via: Str? = none) -> File
 }
 
 // Runs the scene on a machine that has just these files, each with the prefix before its name.
-pub fn with_files(files: Files, scene: fn(), prefix: Str = "") {
+pub fn with_files(files: Files, prefix: Str = "", scene: fn()) {
   scenarios.run(
     main.main,
     autostart: false,
