@@ -111,6 +111,16 @@ test "an earlier plan or an input is never replaced" {
   })
 }
 
+test "a folder with just a drill file in it is left as it was" {
+  with_files(Files { pads: "name,x,y,diameter\nTP1,10000,10000,1000\n" }, () => {
+    write_file("plate/drill.txt", "an earlier plan\n")
+    expect run_command("{command} --clearance 1000")
+      == refused(3, "can't create plate: it already exists")
+    expect saved_drill_file() == "an earlier plan\n"
+    expect read_file("plate/report.txt") is none
+  })
+}
+
 test "whatever fails, both files are saved or neither is" {
   with_files(Files { ..example_files, netlist: "net,name,role\nGND,TP1,test\n" }, () => {
     check_all_or_nothing("{command} --clearance 2000")

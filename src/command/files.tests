@@ -51,6 +51,26 @@ test "a lost line break doesn't turn a keep-out into headings" {
   )
 }
 
+test "a heading that's a number with an exponent is refused too" {
+  expect_files_refused(
+    Files { pads: "name,x,y,diameter,5e+02\nTP1,10000,10000,1000,\n" },
+    `pads.csv: the heading "5e+02" is a number, so a line break may be missing, on line 1`,
+  )
+}
+
+test "files as a spreadsheet saves them are read, with blank headings and a heading of 1.5" {
+  files = Files {
+    netlist: "\u{feff}role, name, net,,\r\ntest, TP1 ,A,,\r\n\r\ntest,TP2,B,,\r\nother,U1.1,C,,\r\n",
+    pads: "diameter,y,x,name,1.5\r\n1000,10000,10000,\"TP1\",\r\n1000,10000,20000,TP2,\r\n",
+    keep_outs: "x2,y2,x1,y1,name\r\n19000,11000,21000,9000,U1",
+  }
+
+  with_files(files, () => {
+    expect_summary("--clearance 1000", "Test points probed: 1 of 2\n", exit_code: 1)
+    expect saved_sizes() == "TP1 P100"
+  })
+}
+
 test "a keep-out with four corners isn't read as one edge" {
   keep_outs = "name,x1,y1,x2,y2,x3,y3,x4,y4\nU1,-5000,-5000,5000,-5000,5000,5000,-5000,5000\n"
   expect_files_refused(
