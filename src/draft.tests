@@ -1,18 +1,10 @@
 // These tests put every site on one line, in millimetres, with a clearance of 10.
-import ./geometry { Point }
-
-fn probe_at(x: Int) -> Probe {
-  Probe {
-    target: :pad,
-    site: Site { at: Point { x: 1000 * x, y: 0 }, size: :p100 },
-    ceiling: Ceiling { size: :p100 },
-  }
-}
+import ./samples { mm, probe_on, site_at }
 
 fn settled(wanted: [List<Int>], taken: [Int]) -> List<Int?> {
-  draft = Draft.new(wanted.map(options => options.map(probe_at)), 10_000)
-  choices = draft.settle(taken.map(x => probe_at(x).site))
-  choices.map(choice => choice.map(probe => probe.site.at.x / 1000))
+  draft = Draft.new(wanted.map(options => options.map(x => probe_on(site_at(x * mm)))), 10 * mm)
+  choices = draft.settle(taken.map(x => site_at(x * mm)))
+  choices.map(choice => choice.map(probe => probe.site.at.x / mm))
 }
 
 test "each test point gets its first option that fits" {

@@ -1,14 +1,9 @@
-import ./geometry { Point }
-import ./survey { Ceiling, Survey }
+import ./samples { probed, site_at }
 
 // Takes the x of each P39 on a line, and returns their sizes once they've grown.
 fn grown(xs: [Int], ceiling: ProbeSize = :p100) -> List<ProbeSize> {
-  sites = xs.map(x => Site { at: Point { x, y: 0 }, size: :p39 })
-  outcomes = List.filled_by(sites.size, test_point => Outcome {
-    survey: Survey { test_point, spots: [] },
-    probe: Probe { target: :pad, site: sites[test_point], ceiling: Ceiling { size: ceiling } },
-  })
-
+  sites = xs.map(x => site_at(x, size: :p39))
+  outcomes = List.filled_by(sites.size, i => probed(i, sites[i], ceiling))
   var placed = Plate.of(sites, 1)
   grow(edit placed, outcomes)
   expect placed.sites.map(site => site?.at) == sites.map(site => some(site.at))

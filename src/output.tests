@@ -1,9 +1,8 @@
 import cores
 import ./example
-import ./geometry { Point }
 import ./input
 import ./model
-import ./panel { Land }
+import ./samples { land_at }
 import ./survey { Spacing }
 import ./tiles { Layout }
 
@@ -42,13 +41,8 @@ test "each test point is in the drill file or the report's misses, exactly once"
 }
 
 test "a partly probed net's line counts the test points that have a probe" {
-  test_points = [(0, 1000), (5000, 300), (10_000, 1000)].map(((x, diameter)) => Land {
-    name: "TP{x}",
-    net: "GND",
-    at: Point { x, y: 0 },
-    diameter,
-  })
-
+  test_points =
+    [(0, 1000), (5000, 300), (10_000, 1000)].map(((x, diameter)) => land_at(x, 0, diameter, "GND"))
   board = Panel { nets: ["GND"], test_points }
   expect report(board, plan.make(board, layout_with(2000)))
     .contains("\nNet GND is probed at 2 of its 3 test points.\n")

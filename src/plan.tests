@@ -1,8 +1,8 @@
 import sim
 import tasks
-import ./geometry { Point, PositiveLength }
+import ./geometry { PositiveLength }
 import ./model
-import ./panel { Land }
+import ./samples { land_at, probed, site_at }
 import ./survey { Ceiling, Spacing, Survey }
 
 test "each test point has a probe, or a true reason against each of its spots" (seed: Int) {
@@ -31,13 +31,7 @@ test "each test point has a probe, or a true reason against each of its spots" (
 }
 
 test "the nearest site is the one that's blamed" {
-  test_points = [0, 3000, 1501, 1500].map(x => Land {
-    name: "TP{x}",
-    net: "N",
-    at: Point { x, y: 0 },
-    diameter: 1000,
-  })
-
+  test_points = [0, 3000, 1501, 1500].map(x => land_at(x))
   plan = make(
     Panel { test_points },
     Layout { spacing: Spacing { clearance: 3000, reach: 1 }, tile_side: 10_000 },
@@ -46,20 +40,9 @@ test "the nearest site is the one that's blamed" {
   expect plan.refusals[3] == [Refusal { target: :pad, reason: :crowded_by(0) }]
 }
 
-// Takes millimetres. The check below has a clearance of 10.
-fn site_at(x: Int) -> Site { Site { at: Point { x: 1000 * x, y: 0 }, size: :p100 } }
-
-fn probed(test_point: Size, x: Int) -> Outcome {
-  Outcome {
-    survey: Survey { test_point, spots: [] },
-    probe: Probe { target: :pad, site: site_at(x), ceiling: Ceiling { size: :p100 } },
-  }
-}
-
-// Takes the x of each of the test point's usable spots.
-fn missed(test_point: Size, usable: [Int]) -> Outcome {
-  spots =
-    usable.map(x => Spot { target: :pad, verdict: :usable(site_at(x), Ceiling { size: :p100 }) })
+// Takes the site of each of the test point's usable spots.
+fn missed(test_point: Size, usable: [Site]) -> Outcome {
+  spots = usable.map(site => Spot { target: :pad, verdict: :usable(site, Ceiling { size: :p100 }) })
   Outcome { survey: Survey { test_point, spots }, probe: none }
 }
 
@@ -74,27 +57,31 @@ fn count_if_passed(outcomes: [Outcome], clearance: PositiveLength = 10_000) -> I
 
 test "the last check stops sites that clash, and a test point that has two" {
   sim.allow_panics(2)
-  expect count_if_passed([probed(0, 0), probed(1, 10)]) == 2
-  expect count_if_passed([probed(0, 0), probed(1, 9)]) is none
-  expect count_if_passed([probed(0, 0), probed(0, 10)]) is none
+  expect count_if_passed([probed(0, site_at(0)), probed(1, site_at(10_000))]) == 2
+  expect count_if_passed([probed(0, site_at(0)), probed(1, site_at(9000))]) is none
+  expect count_if_passed([probed(0, site_at(0)), probed(0, site_at(10_000))]) is none
 }
 
 test "the last check stops probes that keep the clearance, but not their pitch" {
   sim.allow_panics(1)
-  expect count_if_passed([probed(0, 0), probed(1, 3)], 1000) == 2
-  expect count_if_passed([probed(0, 0), probed(1, 2)], 1000) is none
+  expect count_if_passed([probed(0, site_at(0)), probed(1, site_at(3000))], 1000) == 2
+  expect count_if_passed([probed(0, site_at(0)), probed(1, site_at(2000))], 1000) is none
 }
 
 test "the last check stops a plan that leaves out a test point which had room" {
   sim.allow_panics(2)
-  expect count_if_passed([missed(0, [9, -9]), probed(1, 0), missed(2, [])]) == 1
-  expect count_if_passed([missed(0, [9, -10]), probed(1, 0)]) is none
-  expect count_if_passed([missed(0, [0])]) is none
+  expect count_if_passed([
+    missed(0, [site_at(9000), site_at(-9000)]),
+    probed(1, site_at(0)),
+    missed(2, []),
+  ]) == 1
+  expect count_if_passed([missed(0, [site_at(9000), site_at(-10_000)]), probed(1, site_at(0))])
+    is none
+  expect count_if_passed([missed(0, [site_at(0)])]) is none
 }
 
 test "whichever tile goes first, probes grow in the netlist's order" {
-  test_points =
-    [1000, -1300].map(x => Land { name: "TP{x}", net: "N", at: Point { x, y: 0 }, diameter: 1000 })
+  test_points = [land_at(1000), land_at(-1300)]
   spacing = Spacing { clearance: 1000, reach: 1, down_to: :p39 }
   plan =
     simulate(only: [], () => make(Panel { test_points }, Layout { spacing, tile_side: 10_000 }))

@@ -1,21 +1,19 @@
 import random
-import ./geometry { Point }
 import ./model
 import ./probes { ProbeSize }
-
-fn site_at(x: Int, size: ProbeSize) -> Site { Site { at: Point { x, y: 0 }, size } }
+import ./samples { site_at }
 
 test "a site at exactly the clearance leaves room" {
-  plate = Plate.of([Site { at: Point { x: -3000, y: 4000 }, size: :p39 }], 5000)
-  expect plate.has_room_for(site_at(0, :p39))
-  expect not plate.has_room_for(site_at(-1, :p39))
+  plate = Plate.of([site_at(-3000, 4000, :p39)], 5000)
+  expect plate.has_room_for(site_at(0, 0, :p39))
+  expect not plate.has_room_for(site_at(-1, 0, :p39))
 }
 
 test "the nearest site that's in the way may not be the nearest of all" {
-  plate = Plate.of([site_at(-1000, :p39), site_at(1700, :p100)], 500)
-  expect plate.nearest_in_the_way(2, site_at(0, :p39)) == 1
-  expect plate.nearest_in_the_way(2, site_at(0, :p50)) == 0
-  expect plate.nearest_in_the_way(0, site_at(0, :p50)) == 1
+  plate = Plate.of([site_at(-1000, 0, :p39), site_at(1700, 0, :p100)], 500)
+  expect plate.nearest_in_the_way(2, site_at(0, 0, :p39)) == 1
+  expect plate.nearest_in_the_way(2, site_at(0, 0, :p50)) == 0
+  expect plate.nearest_in_the_way(0, site_at(0, 0, :p50)) == 1
 }
 
 fn random_site(edit rng: random.Rng) -> Site {

@@ -1,10 +1,6 @@
-import ./geometry { Point }
+import ./samples { land_at, site_at }
 
 const spacing = Spacing { clearance: 1000, reach: 500 }
-
-fn land(net: Name, x: Int, y: Int, diameter: Int = 1000) -> Land {
-  Land { name: "land", net, at: Point { x, y }, diameter }
-}
 
 fn wall_from(x: Int) -> KeepOut {
   KeepOut { name: "wall", area: Rect.between(Point { x, y: -9000 }, Point { x: 9000, y: 9000 }) }
@@ -14,13 +10,13 @@ fn first_spots(panel: Panel) -> List<Spot> { Surveyor.new(panel, spacing).survey
 
 test "the pad comes first, and then its net's vias within reach, nearest first" {
   panel = Panel {
-    test_points: [land("A", 0, 0)],
+    test_points: [land_at(0, 0)],
     vias: [
-      land("A", 300, 400),
-      land("B", 1, 0),
-      land("A", 301, 400),
-      land("A", 0, -500),
-      land("A", 9, 0),
+      land_at(300, 400),
+      land_at(1, 0, net: "another"),
+      land_at(301, 400),
+      land_at(0, -500),
+      land_at(9, 0),
     ],
   }
 
@@ -28,15 +24,13 @@ test "the pad comes first, and then its net's vias within reach, nearest first" 
 }
 
 test "a via's probe is sized by the via, and not by the test point's pad" {
-  panel = Panel { test_points: [land("A", 0, 0, 399)], vias: [land("A", 100, 0, 600)] }
-  expect first_spots(panel).map(spot => spot.verdict) == [
-    :too_small,
-    :usable(Site { at: Point { x: 100, y: 0 }, size: :p50 }, Ceiling { size: :p50 }),
-  ]
+  panel = Panel { test_points: [land_at(0, 0, 399)], vias: [land_at(100, 0, 600)] }
+  expect first_spots(panel).map(spot => spot.verdict)
+    == [:too_small, :usable(site_at(100, 0, :p50), Ceiling { size: :p50 })]
 }
 
 test "a keep-out that's far from the pad can still rule out a via" {
-  var panel = Panel { test_points: [land("A", 0, 0)], vias: [land("A", 500, 0)] }
+  var panel = Panel { test_points: [land_at(0, 0)], vias: [land_at(500, 0)] }
   panel.keep_outs = [wall_from(1770)]
   expect first_spots(panel).all(spot => spot.verdict is :usable(_, _))
 
@@ -46,7 +40,7 @@ test "a keep-out that's far from the pad can still rule out a via" {
 }
 
 test "a pad deep inside a keep-out is ruled out" {
-  panel = Panel { test_points: [land("A", 0, 0)], keep_outs: [wall_from(-9000)] }
+  panel = Panel { test_points: [land_at(0, 0)], keep_outs: [wall_from(-9000)] }
   expect first_spots(panel) == [Spot { target: :pad, verdict: :kept_out("wall") }]
 }
 
@@ -54,19 +48,19 @@ test "the first keep-out in the file that's too close is named, even if another 
   keep_outs = [("clear", 1270), ("first", 900), ("nearest", 0), ("last", 800)].map(
     ((name, x)) => KeepOut { ..wall_from(x), name }
   )
-  panel = Panel { test_points: [land("A", 0, 0)], keep_outs }
+  panel = Panel { test_points: [land_at(0, 0)], keep_outs }
   expect first_spots(panel) == [Spot { target: :pad, verdict: :kept_out("first") }]
 }
 
 test "a pad that's too small is reported as that, even inside a keep-out" {
-  panel = Panel { test_points: [land("A", 0, 0, 399)], keep_outs: [wall_from(-9000)] }
+  panel = Panel { test_points: [land_at(0, 0, 399)], keep_outs: [wall_from(-9000)] }
   expect first_spots(panel) == [Spot { target: :pad, verdict: :too_small }]
 }
 
 test "a spot is judged at its least size" {
   panel = Panel {
-    test_points: [land("A", 0, 0)],
-    vias: [land("A", -100, 0, 400), land("A", -200, 0, 399)],
+    test_points: [land_at(0, 0)],
+    vias: [land_at(-100, 0, 400), land_at(-200, 0, 399)],
     keep_outs: [wall_from(1000)],
   }
 
@@ -85,7 +79,7 @@ test "a spot's ceiling is set by the table, or by the first keep-out that stops 
     (1000, [1269, 9000, 952], Ceiling { size: :p50, keep_out: 2 }),
     (1000, [9000, 634, 500], Ceiling { size: :p39, keep_out: 1 }),
   )
-  panel = Panel { test_points: [land("A", 0, 0, diameter)], keep_outs: walls.map(wall_from) }
+  panel = Panel { test_points: [land_at(0, 0, diameter)], keep_outs: walls.map(wall_from) }
   surveyor = Surveyor.new(panel, Spacing { clearance: 1, reach: 1, down_to: :p39 })
   expect surveyor.survey([0])[0].spots[0].verdict is :usable(_, ceiling) and ceiling == expected
 }
@@ -95,18 +89,18 @@ fn spots_on_step(panel: Panel, step: Step, reach: PositiveLength = 500) -> List<
 }
 
 test "a spot is judged where its hole would be" {
-  toward = Panel { test_points: [land("A", 13, 0)], keep_outs: [wall_from(1283)] }
+  toward = Panel { test_points: [land_at(13, 0)], keep_outs: [wall_from(1283)] }
   expect first_spots(toward)[0].verdict is :usable(_, _)
   expect spots_on_step(toward, 25)[0].verdict == :kept_out("wall")
 
-  away = Panel { test_points: [land("A", 12, -13)], keep_outs: [wall_from(1270)] }
+  away = Panel { test_points: [land_at(12, -13)], keep_outs: [wall_from(1270)] }
   expect first_spots(away)[0].verdict == :kept_out("wall")
   expect spots_on_step(away, 25)[0].verdict
-    == :usable(Site { at: Point { x: 0, y: -25 }, size: :p100 }, Ceiling { size: :p100 })
+    == :usable(site_at(0, -25, :p100), Ceiling { size: :p100 })
 }
 
 test "a keep-out is found though only rounding brings it near" {
-  var panel = Panel { test_points: [land("A", 50, 0)], vias: [land("A", 550, 0)] }
+  var panel = Panel { test_points: [land_at(50, 0)], vias: [land_at(550, 0)] }
   panel.keep_outs = [wall_from(3599)]
   surveyor = Surveyor.new(panel, Spacing { clearance: 3000, reach: 500, step: 100 })
   expect surveyor.survey([0])[0].spots[1].verdict == :kept_out("wall")
@@ -114,8 +108,8 @@ test "a keep-out is found though only rounding brings it near" {
 
 test "a via's reach, and which is nearest, go by the pad file and not by the holes" {
   panel = Panel {
-    test_points: [land("A", 0, 0)],
-    vias: [land("A", -461, 0), land("A", 460, 0), land("A", 149, 0), land("A", 51, 0)],
+    test_points: [land_at(0, 0)],
+    vias: [land_at(-461, 0), land_at(460, 0), land_at(149, 0), land_at(51, 0)],
   }
 
   expect spots_on_step(panel, 100, 460).map(spot => spot.target)

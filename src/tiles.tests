@@ -1,15 +1,9 @@
 import ./geometry { Step }
-import ./panel { Land }
+import ./samples { land_at, mm }
 
 // Takes positions in millimetres, and makes tiles of 10.
 fn split_pads(pads: [(Int, Int)], step: Step? = none, reach: PositiveLength = 3000) -> List<Tile> {
-  test_points = pads.map(((x, y)) => Land {
-    name: "TP",
-    net: "N",
-    at: Point { x: 1000 * x, y: 1000 * y },
-    diameter: 1000,
-  })
-
+  test_points = pads.map(((x, y)) => land_at(x * mm, y * mm))
   split(
     Panel { test_points },
     Layout { spacing: Spacing { clearance: 4000, reach, step }, tile_side: 10_000 },

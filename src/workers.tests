@@ -1,7 +1,7 @@
 import concurrency_check
 import sim
 import ./model { Hole }
-import ./panel { Land }
+import ./samples { land_at }
 import ./survey { Spacing }
 
 fn holes_of(outcomes: [Outcome], panel: Panel) -> List<Hole> {
@@ -76,14 +76,7 @@ test "racing workers match some order of the tiles, and never claim sites that c
 }
 
 fn pads_at(places: [(Int, Int)]) -> Panel {
-  test_points = places.map(((x, y)) => Land {
-    name: "at {x},{y}",
-    net: "N",
-    at: Point { x, y },
-    diameter: 1000,
-  })
-
-  Panel { test_points }
+  Panel { test_points: places.map(((x, y)) => land_at(x, y)) }
 }
 
 const wide_tiles = Layout { spacing: Spacing { clearance: 10, reach: 1 }, tile_side: 10_000 }
@@ -107,8 +100,8 @@ test "of two tiles that clash twice, one wins both times" {
 test "two tiles that don't touch race for sites that rounding brings together" {
   // The vias are 2541 apart, and their holes 2500. The pads are too small.
   panel = Panel {
-    test_points: pads_at([(-1, 0), (4540, 0)]).test_points.map(pad => Land { ..pad, diameter: 1 }),
-    vias: pads_at([(999, 0), (3540, 0)]).test_points,
+    test_points: [land_at(-1, diameter: 1), land_at(4540, diameter: 1)],
+    vias: [land_at(999), land_at(3540)],
   }
 
   layout = Layout { spacing: Spacing { clearance: 10, reach: 1000, step: 100 }, tile_side: 4540 }
