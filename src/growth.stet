@@ -2,7 +2,7 @@
 import ./draft { Probe }
 import ./plate { Plate, all_have_room, has_room_in_place, is_in_the_way }
 import ./probes { ProbeSize }
-import ./room { Site }
+import ./room { Obstacle, Site }
 import ./workers { Outcome }
 
 // Whether the site is where the probe was put, and has grown no further than its ceiling, if at
@@ -106,10 +106,6 @@ proof fn growing_frees_no_room(
   require can_grow(other, after, outcomes, clearance)
   claim can_grow(other, before, outcomes, clearance)
 }
-
-// What stops a stepped-down probe from being the next size: a keep-out, or another test point's
-// site. Each is an index in the panel.
-pub type Obstacle = keep_out(Size) | site_of(Size)
 
 // Whether the obstacle is the keep-out that set the probe's ceiling, or a site that holds it below
 // that.

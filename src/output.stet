@@ -1,9 +1,9 @@
 // Writes a plan as a drill file and as a report. README.md describes both.
 import ./geometry { Length, Step }
-import ./growth { Obstacle }
 import ./panel { Name, Panel }
 import ./plan { Plan, Refusal }
 import ./probes { ProbeSize }
+import ./room { Obstacle }
 import ./survey
 import ./workers { Outcome }
 
@@ -117,11 +117,7 @@ fn explain_step_down(panel: Panel, plan: Plan, test_point: Size, obstacle: Obsta
   land = survey.land_of(panel, test_point, probe.target)
   (some(full), some(larger)) = (probes.size_for(land.diameter), probes.next_size(site.size))
     else panic("a probe with an obstacle is below the table's size")
-  blamed = match obstacle {
-    :keep_out(index) => "keep-out {panel.keep_outs[index].name}"
-    :site_of(other) => "the site of {panel.test_points[other].name}"
-  }
-
+  blamed = describe_obstacle(panel, obstacle)
   name = panel.test_points[test_point].name
   "{name}: {site.size.label} in place of {full.label}; {larger.label} is too close to {blamed}"
 }
@@ -144,7 +140,16 @@ fn explain_refusal(panel: Panel, refusal: Refusal) -> Text {
 
   match refusal.reason {
     :too_small => "{subject} is too small for any probe"
-    :kept_out(name) => "{subject} is in or too close to keep-out {name}"
-    :crowded_by(other) => "{subject} is too close to the site of {panel.test_points[other].name}"
+    :too_close_to(obstacle) => {
+      relation = if obstacle is :keep_out(_) { "in or too close to" } else { "too close to" }
+      "{subject} is {relation} {describe_obstacle(panel, obstacle)}"
+    }
+  }
+}
+
+fn describe_obstacle(panel: Panel, obstacle: Obstacle) -> Text {
+  match obstacle {
+    :keep_out(index) => "keep-out {panel.keep_outs[index].name}"
+    :site_of(other) => "the site of {panel.test_points[other].name}"
   }
 }

@@ -1,18 +1,17 @@
 // Gathers the tiles' outcomes into one plan. That's also a check of the whole panel, which knows
 // nothing of tiles or locks, so a slip in those stops the program before it writes a wrong plan.
 import ./draft { Probe }
-import ./growth { Obstacle }
-import ./panel { Land, Name, Panel }
+import ./growth
+import ./panel { Land, Panel }
 import ./plate { Plate, all_have_room, has_room, is_in_the_way }
 import ./probes { ProbeSize }
-import ./room { Site }
+import ./room { Obstacle, Site }
 import ./survey { Spacing, Spot, Target }
 import ./tiles { Layout }
 import ./workers { Outcome }
 
-// Why a pad or a via has no probe, with every probe at its least size. `crowded_by` has the test
-// point whose site is in the way.
-pub type Reason = too_small | kept_out(Name) | crowded_by(Size)
+// Why a pad or a via has no probe, with every probe at its least size.
+pub type Reason = too_small | too_close_to(Obstacle)
 pub data Refusal { target: Target, reason: Reason }
 
 // An outcome's probe has its least size, and `sites` has the size that it grew to.
@@ -61,8 +60,8 @@ pub spec fn is_reason_against(
 ) -> Bool {
   match reason {
     :too_small => spot.verdict is :too_small
-    :kept_out(name) => spot.verdict == :kept_out(name)
-    :crowded_by(other) =>
+    :too_close_to(:keep_out(index)) => spot.verdict == :kept_out(index)
+    :too_close_to(:site_of(other)) =>
       spot.verdict is :usable(site, _) and is_in_the_way(other, sites_of(outcomes), site, clearance)
   }
 }
@@ -235,10 +234,11 @@ fn refusals_of(outcome: Outcome, placed: Plate) -> List<Refusal> {
 fn reason_against(spot: Spot, test_point: Size, placed: Plate) -> Reason {
   match spot.verdict {
     :too_small => :too_small
-    :kept_out(name) => :kept_out(name)
-    :usable(site, _) => :crowded_by(
-      placed.nearest_in_the_way(test_point, site)
+    :kept_out(index) => :too_close_to(:keep_out(index))
+    :usable(site, _) => {
+      other = placed.nearest_in_the_way(test_point, site)
         else panic("a usable spot is only passed over if a site is in its way")
-    )
+      :too_close_to(:site_of(other))
+    }
   }
 }

@@ -19,11 +19,9 @@ test "each test point has a probe, or a true reason against each of its spots" (
       hole = model.hole_on(land, panel.test_points[test_point], layout.spacing)
       match refusal.reason {
         :too_small => expect land.diameter < 400
-        :kept_out(name) => expect panel.keep_outs.any(
-          keep_out => keep_out.name == name
-            and model.is_too_close(hole, keep_out, plan.spacing.clearance)
-        )
-        :crowded_by(other) => expect plan.outcomes[other].probe is some(probe)
+        :too_close_to(:keep_out(index)) =>
+          expect model.is_too_close(hole, panel.keep_outs[index], plan.spacing.clearance)
+        :too_close_to(:site_of(other)) => expect plan.outcomes[other].probe is some(probe)
           and model.clash(hole, model.hole_at(probe.site), plan.spacing.clearance)
       }
     }
@@ -36,8 +34,8 @@ test "the nearest site is the one that's blamed" {
     Panel { test_points },
     Layout { spacing: Spacing { clearance: 3000, reach: 1 }, tile_side: 10_000 },
   )
-  expect plan.refusals[2] == [Refusal { target: :pad, reason: :crowded_by(1) }]
-  expect plan.refusals[3] == [Refusal { target: :pad, reason: :crowded_by(0) }]
+  expect plan.refusals[2] == [Refusal { target: :pad, reason: :too_close_to(:site_of(1)) }]
+  expect plan.refusals[3] == [Refusal { target: :pad, reason: :too_close_to(:site_of(0)) }]
 }
 
 // Takes the site of each of the test point's usable spots.

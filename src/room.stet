@@ -6,6 +6,10 @@ import ./probes { ProbeSize }
 
 pub data Site { at: Point, size: ProbeSize }
 
+// What leaves a probe too little room: a keep-out, or the site of another test point. Each is an
+// index in the panel.
+pub type Obstacle = keep_out(Size) | site_of(Size)
+
 // Whether the sites keep the clearance, and the mean of their probes' pitches.
 pub spec fn leave_room(a: Site, b: Site, clearance: Int) -> Bool {
   are_apart(a.at, b.at, clearance) and are_apart_by_half(a.at, b.at, a.size.pitch + b.size.pitch)

@@ -4,7 +4,7 @@ import ./geometry {
   Point, PositiveLength, Rect, Step, are_within, are_within_on_each_axis, is_inside,
 }
 import ./grid { Grid }
-import ./panel { KeepOut, Land, Name, Panel }
+import ./panel { KeepOut, Land, Panel }
 import ./probes { ProbeSize }
 import ./room { Site, stays_clear }
 
@@ -59,7 +59,9 @@ pub type Target = pad | via(Size)
 // table's size, `keep_out` is the index of the first one that's too close for the next size.
 pub data Ceiling { size: ProbeSize, keep_out: Size? = none }
 
-pub type Verdict = usable(Site, Ceiling) | too_small | kept_out(Name)
+// A usable site has its least size. `kept_out` has the index of the first keep-out that's too
+// close.
+pub type Verdict = usable(Site, Ceiling) | too_small | kept_out(Size)
 pub data Spot { target: Target, verdict: Verdict }
 
 // A test point, by its index in the panel, and all of its spots, with the preferred ones first.
@@ -125,10 +127,8 @@ pub spec fn is_true_of(
       and site.size.pitch <= ceiling.size.pitch
       and is_ceiling_of(ceiling, land, keep_outs, spacing)
     :too_small => spacing.least_size(land) is none
-    :kept_out(name) => spacing.least_size(land) is some(size) and any index, keep_out in keep_outs {
-      keep_out.name == name
-        and is_first_too_close(index, keep_outs, Site { at, size }, spacing.clearance)
-    }
+    :kept_out(index) => spacing.least_size(land) is some(size)
+      and is_first_too_close(index, keep_outs, Site { at, size }, spacing.clearance)
   }
 }
 
@@ -243,9 +243,7 @@ fn Surveyor.judge(self, land: Land, pad: Land, nearby: Nearby) -> Verdict {
   proof hole_is_in_leeway(pad, land, @spacing)
   size = @spacing.least_size(land) else return :too_small
   site = Site { at: @spacing.hole_for(land), size }
-  if @first_too_close(site, pad, nearby) is some(index) {
-    return :kept_out(@panel.keep_outs[index].name)
-  }
+  if @first_too_close(site, pad, nearby) is some(index) { return :kept_out(index) }
 
   :usable(site, @ceiling(land, size, pad, nearby))
 }

@@ -36,20 +36,18 @@ test "a keep-out that's far from the pad can still rule out a via" {
 
   panel.keep_outs = [wall_from(1769)]
   expect first_spots(panel)[0].verdict is :usable(_, _)
-  expect first_spots(panel)[1].verdict == :kept_out("wall")
+  expect first_spots(panel)[1].verdict == :kept_out(0)
 }
 
 test "a pad deep inside a keep-out is ruled out" {
   panel = Panel { test_points: [land_at(0, 0)], keep_outs: [wall_from(-9000)] }
-  expect first_spots(panel) == [Spot { target: :pad, verdict: :kept_out("wall") }]
+  expect first_spots(panel) == [Spot { target: :pad, verdict: :kept_out(0) }]
 }
 
-test "the first keep-out in the file that's too close is named, even if another is nearer" {
-  keep_outs = [("clear", 1270), ("first", 900), ("nearest", 0), ("last", 800)].map(
-    ((name, x)) => KeepOut { ..wall_from(x), name }
-  )
-  panel = Panel { test_points: [land_at(0, 0)], keep_outs }
-  expect first_spots(panel) == [Spot { target: :pad, verdict: :kept_out("first") }]
+test "the first keep-out in the file that's too close is blamed, even if another is nearer" {
+  // The first of these is clear, and the third is the nearest.
+  panel = Panel { test_points: [land_at(0, 0)], keep_outs: [1270, 900, 0, 800].map(wall_from) }
+  expect first_spots(panel) == [Spot { target: :pad, verdict: :kept_out(1) }]
 }
 
 test "a pad that's too small is reported as that, even inside a keep-out" {
@@ -64,7 +62,7 @@ test "a spot is judged at its least size" {
     keep_outs: [wall_from(1000)],
   }
 
-  expect first_spots(panel)[0].verdict == :kept_out("wall")
+  expect first_spots(panel)[0].verdict == :kept_out(0)
   spots = Surveyor.new(panel, Spacing { ..spacing, down_to: :p75 }).survey([0])[0].spots
   expect spots[0].verdict is :usable(Site { size: :p75, .. }, _)
   expect spots[1].verdict is :usable(Site { size: :p39, .. }, _)
@@ -91,10 +89,10 @@ fn spots_on_step(panel: Panel, step: Step, reach: PositiveLength = 500) -> List<
 test "a spot is judged where its hole would be" {
   toward = Panel { test_points: [land_at(13, 0)], keep_outs: [wall_from(1283)] }
   expect first_spots(toward)[0].verdict is :usable(_, _)
-  expect spots_on_step(toward, 25)[0].verdict == :kept_out("wall")
+  expect spots_on_step(toward, 25)[0].verdict == :kept_out(0)
 
   away = Panel { test_points: [land_at(12, -13)], keep_outs: [wall_from(1270)] }
-  expect first_spots(away)[0].verdict == :kept_out("wall")
+  expect first_spots(away)[0].verdict == :kept_out(0)
   expect spots_on_step(away, 25)[0].verdict
     == :usable(site_at(0, -25, :p100), Ceiling { size: :p100 })
 }
@@ -103,7 +101,7 @@ test "a keep-out is found though only rounding brings it near" {
   var panel = Panel { test_points: [land_at(50, 0)], vias: [land_at(550, 0)] }
   panel.keep_outs = [wall_from(3599)]
   surveyor = Surveyor.new(panel, Spacing { clearance: 3000, reach: 500, step: 100 })
-  expect surveyor.survey([0])[0].spots[1].verdict == :kept_out("wall")
+  expect surveyor.survey([0])[0].spots[1].verdict == :kept_out(0)
 }
 
 test "a via's reach, and which is nearest, go by the pad file and not by the holes" {
