@@ -5,7 +5,7 @@ import ./plate { Plate }
 import ./room { Site, leave_room }
 import ./survey { Ceiling, Target }
 
-pub data Probe { target: Target, site: Site, ceiling: Ceiling }
+pub data Probe { target: Target, least_site: Site, ceiling: Ceiling }
 
 // The probes that would do for one test point, with the preferred ones first.
 pub type Options = List<Probe>
@@ -16,8 +16,8 @@ pub spec fn has_room(site: Site, taken: [Site], clearance: Int) -> Bool {
 
 // Whether a probe has room among the sites of other tiles, and the earlier choices.
 pub spec fn fits(probe: Probe, taken: [Site], earlier: [Probe?], clearance: Int) -> Bool {
-  has_room(probe.site, taken, clearance) and every choice in earlier {
-    if choice is some(other) { leave_room(probe.site, other.site, clearance) }
+  has_room(probe.least_site, taken, clearance) and every choice in earlier {
+    if choice is some(other) { leave_room(probe.least_site, other.least_site, clearance) }
   }
 }
 
@@ -60,7 +60,7 @@ pub fn Draft.settle(self, taken: [Site]) -> List<Probe?> {
   }
 
   claimed = Plate.of(taken, @clearance)
-  if @choices.all(choice => choice is not some(probe) or claimed.has_room_for(probe.site)) {
+  if @choices.all(choice => choice is not some(probe) or claimed.has_room_for(probe.least_site)) {
     return @choices
   }
 
@@ -77,11 +77,12 @@ fn choose(wanted: [Options], taken: [Site], clearance: PositiveLength) -> List<P
     invariant placed.clearance == clearance
     invariant follows_rule(choices, wanted[..done], taken, clearance)
     invariant every probe: Probe {
-      fits(probe, taken, choices, clearance) == plate.has_room(probe.site, placed.sites, clearance)
+      fits(probe, taken, choices, clearance)
+        == plate.has_room(probe.least_site, placed.sites, clearance)
     }
 
-    choice = options.first_where(probe => placed.has_room_for(probe.site))
-    placed.add(choice?.site)
+    choice = options.first_where(probe => placed.has_room_for(probe.least_site))
+    placed.add(choice?.least_site)
     choices.push(choice)
   }
 

@@ -4,7 +4,7 @@ import ./samples { mm, probe_on, site_at }
 fn settled(wanted: [List<Int>], taken: [Int]) -> List<Int?> {
   draft = Draft.new(wanted.map(options => options.map(x => probe_on(site_at(x * mm)))), 10 * mm)
   choices = draft.settle(taken.map(x => site_at(x * mm)))
-  choices.map(choice => choice.map(probe => probe.site.at.x / mm))
+  choices.map(choice => choice.map(probe => probe.least_site.at.x / mm))
 }
 
 test "each test point gets its first option that fits" {

@@ -3,26 +3,31 @@ import ./draft { Probe }
 import ./plate { Plate, all_have_room, has_room_in_place, is_in_the_way }
 import ./probes { ProbeSize }
 import ./room { Obstacle, Site }
-import ./workers { Outcome }
+import ./workers { Assignment }
 
 // Whether the site is where the probe was put, and has grown no further than its ceiling, if at
 // all.
 pub spec fn is_grown_from(grown: Site?, chosen: Probe?) -> Bool {
   probe = chosen else return grown is none
   grown is some(site)
-    and site.at == probe.site.at
-    and (site.size == probe.site.size
-      or probe.site.size.pitch < site.size.pitch <= probe.ceiling.size.pitch)
+    and site.at == probe.least_site.at
+    and (site.size == probe.least_site.size
+      or probe.least_site.size.pitch < site.size.pitch <= probe.ceiling.size.pitch)
 }
 
-pub spec fn are_grown_from(sites: [Site?], outcomes: [Outcome]) -> Bool {
-  sites.size == outcomes.size
-    and every i, outcome in outcomes { is_grown_from(sites[i], outcome.probe) }
+pub spec fn are_grown_from(sites: [Site?], assignments: [Assignment]) -> Bool {
+  sites.size == assignments.size
+    and every i, assignment in assignments { is_grown_from(sites[i], assignment.probe) }
 }
 
 // Whether the probe at `index` is below its ceiling, and has room for the next size.
-pub spec fn can_grow(index: Int, sites: [Site?], outcomes: [Outcome], clearance: Int) -> Bool {
-  outcomes.get(index)?.probe is some(probe)
+pub spec fn can_grow(
+  index: Int,
+  sites: [Site?],
+  assignments: [Assignment],
+  clearance: Int,
+) -> Bool {
+  assignments.get(index)?.probe is some(probe)
     and 0 <= index < sites.size
     and sites[index] is some(site)
     and probes.next_size(site.size) is some(size)
@@ -34,56 +39,58 @@ pub spec fn can_grow(index: Int, sites: [Site?], outcomes: [Outcome], clearance:
 spec fn is_done_below(
   size: ProbeSize,
   sites: [Site?],
-  outcomes: [Outcome],
+  assignments: [Assignment],
   clearance: Int,
 ) -> Bool {
   every i, grown in sites {
     if grown is some(site) and site.size.pitch < size.pitch {
-      not can_grow(i, sites, outcomes, clearance)
+      not can_grow(i, sites, assignments, clearance)
     }
   }
 }
 
-pub fn grow(edit placed: Plate, outcomes: [Outcome]) {
-  proved require are_grown_from(placed.sites, outcomes),
+pub fn grow(edit placed: Plate, assignments: [Assignment]) {
+  proved require are_grown_from(placed.sites, assignments),
     all_have_room(placed.sites, placed.clearance)
   claim placed.clearance == (old placed).clearance
-  claim are_grown_from(placed.sites, outcomes) and all_have_room(placed.sites, placed.clearance)
-  claim every i in 0..outcomes.size { not can_grow(i, placed.sites, outcomes, placed.clearance) }
+  claim are_grown_from(placed.sites, assignments) and all_have_room(placed.sites, placed.clearance)
+  claim every i in 0..assignments.size {
+    not can_grow(i, placed.sites, assignments, placed.clearance)
+  }
 
-  grow_round(edit placed, outcomes, :p39, :p50)
-  grow_round(edit placed, outcomes, :p50, :p75)
-  grow_round(edit placed, outcomes, :p75, :p100)
+  grow_round(edit placed, assignments, :p39, :p50)
+  grow_round(edit placed, assignments, :p50, :p75)
+  grow_round(edit placed, assignments, :p75, :p100)
 }
 
-fn grow_round(edit placed: Plate, outcomes: [Outcome], size: ProbeSize, larger: ProbeSize) {
+fn grow_round(edit placed: Plate, assignments: [Assignment], size: ProbeSize, larger: ProbeSize) {
   proved require probes.next_size(size) == larger
-  proved require are_grown_from(placed.sites, outcomes),
+  proved require are_grown_from(placed.sites, assignments),
     all_have_room(placed.sites, placed.clearance)
-  proved require is_done_below(size, placed.sites, outcomes, placed.clearance)
+  proved require is_done_below(size, placed.sites, assignments, placed.clearance)
   claim placed.clearance == (old placed).clearance
-  claim are_grown_from(placed.sites, outcomes) and all_have_room(placed.sites, placed.clearance)
-  claim is_done_below(larger, placed.sites, outcomes, placed.clearance)
+  claim are_grown_from(placed.sites, assignments) and all_have_room(placed.sites, placed.clearance)
+  claim is_done_below(larger, placed.sites, assignments, placed.clearance)
 
-  for test_point, outcome in outcomes {
+  for test_point, assignment in assignments {
     // Probes only get larger, so one that has had its turn and is still stuck stays stuck.
     invariant every i, grown in placed.sites {
       if grown is some(site)
           and (site.size.pitch < size.pitch or (site.size == size and i < test_point)) {
-        not can_grow(i, placed.sites, outcomes, placed.clearance)
+        not can_grow(i, placed.sites, assignments, placed.clearance)
       }
     }
 
-    probe = outcome.probe else continue
+    probe = assignment.probe else continue
     if placed.sites[test_point]?.size == size and larger.pitch <= probe.ceiling.size.pitch {
       spec before = placed.sites
       placed.resize_if_room(test_point, larger)
-      prove every i in 0..outcomes.size {
-        if i != test_point and can_grow(i, placed.sites, outcomes, placed.clearance) {
-          can_grow(i, before, outcomes, placed.clearance)
+      prove every i in 0..assignments.size {
+        if i != test_point and can_grow(i, placed.sites, assignments, placed.clearance) {
+          can_grow(i, before, assignments, placed.clearance)
         }
       } by {
-        growing_frees_no_room(i, test_point, before, placed.sites, outcomes, placed.clearance)
+        growing_frees_no_room(i, test_point, before, placed.sites, assignments, placed.clearance)
       }
     }
   }
@@ -94,7 +101,7 @@ proof fn growing_frees_no_room(
   grown: Int,
   before: [Site?],
   after: [Site?],
-  outcomes: [Outcome],
+  assignments: [Assignment],
   clearance: Int,
 ) {
   require before.size == after.size, 0 <= grown < before.size, other != grown
@@ -103,8 +110,8 @@ proof fn growing_frees_no_room(
     and after[grown] is some(b)
     and a.at == b.at
     and a.size.pitch <= b.size.pitch
-  require can_grow(other, after, outcomes, clearance)
-  claim can_grow(other, before, outcomes, clearance)
+  require can_grow(other, after, assignments, clearance)
+  claim can_grow(other, before, assignments, clearance)
 }
 
 // Whether the obstacle is the keep-out that set the probe's ceiling, or a site that holds it below

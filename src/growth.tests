@@ -3,9 +3,9 @@ import ./samples { probed, site_at }
 // Takes the x of each P39 on a line, and returns their sizes once they've grown.
 fn grown(xs: [Int], ceiling: ProbeSize = :p100) -> List<ProbeSize> {
   sites = xs.map(x => site_at(x, size: :p39))
-  outcomes = List.filled_by(sites.size, i => probed(i, sites[i], ceiling))
+  assignments = List.filled_by(sites.size, i => probed(i, sites[i], ceiling))
   var placed = Plate.of(sites, 1)
-  grow(edit placed, outcomes)
+  grow(edit placed, assignments)
   expect placed.sites.map(site => site?.at) == sites.map(site => some(site.at))
   placed.sites.filter_map(site => site?.size)
 }

@@ -5,44 +5,47 @@ import ./plan { Plan, Refusal }
 import ./probes { ProbeSize }
 import ./room { Obstacle }
 import ./survey
-import ./workers { Outcome }
+import ./workers { Assignment }
 
 // The drill file for this plan. Each hole's position comes from the panel's pad or via that it
 // names and from the step, and not from the plan's site.
 pub spec fn drill_text(panel: Panel, plan: Plan, clearance: Length, step: Step?) -> [u8] {
   "PROBE-PLATE\t1\nUNITS\tum\nCLEARANCE\t{clearance}\n".bytes
-    + plan.outcomes.flat_map(outcome => hole_text(panel, plan, outcome, step))
-    + "END\t{plan.outcomes.count(outcome => outcome.probe is not none)}\n".bytes
+    + plan.assignments.flat_map(assignment => hole_text(panel, plan, assignment, step))
+    + "END\t{plan.assignments.count(assignment => assignment.probe is not none)}\n".bytes
 }
 
-spec fn hole_text(panel: Panel, plan: Plan, outcome: Outcome, step: Step?) -> [u8] {
-  probe = outcome.probe else return []
-  pad = panel.test_points.get(outcome.survey.test_point) else return []
+spec fn hole_text(panel: Panel, plan: Plan, assignment: Assignment, step: Step?) -> [u8] {
+  probe = assignment.probe else return []
+  pad = panel.test_points.get(assignment.survey.test_point) else return []
   land = (if probe.target is :via(index) { panel.vias.get(index) } else { pad }) else return []
-  some(some(site)) = plan.sites.get(outcome.survey.test_point) else return []
+  some(some(site)) = plan.sites.get(assignment.survey.test_point) else return []
   at = if step is some(length) { geometry.on_step(land.at, length) } else { land.at }
   "HOLE\t{at.x}\t{at.y}\t{site.size.label}\t{land.net}\t{pad.name}\t{land.name}\n".bytes
 }
 
 pub fn drill_file(panel: Panel, plan: Plan) -> Text {
-  proved require every outcome in plan.outcomes { workers.is_sound(outcome, panel, plan.spacing) }
+  proved require every assignment in plan.assignments {
+    workers.is_sound(assignment, panel, plan.spacing)
+  }
+
   claim result.bytes == drill_text(panel, plan, plan.spacing.clearance, plan.spacing.step)
 
   var text = "PROBE-PLATE\t1\nUNITS\tum\nCLEARANCE\t{plan.spacing.clearance}\n"
-  for test_point, outcome in plan.outcomes {
+  for test_point, assignment in plan.assignments {
     invariant text.bytes
       == "PROBE-PLATE\t1\nUNITS\tum\nCLEARANCE\t{plan.spacing.clearance}\n".bytes
-        + plan.outcomes[..test_point].flat_map(
+        + plan.assignments[..test_point].flat_map(
           done => hole_text(panel, plan, done, plan.spacing.step)
         )
 
-    probe = outcome.probe else continue
+    probe = assignment.probe else continue
     pad = panel.test_points[test_point]
     target = survey.land_of(panel, test_point, probe.target)
     site = plan.sites[test_point] else panic("each probe has a site")
-    prove site.at == probe.site.at
+    prove site.at == probe.least_site.at
     prove site.at == plan.spacing.hole_for(target)
-    prove hole_text(panel, plan, outcome, plan.spacing.step)
+    prove hole_text(panel, plan, assignment, plan.spacing.step)
       == "HOLE\t{site.at.x}\t{site.at.y}\t{site.size.label}\t{pad.net}\t{pad.name}\t{target.name}\n".bytes
     text.add(
       "HOLE\t{site.at.x}\t{site.at.y}\t{site.size.label}\t{pad.net}\t{pad.name}\t{target.name}\n"
@@ -54,7 +57,7 @@ pub fn drill_file(panel: Panel, plan: Plan) -> Text {
 }
 
 pub fn summary(panel: Panel, plan: Plan) -> Text {
-  var text = "Test points probed: {plan.probe_count} of {plan.outcomes.size}"
+  var text = "Test points probed: {plan.probe_count} of {plan.assignments.size}"
   if plan.spacing.down_to is not none { text.add("\n{describe_sizes(plan)}") }
   if plan.spacing.step is not none { text.add("\n{describe_moves(panel, plan)}") }
 
@@ -69,9 +72,9 @@ fn describe_sizes(plan: Plan) -> Text {
 
 fn describe_moves(panel: Panel, plan: Plan) -> Text {
   var moved = 0, largest = 0
-  for test_point, outcome in plan.outcomes {
-    probe = outcome.probe else continue
-    (hole, centre) = (probe.site.at, survey.land_of(panel, test_point, probe.target).at)
+  for test_point, assignment in plan.assignments {
+    probe = assignment.probe else continue
+    (hole, centre) = (probe.least_site.at, survey.land_of(panel, test_point, probe.target).at)
     if hole != centre { moved += 1 }
     largest = max(largest, max((hole.x - centre.x).abs(), (hole.y - centre.y).abs()))
   }
@@ -88,7 +91,7 @@ pub fn report(panel: Panel, plan: Plan) -> Text {
 
   var text = "{summary(panel, plan)}\n"
   for net, test_points in test_points_by_net {
-    missed = test_points.filter(index => plan.outcomes[index].probe is none)
+    missed = test_points.filter(index => plan.assignments[index].probe is none)
     if test_points.is_empty() {
       text.add("\nNet {net} has no probe, as it has no test point.\n")
     } else if missed.size == test_points.size {
@@ -112,7 +115,7 @@ pub fn report(panel: Panel, plan: Plan) -> Text {
 }
 
 fn explain_step_down(panel: Panel, plan: Plan, test_point: Size, obstacle: Obstacle) -> Text {
-  (some(probe), some(site)) = (plan.outcomes[test_point].probe, plan.sites[test_point])
+  (some(probe), some(site)) = (plan.assignments[test_point].probe, plan.sites[test_point])
     else panic("only a probe has an obstacle")
   land = survey.land_of(panel, test_point, probe.target)
   (some(full), some(larger)) = (probes.size_for(land.diameter), probes.next_size(site.size))

@@ -1,4 +1,4 @@
-// Gathers the tiles' outcomes into one plan. That's also a check of the whole panel, which knows
+// Gathers the tiles' assignments into one plan. That's also a check of the whole panel, which knows
 // nothing of tiles or locks, so a slip in those stops the program before it writes a wrong plan.
 import ./draft { Probe }
 import ./growth
@@ -8,70 +8,70 @@ import ./probes { ProbeSize }
 import ./room { Obstacle, Site }
 import ./survey { Spacing, Spot, Target }
 import ./tiles { Layout }
-import ./workers { Outcome }
+import ./workers { Assignment }
 
 // Why a pad or a via has no probe, with every probe at its least size.
 pub type Reason = too_small | too_close_to(Obstacle)
 pub data Refusal { target: Target, reason: Reason }
 
-// An outcome's probe has its least size, and `sites` has the size that it grew to.
+// An assignment's probe has its least size, and `sites` has the size that it grew to.
 pub type Plan {
   pub readonly spacing: Spacing,
-  pub readonly outcomes: List<Outcome>,  // One for each test point, in the netlist's order.
+  pub readonly assignments: List<Assignment>,  // One for each test point, in the netlist's order.
   pub readonly refusals: List<List<Refusal>>,  // For each test point. Empty if it has a probe.
   pub readonly sites: List<Site?>,  // For each test point. None if it has no probe.
   pub readonly obstacles: List<Obstacle?>,  // For each test point. None unless it's stepped down.
   pub readonly probe_count: Size,
 }
-  claim every i, outcome in @outcomes { outcome.survey.test_point == i }
-  claim growth.are_grown_from(@sites, @outcomes) and all_have_room(@sites, @spacing.clearance)
-  claim @probe_count == @outcomes.count(outcome => outcome.probe is not none)
-  claim @refusals.size == @outcomes.size and @obstacles.size == @outcomes.size
-  claim every i, outcome in @outcomes {
-    growth.is_obstacle_to(@obstacles[i], i, @sites, outcome.probe, @spacing.clearance)
+  claim every i, assignment in @assignments { assignment.survey.test_point == i }
+  claim growth.are_grown_from(@sites, @assignments) and all_have_room(@sites, @spacing.clearance)
+  claim @probe_count == @assignments.count(assignment => assignment.probe is not none)
+  claim @refusals.size == @assignments.size and @obstacles.size == @assignments.size
+  claim every i, assignment in @assignments {
+    growth.is_obstacle_to(@obstacles[i], i, @sites, assignment.probe, @spacing.clearance)
   }
-  claim every i, outcome in @outcomes {
-    explains(@refusals[i], outcome, @outcomes, @spacing.clearance)
+  claim every i, assignment in @assignments {
+    explains(@refusals[i], assignment, @assignments, @spacing.clearance)
   }
 
-pub spec fn sites_of(outcomes: [Outcome]) -> [Site?] {
-  outcomes.map(outcome => outcome.probe?.site)
+pub spec fn sites_of(assignments: [Assignment]) -> [Site?] {
+  assignments.map(assignment => assignment.probe?.least_site)
 }
 
 // Whether a test point that has no probe has the true reason against each of its spots.
 pub spec fn explains(
   refusals: [Refusal],
-  outcome: Outcome,
-  outcomes: [Outcome],
+  assignment: Assignment,
+  assignments: [Assignment],
   clearance: Int,
 ) -> Bool {
-  if outcome.probe is not none { return refusals.size == 0 }
-  refusals.size == outcome.survey.spots.size and every i, spot in outcome.survey.spots {
+  if assignment.probe is not none { return refusals.size == 0 }
+  refusals.size == assignment.survey.spots.size and every i, spot in assignment.survey.spots {
     refusals[i].target == spot.target
-      and is_reason_against(refusals[i].reason, spot, outcomes, clearance)
+      and is_reason_against(refusals[i].reason, spot, assignments, clearance)
   }
 }
 
 pub spec fn is_reason_against(
   reason: Reason,
   spot: Spot,
-  outcomes: [Outcome],
+  assignments: [Assignment],
   clearance: Int,
 ) -> Bool {
   match reason {
     :too_small => spot.verdict is :too_small
     :too_close_to(:keep_out(index)) => spot.verdict == :kept_out(index)
-    :too_close_to(:site_of(other)) =>
-      spot.verdict is :usable(site, _) and is_in_the_way(other, sites_of(outcomes), site, clearance)
+    :too_close_to(:site_of(other)) => spot.verdict is :usable(site, _)
+      and is_in_the_way(other, sites_of(assignments), site, clearance)
   }
 }
 
 // Whether one more probe could go on the land, with no other being moved and all at their least.
-pub spec fn is_free(land: Land, outcomes: [Outcome], panel: Panel, spacing: Spacing) -> Bool {
+pub spec fn is_free(land: Land, assignments: [Assignment], panel: Panel, spacing: Spacing) -> Bool {
   size = spacing.least_size(land) else return false
   site = Site { at: spacing.hole_for(land), size }
   survey.is_clear_of_all(site, panel.keep_outs, spacing.clearance)
-    and has_room(site, sites_of(outcomes), spacing.clearance)
+    and has_room(site, sites_of(assignments), spacing.clearance)
 }
 
 // Whether the probe is between its least size and the table's, and is clear of every keep-out.
@@ -103,17 +103,20 @@ pub spec fn explains_size(plan: Plan, index: Int, land: Land, panel: Panel) -> B
 
 pub fn make(panel: Panel, layout: Layout) -> Plan {
   claim result.spacing == layout.spacing
-  claim result.outcomes.size == panel.test_points.size
-  claim every outcome in result.outcomes { workers.is_sound(outcome, panel, layout.spacing) }
-  claim every i, outcome in result.outcomes {
-    if outcome.probe is some(probe) {
+  claim result.assignments.size == panel.test_points.size
+  claim every assignment in result.assignments {
+    workers.is_sound(assignment, panel, layout.spacing)
+  }
+
+  claim every i, assignment in result.assignments {
+    if assignment.probe is some(probe) {
       result.sites[i] is some(site)
         and suits(site, survey.land_of(panel, i, probe.target), panel, layout.spacing)
     }
   }
 
-  claim every i, outcome in result.outcomes {
-    if outcome.probe is some(probe) {
+  claim every i, assignment in result.assignments {
+    if assignment.probe is some(probe) {
       explains_size(result, i, survey.land_of(panel, i, probe.target), panel)
     } else {
       result.obstacles[i] is none
@@ -121,8 +124,8 @@ pub fn make(panel: Panel, layout: Layout) -> Plan {
   }
 
   // Unconnected copper is never probed for a test point, or named among its reasons.
-  claim every outcome in result.outcomes {
-    if outcome.probe is some(probe) and probe.target is :via(index) {
+  claim every assignment in result.assignments {
+    if assignment.probe is some(probe) and probe.target is :via(index) {
       panel.vias[index].net != "N/C"
     }
   }
@@ -136,27 +139,27 @@ pub fn make(panel: Panel, layout: Layout) -> Plan {
   // No test point goes without while its pad, or a via that could stand in for it, is free.
   // Like the room between sites, this rests on the check in `Plan.checked`.
   claim every i, pad in panel.test_points {
-    if result.outcomes[i].probe is none {
-      not is_free(pad, result.outcomes, panel, layout.spacing) and every via in panel.vias {
+    if result.assignments[i].probe is none {
+      not is_free(pad, result.assignments, panel, layout.spacing) and every via in panel.vias {
         if survey.can_stand_in(via, pad, layout.spacing) {
-          not is_free(via, result.outcomes, panel, layout.spacing)
+          not is_free(via, result.assignments, panel, layout.spacing)
         }
       }
     }
   }
 
-  var outcomes = workers.assign(panel, layout)
-  if outcomes.size != panel.test_points.size { panic("each test point is in one tile") }
-  outcomes.sort_by_int(outcome => outcome.survey.test_point)
-  made = Plan.checked(outcomes, layout.spacing)
-  prove every i, outcome in made.outcomes {
-    if outcome.probe is some(probe) {
+  var assignments = workers.assign(panel, layout)
+  if assignments.size != panel.test_points.size { panic("each test point is in one tile") }
+  assignments.sort_by_int(assignment => assignment.survey.test_point)
+  made = Plan.checked(assignments, layout.spacing)
+  prove every i, assignment in made.assignments {
+    if assignment.probe is some(probe) {
       made.sites[i] is some(site)
         and suits(site, survey.land_of(panel, i, probe.target), panel, layout.spacing)
         and explains_size(made, i, survey.land_of(panel, i, probe.target), panel)
     }
   } by {
-    if outcome.probe is some(probe) {
+    if assignment.probe is some(probe) {
       ceiling_is_enough(made, i, probe, survey.land_of(panel, i, probe.target), panel)
     }
   }
@@ -169,8 +172,13 @@ proof fn ceiling_is_enough(plan: Plan, index: Size, probe: Probe, land: Land, pa
   spec clearance = plan.spacing.clearance
   spec at = plan.spacing.hole_for(land)
 
-  require index < plan.outcomes.size, plan.outcomes[index].probe == probe
-  require survey.is_true_of(:usable(probe.site, probe.ceiling), land, panel.keep_outs, plan.spacing)
+  require index < plan.assignments.size, plan.assignments[index].probe == probe
+  require survey.is_true_of(
+    :usable(probe.least_site, probe.ceiling),
+    land,
+    panel.keep_outs,
+    plan.spacing,
+  )
 
   claim plan.sites[index] is some(site) and suits(site, land, panel, plan.spacing)
   claim explains_size(plan, index, land, panel)
@@ -193,41 +201,42 @@ proof fn ceiling_is_enough(plan: Plan, index: Size, probe: Probe, land: Land, pa
   }
 }
 
-fn Plan.checked(take outcomes: List<Outcome>, spacing: Spacing) -> Plan {
-  claim result.outcomes == old outcomes and result.spacing == spacing
+fn Plan.checked(take assignments: List<Assignment>, spacing: Spacing) -> Plan {
+  claim result.assignments == old assignments and result.spacing == spacing
 
   clearance = spacing.clearance
   var placed = Plate.of([], clearance)
-  for i, outcome in outcomes {
-    invariant placed.clearance == clearance and placed.sites == sites_of(outcomes[..i])
+  for i, assignment in assignments {
+    invariant placed.clearance == clearance and placed.sites == sites_of(assignments[..i])
     invariant all_have_room(placed.sites, clearance)
 
-    if outcome.survey.test_point != i { panic("each test point has one outcome") }
-    if outcome.probe is some(probe) and not placed.has_room_for(probe.site) {
+    if assignment.survey.test_point != i { panic("each test point has one assignment") }
+    if assignment.probe is some(probe) and not placed.has_room_for(probe.least_site) {
       panic("the tiles' sites leave each other room")
     }
 
-    placed.add(outcome.probe?.site)
+    placed.add(assignment.probe?.least_site)
   }
 
-  refusals = outcomes.map(outcome => refusals_of(outcome, placed))
-  growth.grow(edit placed, outcomes)
-  obstacles = List.filled_by(outcomes.size, i => growth.obstacle_to(i, outcomes[i].probe, placed))
-  probe_count = outcomes.count(outcome => outcome.probe is not none)
-  Plan { spacing, outcomes, refusals, sites: placed.sites, obstacles, probe_count }
+  refusals = assignments.map(assignment => refusals_of(assignment, placed))
+  growth.grow(edit placed, assignments)
+  obstacles =
+    List.filled_by(assignments.size, i => growth.obstacle_to(i, assignments[i].probe, placed))
+  probe_count = assignments.count(assignment => assignment.probe is not none)
+  Plan { spacing, assignments, refusals, sites: placed.sites, obstacles, probe_count }
 }
 
 pub fn Plan.is_complete(self) -> Bool {
-  claim result == every outcome in @outcomes { outcome.probe is not none }
+  claim result == every assignment in @assignments { assignment.probe is not none }
 
-  @probe_count == @outcomes.size
+  @probe_count == @assignments.size
 }
 
-fn refusals_of(outcome: Outcome, placed: Plate) -> List<Refusal> {
-  if outcome.probe is not none { return [] }
-  outcome.survey.spots.map(spot => Refusal {
+fn refusals_of(assignment: Assignment, placed: Plate) -> List<Refusal> {
+  if assignment.probe is not none { return [] }
+  assignment.survey.spots.map(spot => Refusal {
     target: spot.target,
-    reason: reason_against(spot, outcome.survey.test_point, placed),
+    reason: reason_against(spot, assignment.survey.test_point, placed),
   })
 }
 

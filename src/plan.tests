@@ -8,9 +8,9 @@ import ./survey { Ceiling, Spacing, Survey }
 test "each test point has a probe, or a true reason against each of its spots" (seed: Int) {
   (panel, layout) = model.crowded_panel(seed, 16)
   plan = make(panel, layout)
-  expect plan.probe_count == plan.outcomes.count(outcome => outcome.probe is not none)
+  expect plan.probe_count == plan.assignments.count(assignment => assignment.probe is not none)
   for test_point in 0..panel.test_points.size {
-    if plan.outcomes[test_point].probe is not none { continue }
+    if plan.assignments[test_point].probe is not none { continue }
     expect not plan.is_complete()
     refusals = plan.refusals[test_point]
     expect refusals[0].target == :pad
@@ -21,8 +21,8 @@ test "each test point has a probe, or a true reason against each of its spots" (
         :too_small => expect land.diameter < 400
         :too_close_to(:keep_out(index)) =>
           expect model.is_too_close(hole, panel.keep_outs[index], plan.spacing.clearance)
-        :too_close_to(:site_of(other)) => expect plan.outcomes[other].probe is some(probe)
-          and model.clash(hole, model.hole_at(probe.site), plan.spacing.clearance)
+        :too_close_to(:site_of(other)) => expect plan.assignments[other].probe is some(probe)
+          and model.clash(hole, model.hole_at(probe.least_site), plan.spacing.clearance)
       }
     }
   }
@@ -39,15 +39,15 @@ test "the nearest site is the one that's blamed" {
 }
 
 // Takes the site of each of the test point's usable spots.
-fn missed(test_point: Size, usable: [Site]) -> Outcome {
+fn missed(test_point: Size, usable: [Site]) -> Assignment {
   spots = usable.map(site => Spot { target: :pad, verdict: :usable(site, Ceiling { size: :p100 }) })
-  Outcome { survey: Survey { test_point, spots }, probe: none }
+  Assignment { survey: Survey { test_point, spots }, probe: none }
 }
 
 // Returns the number of probes, or none if the check stops the plan.
-fn count_if_passed(outcomes: [Outcome], clearance: PositiveLength = 10_000) -> Int? {
+fn count_if_passed(assignments: [Assignment], clearance: PositiveLength = 10_000) -> Int? {
   tasks.isolated(
-    () => Plan.checked(outcomes, Spacing { clearance, reach: 1 }).probe_count
+    () => Plan.checked(assignments, Spacing { clearance, reach: 1 }).probe_count
   ) catch _ {
     none
   }

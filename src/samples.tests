@@ -5,7 +5,7 @@ import ./panel { Land, Name }
 import ./probes { ProbeSize }
 import ./room { Site }
 import ./survey { Ceiling, Survey }
-import ./workers { Outcome }
+import ./workers { Assignment }
 
 pub const mm = 1000
 
@@ -20,10 +20,10 @@ pub fn site_at(x: Int, y: Int = 0, size: ProbeSize = :p100) -> Site {
 
 // Returns a probe on a test point's own pad.
 pub fn probe_on(site: Site, ceiling: ProbeSize = :p100) -> Probe {
-  Probe { target: :pad, site, ceiling: Ceiling { size: ceiling } }
+  Probe { target: :pad, least_site: site, ceiling: Ceiling { size: ceiling } }
 }
 
 // Returns what a worker would, if it gave the test point that probe. Its survey is left empty.
-pub fn probed(test_point: Size, site: Site, ceiling: ProbeSize = :p100) -> Outcome {
-  Outcome { survey: Survey { test_point, spots: [] }, probe: probe_on(site, ceiling) }
+pub fn probed(test_point: Size, site: Site, ceiling: ProbeSize = :p100) -> Assignment {
+  Assignment { survey: Survey { test_point, spots: [] }, probe: probe_on(site, ceiling) }
 }

@@ -13,14 +13,14 @@ import ./room { Site }
 import ./survey { Spacing, Spot, Survey, Surveyor, is_in_leeway }
 import ./tiles { Layout, Tile }
 
-pub data Outcome { survey: Survey, probe: Probe? }
+pub data Assignment { survey: Survey, probe: Probe? }
 
 // Whether the survey is right, and the probe is on one of its usable spots.
-pub spec fn is_sound(outcome: Outcome, panel: Panel, spacing: Spacing) -> Bool {
-  survey.is_right(outcome.survey, panel, spacing)
-    and if outcome.probe is some(probe) {
-      any spot in outcome.survey.spots {
-        spot.target == probe.target and spot.verdict == :usable(probe.site, probe.ceiling)
+pub spec fn is_sound(assignment: Assignment, panel: Panel, spacing: Spacing) -> Bool {
+  survey.is_right(assignment.survey, panel, spacing)
+    and if assignment.probe is some(probe) {
+      any spot in assignment.survey.spots {
+        spot.target == probe.target and spot.verdict == :usable(probe.least_site, probe.ceiling)
       }
     }
 }
@@ -70,9 +70,9 @@ TileClaims is Claims {
   }
 }
 
-// Returns an outcome for each test point, tile by tile.
-pub fn assign(panel: Panel, layout: Layout) -> List<Outcome> {
-  claim every outcome in result { is_sound(outcome, panel, layout.spacing) }
+// Returns an assignment for each test point, tile by tile.
+pub fn assign(panel: Panel, layout: Layout) -> List<Assignment> {
+  claim every assignment in result { is_sound(assignment, panel, layout.spacing) }
 
   all_tiles = tiles.split(panel, layout)
   if all_tiles.is_empty() { return [] }
@@ -101,20 +101,20 @@ spec fn was_read_from(claimed: [List<Site>]) -> Bool {
 
 // Only the claims read `_all_tiles`. They take `claimed` to be every tile's sites while the atomic
 // block runs. That no worker changes the neighbourhood's meanwhile is only tested.
-fn assign_tile(surveyor: Surveyor, tile: Tile, _all_tiles: [Tile]) -> List<Outcome> {
+fn assign_tile(surveyor: Surveyor, tile: Tile, _all_tiles: [Tile]) -> List<Assignment> {
   proved require _all_tiles.get(tile.index) == tile
   proved require tile.knows_its_rivals(_all_tiles, surveyor.panel, surveyor.spacing)
-  claim every outcome in result { is_sound(outcome, surveyor.panel, surveyor.spacing) }
+  claim every assignment in result { is_sound(assignment, surveyor.panel, surveyor.spacing) }
 
   // The test points' turns don't depend on what other workers do.
-  claim result.map(outcome => outcome.survey) == survey_in_turn(surveyor, tile)
+  claim result.map(assignment => assignment.survey) == survey_in_turn(surveyor, tile)
 
   // It looks only at nearby sites, but chooses as if it had seen every site on the panel.
   claim every claimed: List<List<Site>> {
     if was_read_from(claimed) and are_in_reach(claimed, _all_tiles, surveyor) {
       draft.follows_rule(
-        result.map(outcome => outcome.probe),
-        result.map(outcome => options_of(outcome.survey)),
+        result.map(assignment => assignment.probe),
+        result.map(assignment => options_of(assignment.survey)),
         claimed.flatten(),
         surveyor.spacing.clearance,
       )
@@ -126,7 +126,7 @@ fn assign_tile(surveyor: Surveyor, tile: Tile, _all_tiles: [Tile]) -> List<Outco
   claim Claims.claim_sites.calls.size == 1
   claim every Claims.claim_sites(index, sites) returned _ {
     index == tile.index
-      and sites == result.map(outcome => outcome.probe).filter_map(probe => probe?.site)
+      and sites == result.map(assignment => assignment.probe).filter_map(probe => probe?.least_site)
       and every site in sites { tile.reaches(site.at, surveyor.panel, surveyor.spacing) }
   }
 
@@ -149,7 +149,7 @@ fn assign_tile(surveyor: Surveyor, tile: Tile, _all_tiles: [Tile]) -> List<Outco
   }
 
   prove every options in tile_draft.wanted {
-    every probe in options { tile.reaches(probe.site.at, surveyor.panel, spacing) }
+    every probe in options { tile.reaches(probe.least_site.at, surveyor.panel, spacing) }
   }
 
   // Claiming the sites one by one would keep them apart too. But two tiles could then each win
@@ -159,7 +159,7 @@ fn assign_tile(surveyor: Surveyor, tile: Tile, _all_tiles: [Tile]) -> List<Outco
     settled = tile_draft.settle(taken)
 
     // allow(slow-guard): it looks for this tile among the 25 at most that are held.
-    Claims.claim_sites(tile.index, settled.filter_map(probe => probe?.site))
+    Claims.claim_sites(tile.index, settled.filter_map(probe => probe?.least_site))
     (settled, taken)
   }
 
@@ -173,10 +173,11 @@ fn assign_tile(surveyor: Surveyor, tile: Tile, _all_tiles: [Tile]) -> List<Outco
     )
   }
 
-  outcomes = List.filled_by(surveys.size, i => Outcome { survey: surveys[i], probe: probes[i] })
-  prove outcomes.map(outcome => outcome.probe) == probes
-  prove outcomes.map(outcome => options_of(outcome.survey)) == tile_draft.wanted
-  outcomes
+  assignments =
+    List.filled_by(surveys.size, i => Assignment { survey: surveys[i], probe: probes[i] })
+  prove assignments.map(assignment => assignment.probe) == probes
+  prove assignments.map(assignment => options_of(assignment.survey)) == tile_draft.wanted
+  assignments
 }
 
 // Test points with the fewest options go first, so that one with a via to spare gives way.
@@ -206,18 +207,18 @@ fn sites_around(tile: Tile, area: Rect, spacing: Spacing) -> List<Site> {
 fn options_of(survey: Survey) -> Options {
   claim every probe in result {
     any spot in survey.spots {
-      spot.target == probe.target and spot.verdict == :usable(probe.site, probe.ceiling)
+      spot.target == probe.target and spot.verdict == :usable(probe.least_site, probe.ceiling)
     }
   }
 
   claim every spot in survey.spots {
     if spot.verdict is :usable(site, ceiling) {
-      result.has(Probe { target: spot.target, site, ceiling })
+      result.has(Probe { target: spot.target, least_site: site, ceiling })
     }
   }
 
   survey.spots.filter_map(spot => {
     :usable(site, ceiling) = spot.verdict else return none
-    Probe { target: spot.target, site, ceiling }
+    Probe { target: spot.target, least_site: site, ceiling }
   })
 }

@@ -4,15 +4,15 @@ import ./model { Hole }
 import ./samples { land_at }
 import ./survey { Spacing }
 
-fn holes_of(outcomes: [Outcome], panel: Panel) -> List<Hole> {
-  outcomes.filter_map(outcome => {
-    probe = try outcome.probe
+fn holes_of(assignments: [Assignment], panel: Panel) -> List<Hole> {
+  assignments.filter_map(assignment => {
+    probe = try assignment.probe
     Hole {
-      test_point: panel.test_points[outcome.survey.test_point].name,
-      target: survey.land_of(panel, outcome.survey.test_point, probe.target).name,
-      x: probe.site.at.x,
-      y: probe.site.at.y,
-      size: probe.site.size.label,
+      test_point: panel.test_points[assignment.survey.test_point].name,
+      target: survey.land_of(panel, assignment.survey.test_point, probe.target).name,
+      x: probe.least_site.at.x,
+      y: probe.least_site.at.y,
+      size: probe.least_site.size.label,
     }
   })
 }
@@ -20,9 +20,9 @@ fn holes_of(outcomes: [Outcome], panel: Panel) -> List<Hole> {
 test "one worker gives the model's plan for the tiles in rows" (seed: Int) {
   (panel, layout) = model.crowded_panel(seed, 16)
   cores.at_most(1)
-  outcomes = assign(panel, layout)
-  expect outcomes.size == panel.test_points.size
-  expect holes_of(outcomes, panel) == model.assign_by_rows(panel, layout)
+  assignments = assign(panel, layout)
+  expect assignments.size == panel.test_points.size
+  expect holes_of(assignments, panel) == model.assign_by_rows(panel, layout)
 }
 
 fn claimed_sites_are_apart(tile_count: Int, clearance: Int) -> Bool {

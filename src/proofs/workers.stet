@@ -64,7 +64,7 @@ proof fn nearby_sites_are_enough(
   spec spacing = surveyor.spacing
 
   require every options in wanted {
-    every probe in options { tile.reaches(probe.site.at, panel, spacing) }
+    every probe in options { tile.reaches(probe.least_site.at, panel, spacing) }
   }
 
   require every index in tile.test_points {
