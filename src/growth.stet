@@ -1,9 +1,24 @@
 // Grows the probes from their least sizes, once the whole panel has its sites.
 import ./draft { Probe }
+import ./geometry { Point }
 import ./plate { Plate, all_have_room, has_room_in_place, is_in_the_way }
 import ./probes { ProbeSize }
 import ./room { Obstacle, Site }
+import ./survey { Ceiling, Target }
 import ./workers { Assignment }
+
+// A probe on the finished plate.
+pub data GrownProbe {
+  target: Target,
+  at: Point,
+  least_size: ProbeSize,
+  final_size: ProbeSize,
+  stepped_down_by: Obstacle?,  // What stops the next size, if it's below the table's.
+}
+
+pub fn GrownProbe.least_site(self) -> Site { Site { at: @at, size: @least_size } }
+
+pub fn GrownProbe.final_site(self) -> Site { Site { at: @at, size: @final_size } }
 
 // Whether the site is where the probe was put, and has grown no further than its ceiling, if at
 // all.
@@ -114,38 +129,52 @@ proof fn growing_frees_no_room(
   claim can_grow(other, before, assignments, clearance)
 }
 
-// Whether the obstacle is the keep-out that set the probe's ceiling, or a site that holds it below
-// that.
-pub spec fn is_obstacle_to(
-  obstacle: Obstacle?,
+// Whether `grown` is what became of the probe at `index`. Its obstacle has to be the keep-out that
+// set its ceiling, or a site that holds it below that.
+pub spec fn is_grown_form_of(
+  grown: GrownProbe,
+  probe: Probe,
   index: Int,
   sites: [Site?],
-  chosen: Probe?,
   clearance: Int,
 ) -> Bool {
-  probe = chosen else return obstacle is none
-  some(some(site)) = sites.get(index) else return false
-  if site.size.pitch >= probe.ceiling.size.pitch {
-    return obstacle == probe.ceiling.keep_out.map(keep_out => Obstacle.keep_out(keep_out))
-  }
-
-  obstacle is some(:site_of(other))
-    and other != index
-    and probes.next_size(site.size) is some(size)
-    and is_in_the_way(other, sites, Site { ..site, size }, clearance)
+  grown.target == probe.target
+    and grown.least_site() == probe.least_site
+    and is_grown_from(grown.final_site(), probe)
+    and if grown.final_size.pitch >= probe.ceiling.size.pitch {
+      grown.stepped_down_by == probe.ceiling.keep_out.map(keep_out => Obstacle.keep_out(keep_out))
+    } else {
+      grown.stepped_down_by is some(:site_of(other))
+        and other != index
+        and probes.next_size(grown.final_size) is some(size)
+        and is_in_the_way(other, sites, Site { at: grown.at, size }, clearance)
+    }
 }
 
-// Returns none if the test point has no probe, or has one of the table's size.
-pub fn obstacle_to(test_point: Size, chosen: Probe?, finished: Plate) -> Obstacle? {
-  claim is_obstacle_to(result, test_point, finished.sites, chosen, finished.clearance)
+// Returns what became of the test point's probe.
+pub fn GrownProbe.of(test_point: Size, probe: Probe, finished: Plate) -> GrownProbe {
+  proved require test_point < finished.sites.size
+    and is_grown_from(finished.sites[test_point], probe)
+  claim finished.sites[test_point] == result.final_site()
+  claim is_grown_form_of(result, probe, test_point, finished.sites, finished.clearance)
 
-  probe = try chosen
-  site = finished.sites[test_point] else panic("each probe has a site")
-  if site.size.pitch < probe.ceiling.size.pitch and probes.next_size(site.size) is some(size) {
+  site = finished.site(test_point)
+  GrownProbe {
+    target: probe.target,
+    at: site.at,
+    least_size: probe.least_site.size,
+    final_size: site.size,
+    stepped_down_by: obstacle_to(test_point, site, probe.ceiling, finished),
+  }
+}
+
+// Returns none if the site has the table's size.
+fn obstacle_to(test_point: Size, site: Site, ceiling: Ceiling, finished: Plate) -> Obstacle? {
+  if site.size.pitch < ceiling.size.pitch and probes.next_size(site.size) is some(size) {
     other = finished.nearest_in_the_way(test_point, Site { ..site, size })
       else panic("a probe only stays below its ceiling if a site is in its way")
     return :site_of(other)
   }
 
-  :keep_out(try probe.ceiling.keep_out)
+  :keep_out(try ceiling.keep_out)
 }

@@ -1,55 +1,50 @@
 // Writes a plan as a drill file and as a report. README.md describes both.
 import ./geometry { Length, Step }
+import ./growth { GrownProbe }
 import ./panel { Name, Panel }
-import ./plan { Plan, Refusal }
+import ./plan { Outcome, Plan, Refusal }
 import ./probes { ProbeSize }
 import ./room { Obstacle }
 import ./survey
-import ./workers { Assignment }
 
 // The drill file for this plan. Each hole's position comes from the panel's pad or via that it
-// names and from the step, and not from the plan's site.
+// names and from the step, and not from the plan's probe.
 pub spec fn drill_text(panel: Panel, plan: Plan, clearance: Length, step: Step?) -> [u8] {
   "PROBE-PLATE\t1\nUNITS\tum\nCLEARANCE\t{clearance}\n".bytes
-    + plan.assignments.flat_map(assignment => hole_text(panel, plan, assignment, step))
-    + "END\t{plan.assignments.count(assignment => assignment.probe is not none)}\n".bytes
+    + range_list(0, plan.outcomes.size).flat_map(index => hole_text(panel, plan, index, step))
+    + "END\t{plan.outcomes.count(outcome => outcome is :probed(_))}\n".bytes
 }
 
-spec fn hole_text(panel: Panel, plan: Plan, assignment: Assignment, step: Step?) -> [u8] {
-  probe = assignment.probe else return []
-  pad = panel.test_points.get(assignment.survey.test_point) else return []
+spec fn hole_text(panel: Panel, plan: Plan, test_point: Int, step: Step?) -> [u8] {
+  some(:probed(probe)) = plan.outcomes.get(test_point) else return []
+  pad = panel.test_points.get(test_point) else return []
   land = (if probe.target is :via(index) { panel.vias.get(index) } else { pad }) else return []
-  some(some(site)) = plan.sites.get(assignment.survey.test_point) else return []
   at = if step is some(length) { geometry.on_step(land.at, length) } else { land.at }
-  "HOLE\t{at.x}\t{at.y}\t{site.size.label}\t{land.net}\t{pad.name}\t{land.name}\n".bytes
+  "HOLE\t{at.x}\t{at.y}\t{probe.final_size.label}\t{land.net}\t{pad.name}\t{land.name}\n".bytes
 }
 
 pub fn drill_file(panel: Panel, plan: Plan) -> Text {
-  proved require every assignment in plan.assignments {
-    workers.is_sound(assignment, panel, plan.spacing)
+  proved require plan.outcomes.size == panel.test_points.size
+  proved require every i, outcome in plan.outcomes {
+    if outcome is :probed(probe) {
+      survey.can_land_on(probe.target, panel.test_points[i], panel, plan.spacing)
+        and probe.at == plan.spacing.hole_for(survey.land_of(panel, i, probe.target))
+    }
   }
 
   claim result.bytes == drill_text(panel, plan, plan.spacing.clearance, plan.spacing.step)
 
   var text = "PROBE-PLATE\t1\nUNITS\tum\nCLEARANCE\t{plan.spacing.clearance}\n"
-  for test_point, assignment in plan.assignments {
+  for test_point, outcome in plan.outcomes {
     invariant text.bytes
       == "PROBE-PLATE\t1\nUNITS\tum\nCLEARANCE\t{plan.spacing.clearance}\n".bytes
-        + plan.assignments[..test_point].flat_map(
-          done => hole_text(panel, plan, done, plan.spacing.step)
-        )
+        + range_list(0, test_point)
+          .flat_map(done => hole_text(panel, plan, done, plan.spacing.step))
 
-    probe = assignment.probe else continue
+    :probed(GrownProbe { target, at, final_size, .. }) = outcome else continue
     pad = panel.test_points[test_point]
-    target = survey.land_of(panel, test_point, probe.target)
-    site = plan.sites[test_point] else panic("each probe has a site")
-    prove site.at == probe.least_site.at
-    prove site.at == plan.spacing.hole_for(target)
-    prove hole_text(panel, plan, assignment, plan.spacing.step)
-      == "HOLE\t{site.at.x}\t{site.at.y}\t{site.size.label}\t{pad.net}\t{pad.name}\t{target.name}\n".bytes
-    text.add(
-      "HOLE\t{site.at.x}\t{site.at.y}\t{site.size.label}\t{pad.net}\t{pad.name}\t{target.name}\n"
-    )
+    land = survey.land_of(panel, test_point, target)
+    text.add("HOLE\t{at.x}\t{at.y}\t{final_size.label}\t{pad.net}\t{pad.name}\t{land.name}\n")
   }
 
   text.add("END\t{plan.probe_count}\n")
@@ -57,7 +52,7 @@ pub fn drill_file(panel: Panel, plan: Plan) -> Text {
 }
 
 pub fn summary(panel: Panel, plan: Plan) -> Text {
-  var text = "Test points probed: {plan.probe_count} of {plan.assignments.size}"
+  var text = "Test points probed: {plan.probe_count} of {plan.outcomes.size}"
   if plan.spacing.down_to is not none { text.add("\n{describe_sizes(plan)}") }
   if plan.spacing.step is not none { text.add("\n{describe_moves(panel, plan)}") }
 
@@ -65,16 +60,23 @@ pub fn summary(panel: Panel, plan: Plan) -> Text {
 }
 
 fn describe_sizes(plan: Plan) -> Text {
-  counts = ProbeSize.all.map(size => "{plan.sites.count(site => site?.size == size)} {size.label}")
-  stepped_down = plan.obstacles.count(obstacle => obstacle is not none)
-  "Probes: {counts.join(", ")}; {stepped_down} stepped down"
+  counts = ProbeSize.all.map(size => {
+    count = plan.outcomes.count(outcome => outcome is :probed(probe) and probe.final_size == size)
+    "{count} {size.label}"
+  })
+
+  "Probes: {counts.join(", ")}; {plan.outcomes.count(is_stepped_down)} stepped down"
+}
+
+fn is_stepped_down(outcome: Outcome) -> Bool {
+  outcome is :probed(probe) and probe.stepped_down_by is not none
 }
 
 fn describe_moves(panel: Panel, plan: Plan) -> Text {
   var moved = 0, largest = 0
-  for test_point, assignment in plan.assignments {
-    probe = assignment.probe else continue
-    (hole, centre) = (probe.least_site.at, survey.land_of(panel, test_point, probe.target).at)
+  for test_point, outcome in plan.outcomes {
+    :probed(probe) = outcome else continue
+    (hole, centre) = (probe.at, survey.land_of(panel, test_point, probe.target).at)
     if hole != centre { moved += 1 }
     largest = max(largest, max((hole.x - centre.x).abs(), (hole.y - centre.y).abs()))
   }
@@ -91,42 +93,46 @@ pub fn report(panel: Panel, plan: Plan) -> Text {
 
   var text = "{summary(panel, plan)}\n"
   for net, test_points in test_points_by_net {
-    missed = test_points.filter(index => plan.assignments[index].probe is none)
+    probed = test_points.count(index => plan.outcomes[index] is :probed(_))
     if test_points.is_empty() {
       text.add("\nNet {net} has no probe, as it has no test point.\n")
-    } else if missed.size == test_points.size {
+    } else if probed == 0 {
       text.add("\nNet {net} has no probe.\n")
-    } else if not missed.is_empty() {
-      text.add(
-        "\nNet {net} is probed at {test_points.size - missed.size} of its {test_points.size} test points.\n"
-      )
+    } else if probed < test_points.size {
+      text.add("\nNet {net} is probed at {probed} of its {test_points.size} test points.\n")
     }
 
-    for test_point in missed { text.add("  {explain_miss(panel, plan, test_point)}\n") }
+    for test_point in test_points {
+      :missed(refusals) = plan.outcomes[test_point] else continue
+      text.add("  {explain_miss(panel, test_point, refusals)}\n")
+    }
   }
 
-  if plan.obstacles.any(obstacle => obstacle is not none) { text.add("\nStepped down:\n") }
-  for test_point, stopped_by in plan.obstacles {
-    obstacle = stopped_by else continue
-    text.add("  {explain_step_down(panel, plan, test_point, obstacle)}\n")
+  if plan.outcomes.any(is_stepped_down) { text.add("\nStepped down:\n") }
+  for test_point, outcome in plan.outcomes {
+    if outcome is :probed(probe) and probe.stepped_down_by is some(obstacle) {
+      text.add("  {explain_step_down(panel, test_point, probe, obstacle)}\n")
+    }
   }
 
   text
 }
 
-fn explain_step_down(panel: Panel, plan: Plan, test_point: Size, obstacle: Obstacle) -> Text {
-  (some(probe), some(site)) = (plan.assignments[test_point].probe, plan.sites[test_point])
-    else panic("only a probe has an obstacle")
-  land = survey.land_of(panel, test_point, probe.target)
-  (some(full), some(larger)) = (probes.size_for(land.diameter), probes.next_size(site.size))
+fn explain_step_down(
+  panel: Panel,
+  test_point: Size,
+  probe: GrownProbe,
+  obstacle: Obstacle,
+) -> Text {
+  (size, land) = (probe.final_size, survey.land_of(panel, test_point, probe.target))
+  (some(full), some(larger)) = (probes.size_for(land.diameter), probes.next_size(size))
     else panic("a probe with an obstacle is below the table's size")
   blamed = describe_obstacle(panel, obstacle)
   name = panel.test_points[test_point].name
-  "{name}: {site.size.label} in place of {full.label}; {larger.label} is too close to {blamed}"
+  "{name}: {size.label} in place of {full.label}; {larger.label} is too close to {blamed}"
 }
 
-fn explain_miss(panel: Panel, plan: Plan, test_point: Size) -> Text {
-  refusals = plan.refusals[test_point]
+fn explain_miss(panel: Panel, test_point: Size, refusals: [Refusal]) -> Text {
   var clauses = refusals.map(refusal => explain_refusal(panel, refusal))
   if refusals.all(refusal => refusal.target is :pad) {
     clauses.push("no via of its net is within reach")

@@ -1,12 +1,12 @@
 // Gathers the tiles' assignments into one plan. That's also a check of the whole panel, which knows
 // nothing of tiles or locks, so a slip in those stops the program before it writes a wrong plan.
-import ./draft { Probe }
-import ./growth
+import ./geometry { PositiveLength }
+import ./growth { GrownProbe }
 import ./panel { Land, Panel }
 import ./plate { Plate, all_have_room, has_room, is_in_the_way }
 import ./probes { ProbeSize }
 import ./room { Obstacle, Site }
-import ./survey { Spacing, Spot, Target }
+import ./survey { Spacing, Spot, Target, can_land_on, land_of }
 import ./tiles { Layout }
 import ./workers { Assignment }
 
@@ -14,136 +14,161 @@ import ./workers { Assignment }
 pub type Reason = too_small | too_close_to(Obstacle)
 pub data Refusal { target: Target, reason: Reason }
 
-// An assignment's probe has its least size, and `sites` has the size that it grew to.
+// A test point has a probe, or else a refusal for its pad and for each via that could stand in.
+pub type Outcome = probed(GrownProbe) | missed(List<Refusal>)
+
+pub fn Outcome.probe(self) -> GrownProbe? {
+  if self is :probed(probe) { probe } else { none }
+}
+
 pub type Plan {
   pub readonly spacing: Spacing,
-  pub readonly assignments: List<Assignment>,  // One for each test point, in the netlist's order.
-  pub readonly refusals: List<List<Refusal>>,  // For each test point. Empty if it has a probe.
-  pub readonly sites: List<Site?>,  // For each test point. None if it has no probe.
-  pub readonly obstacles: List<Obstacle?>,  // For each test point. None unless it's stepped down.
+  pub readonly outcomes: List<Outcome>,  // One for each test point, in the netlist's order.
   pub readonly probe_count: Size,
 }
-  claim every i, assignment in @assignments { assignment.survey.test_point == i }
-  claim growth.are_grown_from(@sites, @assignments) and all_have_room(@sites, @spacing.clearance)
-  claim @probe_count == @assignments.count(assignment => assignment.probe is not none)
-  claim @refusals.size == @assignments.size and @obstacles.size == @assignments.size
-  claim every i, assignment in @assignments {
-    growth.is_obstacle_to(@obstacles[i], i, @sites, assignment.probe, @spacing.clearance)
-  }
-  claim every i, assignment in @assignments {
-    explains(@refusals[i], assignment, @assignments, @spacing.clearance)
-  }
+  claim all_have_room(final_sites(@outcomes), @spacing.clearance)
+  claim @probe_count == @outcomes.count(outcome => outcome is :probed(_))
 
-pub spec fn sites_of(assignments: [Assignment]) -> [Site?] {
-  assignments.map(assignment => assignment.probe?.least_site)
+pub fn Plan.is_complete(self) -> Bool {
+  claim result == every outcome in @outcomes { outcome is :probed(_) }
+
+  @probe_count == @outcomes.size
 }
 
-// Whether a test point that has no probe has the true reason against each of its spots.
-pub spec fn explains(
-  refusals: [Refusal],
-  assignment: Assignment,
-  assignments: [Assignment],
+pub spec fn least_sites(outcomes: [Outcome]) -> [Site?] {
+  outcomes.map(outcome => outcome.probe()?.least_site())
+}
+
+pub spec fn final_sites(outcomes: [Outcome]) -> [Site?] {
+  outcomes.map(outcome => outcome.probe()?.final_site())
+}
+
+// Whether the probe is at the land's hole, is between its least size and the table's, and is clear
+// of every keep-out.
+pub spec fn suits(probe: GrownProbe, land: Land, panel: Panel, spacing: Spacing) -> Bool {
+  probe.at == spacing.hole_for(land)
+    and spacing.least_size(land) == probe.least_size
+    and probes.size_for(land.diameter) is some(full)
+    and probe.least_size.pitch <= probe.final_size.pitch <= full.pitch
+    and survey.is_clear_of_all(probe.final_site(), panel.keep_outs, spacing.clearance)
+}
+
+// Whether the obstacle is the first keep-out that's too close to the site that the test point
+// wants, or if there's none, another test point's site that's in its way.
+pub spec fn is_to_blame(
+  obstacle: Obstacle,
+  test_point: Int,
+  wanted: Site,
+  sites: [Site?],
+  panel: Panel,
   clearance: Int,
 ) -> Bool {
-  if assignment.probe is not none { return refusals.size == 0 }
-  refusals.size == assignment.survey.spots.size and every i, spot in assignment.survey.spots {
-    refusals[i].target == spot.target
-      and is_reason_against(refusals[i].reason, spot, assignments, clearance)
+  match obstacle {
+    :keep_out(index) => survey.is_first_too_close(index, panel.keep_outs, wanted, clearance)
+    :site_of(other) => survey.is_clear_of_all(wanted, panel.keep_outs, clearance)
+      and other != test_point
+      and is_in_the_way(other, sites, wanted, clearance)
   }
 }
 
-pub spec fn is_reason_against(
+// Whether the probe has an obstacle just if it's below the table's size, and that's to blame for
+// its not being the next size.
+pub spec fn explains_size(
+  probe: GrownProbe,
+  test_point: Int,
+  land: Land,
+  plan: Plan,
+  panel: Panel,
+) -> Bool {
+  is_full_size = probe.final_size == probes.size_for(land.diameter)
+  obstacle = probe.stepped_down_by else return is_full_size
+  size = probes.next_size(probe.final_size) else return false
+  (larger, sites) = (Site { at: probe.at, size }, final_sites(plan.outcomes))
+  not is_full_size
+    and is_to_blame(obstacle, test_point, larger, sites, panel, plan.spacing.clearance)
+}
+
+// Whether the reason is true of the land, with every probe at its least size.
+pub spec fn explains_refusal(
   reason: Reason,
-  spot: Spot,
-  assignments: [Assignment],
-  clearance: Int,
+  test_point: Int,
+  land: Land,
+  plan: Plan,
+  panel: Panel,
 ) -> Bool {
-  match reason {
-    :too_small => spot.verdict is :too_small
-    :too_close_to(:keep_out(index)) => spot.verdict == :kept_out(index)
-    :too_close_to(:site_of(other)) => spot.verdict is :usable(site, _)
-      and is_in_the_way(other, sites_of(assignments), site, clearance)
+  size = plan.spacing.least_size(land) else return reason is :too_small
+  (wanted, sites) = (Site { at: plan.spacing.hole_for(land), size }, least_sites(plan.outcomes))
+  reason is :too_close_to(obstacle)
+    and is_to_blame(obstacle, test_point, wanted, sites, panel, plan.spacing.clearance)
+}
+
+// Whether the refusals leave out neither the pad nor any via that can stand in for it.
+pub spec fn refuses_every_land(
+  refusals: [Refusal],
+  pad: Land,
+  panel: Panel,
+  spacing: Spacing,
+) -> Bool {
+  refusals.size > 0 and refusals[0].target is :pad and every index, via in panel.vias {
+    if survey.can_stand_in(via, pad, spacing) {
+      any refusal in refusals { refusal.target is :via(i) and i == index }
+    }
   }
 }
 
 // Whether one more probe could go on the land, with no other being moved and all at their least.
-pub spec fn is_free(land: Land, assignments: [Assignment], panel: Panel, spacing: Spacing) -> Bool {
-  size = spacing.least_size(land) else return false
-  site = Site { at: spacing.hole_for(land), size }
-  survey.is_clear_of_all(site, panel.keep_outs, spacing.clearance)
-    and has_room(site, sites_of(assignments), spacing.clearance)
-}
-
-// Whether the probe is between its least size and the table's, and is clear of every keep-out.
-pub spec fn suits(site: Site, land: Land, panel: Panel, spacing: Spacing) -> Bool {
-  site.at == spacing.hole_for(land)
-    and spacing.least_size(land) is some(least)
-    and probes.size_for(land.diameter) is some(full)
-    and least.pitch <= site.size.pitch <= full.pitch
-    and survey.is_clear_of_all(site, panel.keep_outs, spacing.clearance)
-}
-
-// Whether there's an obstacle just if the probe is below the table's size, and it's the first
-// keep-out that's too close for the next size, or else another test point's site that's in that
-// size's way.
-pub spec fn explains_size(plan: Plan, index: Int, land: Land, panel: Panel) -> Bool {
-  some(some(site)) = plan.sites.get(index) else return false
-  some(some(obstacle)) =
-    plan.obstacles.get(index) else return site.size == probes.size_for(land.diameter)
-  size = probes.next_size(site.size) else return false
-  larger = Site { ..site, size }
-  clearance = plan.spacing.clearance
-  site.size != probes.size_for(land.diameter) and match obstacle {
-    :keep_out(keep_out) => survey.is_first_too_close(keep_out, panel.keep_outs, larger, clearance)
-    :site_of(other) => survey.is_clear_of_all(larger, panel.keep_outs, clearance)
-      and other != index
-      and is_in_the_way(other, plan.sites, larger, clearance)
-  }
+pub spec fn is_free(land: Land, plan: Plan, panel: Panel) -> Bool {
+  size = plan.spacing.least_size(land) else return false
+  site = Site { at: plan.spacing.hole_for(land), size }
+  survey.is_clear_of_all(site, panel.keep_outs, plan.spacing.clearance)
+    and has_room(site, least_sites(plan.outcomes), plan.spacing.clearance)
 }
 
 pub fn make(panel: Panel, layout: Layout) -> Plan {
-  claim result.spacing == layout.spacing
-  claim result.assignments.size == panel.test_points.size
-  claim every assignment in result.assignments {
-    workers.is_sound(assignment, panel, layout.spacing)
-  }
-
-  claim every i, assignment in result.assignments {
-    if assignment.probe is some(probe) {
-      result.sites[i] is some(site)
-        and suits(site, survey.land_of(panel, i, probe.target), panel, layout.spacing)
+  claim result.spacing == layout.spacing and result.outcomes.size == panel.test_points.size
+  claim every i, outcome in result.outcomes {
+    if outcome is :probed(probe) {
+      can_land_on(probe.target, panel.test_points[i], panel, layout.spacing)
+        and suits(probe, land_of(panel, i, probe.target), panel, layout.spacing)
+        and explains_size(probe, i, land_of(panel, i, probe.target), result, panel)
     }
   }
 
-  claim every i, assignment in result.assignments {
-    if assignment.probe is some(probe) {
-      explains_size(result, i, survey.land_of(panel, i, probe.target), panel)
-    } else {
-      result.obstacles[i] is none
+  claim every i, outcome in result.outcomes {
+    if outcome is :missed(refusals) {
+      refuses_every_land(refusals, panel.test_points[i], panel, layout.spacing)
+        and every refusal in refusals {
+          can_land_on(refusal.target, panel.test_points[i], panel, layout.spacing)
+            and explains_refusal(
+              refusal.reason,
+              i,
+              land_of(panel, i, refusal.target),
+              result,
+              panel,
+            )
+        }
     }
   }
 
   // Unconnected copper is never probed for a test point, or named among its reasons.
-  claim every assignment in result.assignments {
-    if assignment.probe is some(probe) and probe.target is :via(index) {
-      panel.vias[index].net != "N/C"
-    }
+  claim every outcome in result.outcomes {
+    if outcome is :probed(probe) and probe.target is :via(index) { panel.vias[index].net != "N/C" }
   }
 
-  claim every refusals in result.refusals {
-    every refusal in refusals {
-      if refusal.target is :via(index) { panel.vias[index].net != "N/C" }
+  claim every outcome in result.outcomes {
+    if outcome is :missed(refusals) {
+      every refusal in refusals {
+        if refusal.target is :via(index) { panel.vias[index].net != "N/C" }
+      }
     }
   }
 
   // No test point goes without while its pad, or a via that could stand in for it, is free.
-  // Like the room between sites, this rests on the check in `Plan.checked`.
+  // This rests on the check in `reason_against`.
   claim every i, pad in panel.test_points {
-    if result.assignments[i].probe is none {
-      not is_free(pad, result.assignments, panel, layout.spacing) and every via in panel.vias {
-        if survey.can_stand_in(via, pad, layout.spacing) {
-          not is_free(via, result.assignments, panel, layout.spacing)
-        }
+    if result.outcomes[i] is :missed(_) {
+      not is_free(pad, result, panel) and every via in panel.vias {
+        if survey.can_stand_in(via, pad, layout.spacing) { not is_free(via, result, panel) }
       }
     }
   }
@@ -151,65 +176,27 @@ pub fn make(panel: Panel, layout: Layout) -> Plan {
   var assignments = workers.assign(panel, layout)
   if assignments.size != panel.test_points.size { panic("each test point is in one tile") }
   assignments.sort_by_int(assignment => assignment.survey.test_point)
-  made = Plan.checked(assignments, layout.spacing)
-  prove every i, assignment in made.assignments {
-    if assignment.probe is some(probe) {
-      made.sites[i] is some(site)
-        and suits(site, survey.land_of(panel, i, probe.target), panel, layout.spacing)
-        and explains_size(made, i, survey.land_of(panel, i, probe.target), panel)
-    }
-  } by {
-    if assignment.probe is some(probe) {
-      ceiling_is_enough(made, i, probe, survey.land_of(panel, i, probe.target), panel)
-    }
-  }
-
-  made
+  Plan.of(assignments, layout.spacing)
 }
 
-// Growth only looks at a probe's ceiling, which stands for the table and all of the keep-outs.
-proof fn ceiling_is_enough(plan: Plan, index: Size, probe: Probe, land: Land, panel: Panel) {
-  spec clearance = plan.spacing.clearance
-  spec at = plan.spacing.hole_for(land)
+// Checks the assignments, finds why each miss has no probe, and then grows the probes.
+fn Plan.of(assignments: [Assignment], spacing: Spacing) -> Plan {
+  var placed = checked_plate(assignments, spacing.clearance)
+  refusals = assignments.map(assignment => refusals_of(assignment, placed))
+  growth.grow(edit placed, assignments)
+  outcomes = List.filled_by(assignments.size, i => {
+    probe = assignments[i].probe else return Outcome.missed(refusals[i])
+    :probed(GrownProbe.of(i, probe, placed))
+  })
 
-  require index < plan.assignments.size, plan.assignments[index].probe == probe
-  require survey.is_true_of(
-    :usable(probe.least_site, probe.ceiling),
-    land,
-    panel.keep_outs,
-    plan.spacing,
-  )
-
-  claim plan.sites[index] is some(site) and suits(site, land, panel, plan.spacing)
-  claim explains_size(plan, index, land, panel)
-
-  prove every size: ProbeSize {
-    if size.pitch <= probe.ceiling.size.pitch {
-      survey.is_clear_of_all(Site { at, size }, panel.keep_outs, clearance)
-    }
-  } by {
-    prove every keep_out in panel.keep_outs {
-      room.stays_clear(Site { at, size }, keep_out.area, clearance)
-    } by {
-      room.smaller_stays_clear(
-        Site { at, size },
-        Site { at, size: probe.ceiling.size },
-        keep_out.area,
-        clearance,
-      )
-    }
-  }
+  Plan { spacing, outcomes, probe_count: outcomes.count(outcome => outcome is :probed(_)) }
 }
 
-fn Plan.checked(take assignments: List<Assignment>, spacing: Spacing) -> Plan {
-  claim result.assignments == old assignments and result.spacing == spacing
-
-  clearance = spacing.clearance
+// Returns the plate with every probe at its least size. It panics unless each test point has one
+// assignment and each probe has room.
+fn checked_plate(assignments: [Assignment], clearance: PositiveLength) -> Plate {
   var placed = Plate.of([], clearance)
   for i, assignment in assignments {
-    invariant placed.clearance == clearance and placed.sites == sites_of(assignments[..i])
-    invariant all_have_room(placed.sites, clearance)
-
     if assignment.survey.test_point != i { panic("each test point has one assignment") }
     if assignment.probe is some(probe) and not placed.has_room_for(probe.least_site) {
       panic("the tiles' sites leave each other room")
@@ -218,18 +205,7 @@ fn Plan.checked(take assignments: List<Assignment>, spacing: Spacing) -> Plan {
     placed.add(assignment.probe?.least_site)
   }
 
-  refusals = assignments.map(assignment => refusals_of(assignment, placed))
-  growth.grow(edit placed, assignments)
-  obstacles =
-    List.filled_by(assignments.size, i => growth.obstacle_to(i, assignments[i].probe, placed))
-  probe_count = assignments.count(assignment => assignment.probe is not none)
-  Plan { spacing, assignments, refusals, sites: placed.sites, obstacles, probe_count }
-}
-
-pub fn Plan.is_complete(self) -> Bool {
-  claim result == every assignment in @assignments { assignment.probe is not none }
-
-  @probe_count == @assignments.size
+  placed
 }
 
 fn refusals_of(assignment: Assignment, placed: Plate) -> List<Refusal> {

@@ -8,11 +8,11 @@ import ./survey { Ceiling, Spacing, Survey }
 test "each test point has a probe, or a true reason against each of its spots" (seed: Int) {
   (panel, layout) = model.crowded_panel(seed, 16)
   plan = make(panel, layout)
-  expect plan.probe_count == plan.assignments.count(assignment => assignment.probe is not none)
-  for test_point in 0..panel.test_points.size {
-    if plan.assignments[test_point].probe is not none { continue }
+  expect plan.outcomes.size == panel.test_points.size
+  expect plan.probe_count == plan.outcomes.count(outcome => outcome is :probed(_))
+  for test_point, outcome in plan.outcomes {
+    :missed(refusals) = outcome else continue
     expect not plan.is_complete()
-    refusals = plan.refusals[test_point]
     expect refusals[0].target == :pad
     for refusal in refusals {
       land = survey.land_of(panel, test_point, refusal.target)
@@ -21,8 +21,8 @@ test "each test point has a probe, or a true reason against each of its spots" (
         :too_small => expect land.diameter < 400
         :too_close_to(:keep_out(index)) =>
           expect model.is_too_close(hole, panel.keep_outs[index], plan.spacing.clearance)
-        :too_close_to(:site_of(other)) => expect plan.assignments[other].probe is some(probe)
-          and model.clash(hole, model.hole_at(probe.least_site), plan.spacing.clearance)
+        :too_close_to(:site_of(other)) => expect plan.outcomes[other] is :probed(probe)
+          and model.clash(hole, model.hole_at(probe.least_site()), plan.spacing.clearance)
       }
     }
   }
@@ -34,8 +34,8 @@ test "the nearest site is the one that's blamed" {
     Panel { test_points },
     Layout { spacing: Spacing { clearance: 3000, reach: 1 }, tile_side: 10_000 },
   )
-  expect plan.refusals[2] == [Refusal { target: :pad, reason: :too_close_to(:site_of(1)) }]
-  expect plan.refusals[3] == [Refusal { target: :pad, reason: :too_close_to(:site_of(0)) }]
+  expect plan.outcomes[2] == :missed([Refusal { target: :pad, reason: :too_close_to(:site_of(1)) }])
+  expect plan.outcomes[3] == :missed([Refusal { target: :pad, reason: :too_close_to(:site_of(0)) }])
 }
 
 // Takes the site of each of the test point's usable spots.
@@ -46,9 +46,7 @@ fn missed(test_point: Size, usable: [Site]) -> Assignment {
 
 // Returns the number of probes, or none if the check stops the plan.
 fn count_if_passed(assignments: [Assignment], clearance: PositiveLength = 10_000) -> Int? {
-  tasks.isolated(
-    () => Plan.checked(assignments, Spacing { clearance, reach: 1 }).probe_count
-  ) catch _ {
+  tasks.isolated(() => Plan.of(assignments, Spacing { clearance, reach: 1 }).probe_count) catch _ {
     none
   }
 }
@@ -83,5 +81,5 @@ test "whichever tile goes first, probes grow in the netlist's order" {
   spacing = Spacing { clearance: 1000, reach: 1, down_to: :p39 }
   plan =
     simulate(only: [], () => make(Panel { test_points }, Layout { spacing, tile_side: 10_000 }))
-  expect plan.sites.filter_map(site => site?.size) == [:p100, :p75]
+  expect plan.outcomes.filter_map(outcome => outcome.probe()?.final_size) == [:p100, :p75]
 }

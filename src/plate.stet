@@ -121,4 +121,4 @@ fn Plate.in_the_way_of(self, site: Site) -> List<Size> {
   owners
 }
 
-fn Plate.site(self, index: Size) -> Site { @sites[index] else panic("each owner has a site") }
+pub fn Plate.site(self, index: Size) -> Site { @sites[index] else panic("only a probe has a site") }

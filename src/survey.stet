@@ -79,6 +79,13 @@ pub spec fn can_stand_in(via: Land, pad: Land, spacing: Spacing) -> Bool {
   via.net == pad.net and via.net != "N/C" and are_within(pad.at, via.at, spacing.reach)
 }
 
+// Whether the target is the test point's own pad, or a via that can stand in for it.
+pub spec fn can_land_on(target: Target, pad: Land, panel: Panel, spacing: Spacing) -> Bool {
+  if target is :via(index) {
+    index < panel.vias.size and can_stand_in(panel.vias[index], pad, spacing)
+  }
+}
+
 // Whether the keep-out at `index` is the first in the file that's too close to the site.
 pub spec fn is_first_too_close(
   index: Int,
