@@ -152,34 +152,13 @@ pub fn Point.cell(self, side: PositiveLength) -> Cell {
   Cell { column: @x.floor_div(side), row: @y.floor_div(side) }
 }
 
-pub spec fn are_touching(a: Cell, b: Cell) -> Bool {
-  -1 <= a.column - b.column <= 1 and -1 <= a.row - b.row <= 1
-}
-
-// Returns this cell and the eight around it.
-pub fn Cell.neighbourhood(self) -> [Cell; 9] {
-  claim every other: Cell { result.has(other) == are_touching(self, other) }
-
-  [
-    Cell { column: @column - 1, row: @row - 1 },
-    Cell { column: @column, row: @row - 1 },
-    Cell { column: @column + 1, row: @row - 1 },
-    Cell { column: @column - 1, row: @row },
-    self,
-    Cell { column: @column + 1, row: @row },
-    Cell { column: @column - 1, row: @row + 1 },
-    Cell { column: @column, row: @row + 1 },
-    Cell { column: @column + 1, row: @row + 1 },
-  ]
-}
-
 // Whether the cells are at most this many columns apart, and this many rows.
 pub spec fn are_within_rings(a: Cell, b: Cell, rings: Int) -> Bool {
   -rings <= a.column - b.column <= rings and -rings <= a.row - b.row <= rings
 }
 
 // Returns this cell and the rings of cells around it, row by row.
-pub fn Cell.with_rings(self, rings: Size) -> List<Cell> {
+pub fn Cell.neighbourhood(self, rings: Size) -> List<Cell> {
   claim every other: Cell { result.has(other) == are_within_rings(self, other, rings) }
 
   var cells = List<Cell>()
@@ -198,14 +177,9 @@ pub fn Cell.with_rings(self, rings: Size) -> List<Cell> {
   cells
 }
 
-pub proof fn near_points_have_touching_cells(a: Point, b: Point, side: PositiveLength) {
-  require -side <= a.x - b.x <= side, -side <= a.y - b.y <= side
-  claim are_touching(a.cell(side), b.cell(side))
-}
-
-pub proof fn near_points_are_within_two_rings(a: Point, b: Point, side: PositiveLength) {
-  require are_within_on_each_axis(a, b, 2 * side)
-  claim are_within_rings(a.cell(side), b.cell(side), 2)
+pub proof fn near_points_have_near_cells(a: Point, b: Point, side: PositiveLength, rings: Size) {
+  require are_within_on_each_axis(a, b, rings * side)
+  claim are_within_rings(a.cell(side), b.cell(side), rings)
 }
 
 pub proof fn within_on_each_axis(a: Point, b: Point, distance: Length) {

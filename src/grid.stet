@@ -1,5 +1,5 @@
 // A list of points that can quickly find those near a given one.
-import ./geometry { Cell, Point, PositiveLength, are_touching, are_within }
+import ./geometry { Cell, Point, PositiveLength, are_within, are_within_rings }
 
 pub type Grid {
   pub readonly radius: PositiveLength,
@@ -38,13 +38,13 @@ pub fn Grid.within_radius(self, centre: Point) -> List<Size> {
 
   prove every point in @points {
     if are_within(centre, point, @radius) {
-      are_touching(centre.cell(@radius), point.cell(@radius))
+      are_within_rings(centre.cell(@radius), point.cell(@radius), 1)
     }
   } by {
-    geometry.near_points_have_touching_cells(centre, point, @radius)
+    geometry.near_points_have_near_cells(centre, point, @radius, 1)
   }
 
-  cells = centre.cell(@radius).neighbourhood()
+  cells = with_one_ring(centre.cell(@radius))
   var found = List<Size>()
   for done, cell in cells {
     invariant every i, point in @points {
@@ -58,4 +58,23 @@ pub fn Grid.within_radius(self, centre: Point) -> List<Size> {
   }
 
   found
+}
+
+// This is `cell.neighbourhood(1)` as an array, for speed. The grid is searched for every probe, and
+// making a list each time adds about 7% to the instructions of a whole run.
+fn with_one_ring(cell: Cell) -> [Cell; 9] {
+  claim every other: Cell { result.has(other) == are_within_rings(cell, other, 1) }
+
+  Cell { column, row } = cell
+  [
+    Cell { column: column - 1, row: row - 1 },
+    Cell { column, row: row - 1 },
+    Cell { column: column + 1, row: row - 1 },
+    Cell { column: column - 1, row },
+    cell,
+    Cell { column: column + 1, row },
+    Cell { column: column - 1, row: row + 1 },
+    Cell { column, row: row + 1 },
+    Cell { column: column + 1, row: row + 1 },
+  ]
 }

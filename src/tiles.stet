@@ -31,12 +31,8 @@ proof fn only_neighbours_clash(
   claim are_apart(site, other_site, layout.spacing.widest_gap())
 
   side = layout.tile_side
-  if -side <= pad.x - other_pad.x <= side and -side <= pad.y - other_pad.y <= side {
-    geometry.near_points_have_touching_cells(pad, other_pad, side)
-  }
-
-  if geometry.are_within_on_each_axis(pad, other_pad, 2 * side) {
-    geometry.near_points_are_within_two_rings(pad, other_pad, side)
+  if geometry.are_within_on_each_axis(pad, other_pad, layout.rings() * side) {
+    geometry.near_points_have_near_cells(pad, other_pad, side, layout.rings())
   }
 
   geometry.apart_on_one_axis(site, other_site, layout.spacing.widest_gap())
@@ -91,7 +87,7 @@ pub fn split(panel: Panel, layout: Layout) -> List<Tile> {
   tiles = List.filled_by(cells.size, index => Tile {
     index,
     test_points: members[cells[index]],
-    neighbourhood: cells[index].with_rings(layout.rings()).filter_map(cell => indexes.get(cell)),
+    neighbourhood: cells[index].neighbourhood(layout.rings()).filter_map(cell => indexes.get(cell)),
   })
 
   prove every i, tile in tiles {
