@@ -8,24 +8,24 @@ import ./survey { Ceiling, Target }
 pub data Probe { target: Target, least_site: Site, ceiling: Ceiling }
 
 // The probes that would do for one test point, with the preferred ones first.
-pub type Options = List<Probe>
+pub type Candidates = List<Probe>
 
-pub spec fn has_room(site: Site, taken: [Site], clearance: Int) -> Bool {
+pub spec fn leaves_room_for_each(site: Site, taken: [Site], clearance: Int) -> Bool {
   every other in taken { leave_room(site, other, clearance) }
 }
 
 // Whether a probe has room among the sites of other tiles, and the earlier choices.
 pub spec fn fits(probe: Probe, taken: [Site], earlier: [Probe?], clearance: Int) -> Bool {
-  has_room(probe.least_site, taken, clearance) and every choice in earlier {
+  leaves_room_for_each(probe.least_site, taken, clearance) and every choice in earlier {
     if choice is some(other) { leave_room(probe.least_site, other.least_site, clearance) }
   }
 }
 
-// The rule for assigning a tile: each test point in turn gets its first option that fits, if any
+// The rule for assigning a tile: each test point in turn gets its first candidate that fits, if any
 // does. Only one list of choices follows it.
 pub spec fn follows_rule(
   choices: [Probe?],
-  wanted: [Options],
+  wanted: [Candidates],
   taken: [Site],
   clearance: Int,
 ) -> Bool {
@@ -35,13 +35,13 @@ pub spec fn follows_rule(
 }
 
 pub type Draft {
-  pub readonly wanted: List<Options>,
+  pub readonly wanted: List<Candidates>,
   pub readonly clearance: PositiveLength,
   choices: List<Probe?>,
 }
   claim follows_rule(@choices, @wanted, [], @clearance)
 
-pub fn Draft.new(take wanted: List<Options>, clearance: PositiveLength) -> Draft {
+pub fn Draft.new(take wanted: List<Candidates>, clearance: PositiveLength) -> Draft {
   claim result.wanted == old wanted and result.clearance == clearance
 
   choices = choose(wanted, [], clearance)
@@ -69,11 +69,11 @@ pub fn Draft.settle(self, taken: [Site]) -> List<Probe?> {
   choose(@wanted, taken, @clearance)
 }
 
-fn choose(wanted: [Options], taken: [Site], clearance: PositiveLength) -> List<Probe?> {
+fn choose(wanted: [Candidates], taken: [Site], clearance: PositiveLength) -> List<Probe?> {
   claim follows_rule(result, wanted, taken, clearance)
 
   var placed = Plate.of(taken, clearance), choices = List<Probe?>()
-  for done, options in wanted {
+  for done, candidates in wanted {
     invariant placed.clearance == clearance
     invariant follows_rule(choices, wanted[..done], taken, clearance)
     invariant every probe: Probe {
@@ -81,7 +81,7 @@ fn choose(wanted: [Options], taken: [Site], clearance: PositiveLength) -> List<P
         == plate.has_room(probe.least_site, placed.sites, clearance)
     }
 
-    choice = options.first_where(probe => placed.has_room_for(probe.least_site))
+    choice = candidates.first_where(probe => placed.has_room_for(probe.least_site))
     placed.add(choice?.least_site)
     choices.push(choice)
   }

@@ -2,12 +2,13 @@
 import ./samples { mm, probe_on, site_at }
 
 fn settled(wanted: [List<Int>], taken: [Int]) -> List<Int?> {
-  draft = Draft.new(wanted.map(options => options.map(x => probe_on(site_at(x * mm)))), 10 * mm)
+  draft =
+    Draft.new(wanted.map(candidates => candidates.map(x => probe_on(site_at(x * mm)))), 10 * mm)
   choices = draft.settle(taken.map(x => site_at(x * mm)))
   choices.map(choice => choice.map(probe => probe.least_site.at.x / mm))
 }
 
-test "each test point gets its first option that fits" {
+test "each test point gets its first candidate that fits" {
   expect settled([[0, 50], [9, 10, 30], [15], []], []) == [0, 10, none, none]
 }
 
@@ -15,7 +16,7 @@ test "a draft stands if the neighbours' sites are clear of it" {
   expect settled([[0, 50], [5]], [-10, 50]) == [0, none]
 }
 
-test "a probe that loses its site at a seam moves to its next option" {
+test "a probe that loses its site at a seam moves to its next candidate" {
   expect settled([[0, 50]], [-9]) == [50]
 }
 

@@ -113,7 +113,7 @@ fn run(options: Options) -> Exit {
   made = plan.make(loaded, Layout { spacing, tile_side: options.tile })
   save(options.out, output.drill_file(loaded, made), output.report(loaded, made))
   Console.print(output.summary(loaded, made))
-  if made.is_complete() { :all_probed } else { :some_missed }
+  if made.probes_every_test_point() { :all_probed } else { :some_missed }
 }
 
 fn main() -> u8 {

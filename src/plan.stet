@@ -29,7 +29,7 @@ pub type Plan {
   claim all_have_room(final_sites(@outcomes), @spacing.clearance)
   claim @probe_count == @outcomes.count(outcome => outcome is :probed(_))
 
-pub fn Plan.is_complete(self) -> Bool {
+pub fn Plan.probes_every_test_point(self) -> Bool {
   claim result == every outcome in @outcomes { outcome is :probed(_) }
 
   @probe_count == @outcomes.size

@@ -12,7 +12,7 @@ test "each test point has a probe, or a true reason against each of its spots" (
   expect plan.probe_count == plan.outcomes.count(outcome => outcome is :probed(_))
   for test_point, outcome in plan.outcomes {
     :missed(refusals) = outcome else continue
-    expect not plan.is_complete()
+    expect not plan.probes_every_test_point()
     expect refusals[0].target == :pad
     for refusal in refusals {
       land = survey.land_of(panel, test_point, refusal.target)

@@ -120,7 +120,8 @@ pub spec fn is_ceiling_of(
     }
 }
 
-pub spec fn is_true_of(
+// Whether the verdict is true of this pad or via, whichever test point wants it.
+pub spec fn is_true_verdict(
   verdict: Verdict,
   land: Land,
   keep_outs: [KeepOut],
@@ -140,17 +141,22 @@ pub spec fn is_true_of(
 }
 
 // Whether the spot is the pad or a via that can stand in for it, and its verdict is true.
-pub spec fn is_sound(spot: Spot, pad: Land, panel: Panel, spacing: Spacing) -> Bool {
+pub spec fn is_allowed_and_true_spot(
+  spot: Spot,
+  pad: Land,
+  panel: Panel,
+  spacing: Spacing,
+) -> Bool {
   match spot.target {
-    :pad => is_true_of(spot.verdict, pad, panel.keep_outs, spacing)
+    :pad => is_true_verdict(spot.verdict, pad, panel.keep_outs, spacing)
     :via(index) => index < panel.vias.size
       and can_stand_in(panel.vias[index], pad, spacing)
-      and is_true_of(spot.verdict, panel.vias[index], panel.keep_outs, spacing)
+      and is_true_verdict(spot.verdict, panel.vias[index], panel.keep_outs, spacing)
   }
 }
 
 // Whether the spots leave out neither the pad nor any via that can stand in for it.
-pub spec fn is_complete(spots: [Spot], pad: Land, panel: Panel, spacing: Spacing) -> Bool {
+pub spec fn omits_no_land(spots: [Spot], pad: Land, panel: Panel, spacing: Spacing) -> Bool {
   spots.size > 0 and spots[0].target is :pad and every index, via in panel.vias {
     if can_stand_in(via, pad, spacing) {
       any spot in spots { spot.target is :via(i) and i == index }
@@ -165,11 +171,13 @@ pub fn Surveyor.new(panel: Panel, spacing: Spacing) -> Surveyor {
   Surveyor { panel, spacing, vias: Grid.of(panel.vias.map(via => via.at), spacing.reach) }
 }
 
-pub spec fn is_right(survey: Survey, panel: Panel, spacing: Spacing) -> Bool {
+// Whether the survey has every spot that its test point is allowed and no other, each with a true
+// verdict.
+pub spec fn is_full_and_true_survey(survey: Survey, panel: Panel, spacing: Spacing) -> Bool {
   survey.test_point < panel.test_points.size
-    and is_complete(survey.spots, panel.test_points[survey.test_point], panel, spacing)
+    and omits_no_land(survey.spots, panel.test_points[survey.test_point], panel, spacing)
     and every spot in survey.spots {
-      is_sound(spot, panel.test_points[survey.test_point], panel, spacing)
+      is_allowed_and_true_spot(spot, panel.test_points[survey.test_point], panel, spacing)
     }
 }
 
@@ -178,7 +186,7 @@ pub fn Surveyor.survey(self, test_points: [Size]) -> List<Survey> {
   require not test_points.is_empty()
   claim result.size == test_points.size
   claim every i, survey in result {
-    survey.test_point == test_points[i] and is_right(survey, @panel, @spacing)
+    survey.test_point == test_points[i] and is_full_and_true_survey(survey, @panel, @spacing)
   }
 
   nearby = @nearby(Rect.around(test_points.map(index => @panel.test_points[index].at)))
@@ -213,7 +221,7 @@ fn Surveyor.nearby(self, area: Rect) -> Nearby {
 fn Surveyor.survey_one(self, test_point: Size, nearby: Nearby) -> Survey {
   proved require test_point < @panel.test_points.size
   proved require is_enough(nearby, @panel.test_points[test_point], @panel, @spacing)
-  claim result.test_point == test_point and is_right(result, @panel, @spacing)
+  claim result.test_point == test_point and is_full_and_true_survey(result, @panel, @spacing)
 
   pad = @panel.test_points[test_point]
   var spots: List<Spot> = [Spot { target: :pad, verdict: @judge(pad, pad, nearby) }]
@@ -245,7 +253,7 @@ fn Surveyor.vias_for(self, pad: Land) -> List<Size> {
 fn Surveyor.judge(self, land: Land, pad: Land, nearby: Nearby) -> Verdict {
   proved require is_enough(nearby, pad, @panel, @spacing),
     are_within(pad.at, land.at, @spacing.reach)
-  claim is_true_of(result, land, @panel.keep_outs, @spacing)
+  claim is_true_verdict(result, land, @panel.keep_outs, @spacing)
 
   proof hole_is_in_leeway(pad, land, @spacing)
   size = @spacing.least_size(land) else return :too_small

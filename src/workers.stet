@@ -6,7 +6,7 @@
 part proofs/workers
 
 import cores
-import ./draft { Draft, Options, Probe }
+import ./draft { Draft, Candidates, Probe }
 import ./geometry { Point, Rect, are_apart, is_inside }
 import ./panel { Land, Panel }
 import ./room { Site }
@@ -15,9 +15,9 @@ import ./tiles { Layout, Tile }
 
 pub data Assignment { survey: Survey, probe: Probe? }
 
-// Whether the survey is right, and the probe is on one of its usable spots.
-pub spec fn is_sound(assignment: Assignment, panel: Panel, spacing: Spacing) -> Bool {
-  survey.is_right(assignment.survey, panel, spacing)
+// Whether the survey is full and true, and the probe is on one of its usable spots.
+pub spec fn follows_true_survey(assignment: Assignment, panel: Panel, spacing: Spacing) -> Bool {
+  survey.is_full_and_true_survey(assignment.survey, panel, spacing)
     and if assignment.probe is some(probe) {
       any spot in assignment.survey.spots {
         spot.target == probe.target and spot.verdict == :usable(probe.least_site, probe.ceiling)
@@ -72,7 +72,7 @@ TileClaims is Claims {
 
 // Returns an assignment for each test point, tile by tile.
 pub fn assign(panel: Panel, layout: Layout) -> List<Assignment> {
-  claim every assignment in result { is_sound(assignment, panel, layout.spacing) }
+  claim every assignment in result { follows_true_survey(assignment, panel, layout.spacing) }
 
   all_tiles = tiles.split(panel, layout)
   if all_tiles.is_empty() { return [] }
@@ -104,7 +104,9 @@ spec fn was_read_from(claimed: [List<Site>]) -> Bool {
 fn assign_tile(surveyor: Surveyor, tile: Tile, _all_tiles: [Tile]) -> List<Assignment> {
   proved require _all_tiles.get(tile.index) == tile
   proved require tile.knows_its_rivals(_all_tiles, surveyor.panel, surveyor.spacing)
-  claim every assignment in result { is_sound(assignment, surveyor.panel, surveyor.spacing) }
+  claim every assignment in result {
+    follows_true_survey(assignment, surveyor.panel, surveyor.spacing)
+  }
 
   // The test points' turns don't depend on what other workers do.
   claim result.map(assignment => assignment.survey) == survey_in_turn(surveyor, tile)
@@ -114,7 +116,7 @@ fn assign_tile(surveyor: Surveyor, tile: Tile, _all_tiles: [Tile]) -> List<Assig
     if was_read_from(claimed) and are_in_reach(claimed, _all_tiles, surveyor) {
       draft.follows_rule(
         result.map(assignment => assignment.probe),
-        result.map(assignment => options_of(assignment.survey)),
+        result.map(assignment => candidates_of(assignment.survey)),
         claimed.flatten(),
         surveyor.spacing.clearance,
       )
@@ -134,7 +136,7 @@ fn assign_tile(surveyor: Surveyor, tile: Tile, _all_tiles: [Tile]) -> List<Assig
   area = Rect.around(tile.test_points.map(index => surveyor.panel.test_points[index].at))
 
   surveys = survey_in_turn(surveyor, tile)
-  tile_draft = Draft.new(surveys.map(options_of), spacing.clearance)
+  tile_draft = Draft.new(surveys.map(candidates_of), spacing.clearance)
   prove every surveyed in surveys {
     every spot in surveyed.spots {
       if spot.verdict is :usable(site, _) { tile.reaches(site.at, surveyor.panel, spacing) }
@@ -148,8 +150,8 @@ fn assign_tile(surveyor: Surveyor, tile: Tile, _all_tiles: [Tile]) -> List<Assig
     )
   }
 
-  prove every options in tile_draft.wanted {
-    every probe in options { tile.reaches(probe.least_site.at, surveyor.panel, spacing) }
+  prove every candidates in tile_draft.wanted {
+    every probe in candidates { tile.reaches(probe.least_site.at, surveyor.panel, spacing) }
   }
 
   // Claiming the sites one by one would keep them apart too. But two tiles could then each win
@@ -176,16 +178,16 @@ fn assign_tile(surveyor: Surveyor, tile: Tile, _all_tiles: [Tile]) -> List<Assig
   assignments =
     List.filled_by(surveys.size, i => Assignment { survey: surveys[i], probe: probes[i] })
   prove assignments.map(assignment => assignment.probe) == probes
-  prove assignments.map(assignment => options_of(assignment.survey)) == tile_draft.wanted
+  prove assignments.map(assignment => candidates_of(assignment.survey)) == tile_draft.wanted
   assignments
 }
 
-// Test points with the fewest options go first, so that one with a via to spare gives way.
+// Test points with the fewest candidates go first, so that one with a via to spare gives way.
 fn survey_in_turn(surveyor: Surveyor, tile: Tile) -> List<Survey> {
   claim is_permutation(result.map(surveyed => surveyed.test_point), tile.test_points)
   claim every surveyed in result {
     tile.test_points.has(surveyed.test_point)
-      and survey.is_right(surveyed, surveyor.panel, surveyor.spacing)
+      and survey.is_full_and_true_survey(surveyed, surveyor.panel, surveyor.spacing)
   }
 
   var surveys = surveyor.survey(tile.test_points)
@@ -204,7 +206,7 @@ fn sites_around(tile: Tile, area: Rect, spacing: Spacing) -> List<Site> {
   tile.neighbourhood.flat_map(other => Claims.sites_near(other, area, spacing))
 }
 
-fn options_of(survey: Survey) -> Options {
+fn candidates_of(survey: Survey) -> Candidates {
   claim every probe in result {
     any spot in survey.spots {
       spot.target == probe.target and spot.verdict == :usable(probe.least_site, probe.ceiling)

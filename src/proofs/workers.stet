@@ -2,7 +2,7 @@
 part of workers
 
 proof fn spot_is_in_leeway(spot: Spot, pad: Land, panel: Panel, spacing: Spacing) {
-  require survey.is_sound(spot, pad, panel, spacing)
+  require survey.is_allowed_and_true_spot(spot, pad, panel, spacing)
   claim if spot.verdict is :usable(site, _) { is_in_leeway(pad.at, site.at, spacing) }
 
   land = if spot.target is :via(index) { panel.vias[index] } else { pad }
@@ -52,7 +52,7 @@ spec fn has_all_around(
 // tile that's too far away.
 proof fn nearby_sites_are_enough(
   choices: [Probe?],
-  wanted: [Options],
+  wanted: [Candidates],
   taken: [Site],
   claimed: [List<Site>],
   tile: Tile,
@@ -63,8 +63,8 @@ proof fn nearby_sites_are_enough(
   spec panel = surveyor.panel
   spec spacing = surveyor.spacing
 
-  require every options in wanted {
-    every probe in options { tile.reaches(probe.least_site.at, panel, spacing) }
+  require every candidates in wanted {
+    every probe in candidates { tile.reaches(probe.least_site.at, panel, spacing) }
   }
 
   require every index in tile.test_points {
@@ -86,8 +86,8 @@ proof fn nearby_sites_are_enough(
 
   prove every site: Site {
     if tile.reaches(site.at, panel, spacing) {
-      draft.has_room(site, taken, spacing.clearance)
-        == draft.has_room(site, claimed.flatten(), spacing.clearance)
+      draft.leaves_room_for_each(site, taken, spacing.clearance)
+        == draft.leaves_room_for_each(site, claimed.flatten(), spacing.clearance)
     }
   }
 }
