@@ -51,10 +51,10 @@ pub fn Drawing.texts(self) -> List<Text> {
 }
 
 pub fn Drawing.options(self) -> Text {
-  spacing = @layout.spacing
-  down_to = spacing.down_to.map(size => " --down-to {size.label}") else ""
-  step = spacing.step.map(length => " --step {length}") else ""
-  "--clearance {spacing.clearance} --reach {spacing.reach} --tile {@layout.tile_side}{down_to}{step}"
+  rules = @layout.rules
+  down_to = rules.down_to.map(size => " --down-to {size.label}") else ""
+  step = rules.step.map(length => " --step {length}") else ""
+  "--clearance {rules.clearance} --reach {rules.reach} --tile {@layout.tile_side}{down_to}{step}"
 }
 
 pub fn Drawing.row_named(self, name: Str) -> Row {

@@ -11,7 +11,7 @@ import ./panel { Panel }
 import ./plan { Plan }
 import ./probes { ProbeSize }
 import ./room
-import ./survey { Spacing }
+import ./survey { SiteRules }
 import ./tiles { Layout }
 
 // Chooses the probe sites for a panel's test fixture. Lengths are in whole micrometres.
@@ -87,14 +87,14 @@ fn save(folder: cli.File, drill_file: Str, report: Str) {
 }
 
 fn run(options: Options) -> Exit {
-  // The drill file is that of the plan for the loaded panel, at the spacing that was asked for.
+  // The drill file is that of the plan for the loaded panel, under the rules that were asked for.
   claim before save(_, drill_file, _) {
     last load returned loaded and any plan.make(planned, layout) returned made {
       planned == loaded
-        and layout.spacing.clearance == options.clearance
-        and layout.spacing.reach == options.reach
-        and layout.spacing.down_to == options.down_to
-        and layout.spacing.step == options.step
+        and layout.rules.clearance == options.clearance
+        and layout.rules.reach == options.reach
+        and layout.rules.down_to == options.down_to
+        and layout.rules.step == options.step
         and drill_file.bytes == output.drill_text(loaded, made, options.clearance, options.step)
     }
   }
@@ -103,14 +103,14 @@ fn run(options: Options) -> Exit {
 
   if options.workers is some(count) { cores.at_most(count) }
   loaded = load(options)
-  spacing = Spacing {
+  rules = SiteRules {
     clearance: options.clearance,
     reach: options.reach,
     down_to: options.down_to,
     step: options.step,
   }
 
-  made = plan.make(loaded, Layout { spacing, tile_side: options.tile })
+  made = plan.make(loaded, Layout { rules, tile_side: options.tile })
   save(options.out, output.drill_file(loaded, made), output.report(loaded, made))
   Console.print(output.summary(loaded, made))
   if made.probes_every_test_point() { :all_probed } else { :some_missed }

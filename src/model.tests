@@ -5,7 +5,7 @@ import ./geometry { Point, Rect, Step }
 import ./panel { KeepOut, Land, Panel }
 import ./probes { ProbeSize }
 import ./room { Site }
-import ./survey { Spacing }
+import ./survey { SiteRules }
 import ./tiles { Layout }
 
 pub data Hole { test_point: Text, target: Text, x: Int, y: Int, size: Text }
@@ -35,14 +35,14 @@ pub fn pitch_of(size: Str) -> Int {
   }
 }
 
-pub fn least_size_of(land: Land, spacing: Spacing) -> Text {
-  down_to = spacing.down_to?.label else return size_of(land)
+pub fn least_size_of(land: Land, rules: SiteRules) -> Text {
+  down_to = rules.down_to?.label else return size_of(land)
   if pitch_of(down_to) < pitch_of(size_of(land)) { down_to } else { size_of(land) }
 }
 
 // Looks outward for a multiple of the step, trying the larger number first.
-fn rounded(exact: Int, spacing: Spacing) -> Int {
-  step = spacing.step else return exact
+fn rounded(exact: Int, rules: SiteRules) -> Int {
+  step = rules.step else return exact
   var distance = 0
   loop {
     if (exact + distance) % step == 0 { return exact + distance }
@@ -51,9 +51,9 @@ fn rounded(exact: Int, spacing: Spacing) -> Int {
   }
 }
 
-pub fn hole_on(land: Land, pad: Land, spacing: Spacing) -> Hole {
-  (x, y) = (rounded(land.at.x, spacing), rounded(land.at.y, spacing))
-  Hole { test_point: pad.name, target: land.name, x, y, size: least_size_of(land, spacing) }
+pub fn hole_on(land: Land, pad: Land, rules: SiteRules) -> Hole {
+  (x, y) = (rounded(land.at.x, rules), rounded(land.at.y, rules))
+  Hole { test_point: pad.name, target: land.name, x, y, size: least_size_of(land, rules) }
 }
 
 pub fn hole_at(site: Site) -> Hole {
@@ -83,21 +83,21 @@ fn nearest_clash(hole: Hole, holes: [Hole], clearance: Int) -> Text? {
 }
 
 // Returns the pad, and then the vias that may stand in for it, nearest first.
-fn lands_for(pad: Land, panel: Panel, spacing: Spacing) -> List<Land> {
+fn lands_for(pad: Land, panel: Panel, rules: SiteRules) -> List<Land> {
   var lands = panel.vias.filter(
     via => via.net == pad.net
       and via.net != "N/C"
-      and squared(via.at.x - pad.at.x, via.at.y - pad.at.y) <= spacing.reach * spacing.reach
+      and squared(via.at.x - pad.at.x, via.at.y - pad.at.y) <= rules.reach * rules.reach
   )
   lands.sort_by(via => squared(via.at.x - pad.at.x, via.at.y - pad.at.y))
   lands.insert(0, pad)
   lands
 }
 
-fn usable_lands(pad: Land, panel: Panel, spacing: Spacing) -> List<Land> {
-  lands_for(pad, panel, spacing).filter(
+fn usable_lands(pad: Land, panel: Panel, rules: SiteRules) -> List<Land> {
+  lands_for(pad, panel, rules).filter(
     land => land.diameter >= 400
-      and first_too_close(hole_on(land, pad, spacing), panel, spacing.clearance) is none
+      and first_too_close(hole_on(land, pad, rules), panel, rules.clearance) is none
   )
 }
 
@@ -108,13 +108,13 @@ pub fn assign_square(
   panel: Panel,
   layout: Layout,
 ) -> List<Hole> {
-  clearance = layout.spacing.clearance
+  clearance = layout.rules.clearance
   start = plate.size
   var pads = panel.test_points.filter(pad => square_of(pad, layout) == square)
-  pads.sort_by(pad => usable_lands(pad, panel, layout.spacing).size)
+  pads.sort_by(pad => usable_lands(pad, panel, layout.rules).size)
   for pad in pads {
-    for land in usable_lands(pad, panel, layout.spacing) {
-      hole = hole_on(land, pad, layout.spacing)
+    for land in usable_lands(pad, panel, layout.rules) {
+      hole = hole_on(land, pad, layout.rules)
       if not plate.any(other => clash(hole, other, clearance)) {
         plate.push(hole)
         break
@@ -158,28 +158,28 @@ pub fn grow(take holes: List<Hole>, panel: Panel, clearance: Int) -> List<Hole> 
   holes
 }
 
-pub fn at_least_sizes(holes: [Hole], panel: Panel, spacing: Spacing) -> List<Hole> {
-  holes.map(hole => Hole { ..hole, size: least_size_of(land_of(hole, panel), spacing) })
+pub fn at_least_sizes(holes: [Hole], panel: Panel, rules: SiteRules) -> List<Hole> {
+  holes.map(hole => Hole { ..hole, size: least_size_of(land_of(hole, panel), rules) })
 }
 
 // Returns the finished plate that one worker gives.
 pub fn plate_by_rows(panel: Panel, layout: Layout) -> List<Hole> {
-  grow(in_netlist_order(assign_by_rows(panel, layout), panel), panel, layout.spacing.clearance)
+  grow(in_netlist_order(assign_by_rows(panel, layout), panel), panel, layout.rules.clearance)
 }
 
 fn stepped_down(holes: [Hole], panel: Panel) -> List<Hole> {
   holes.filter(hole => hole.size != size_of(land_of(hole, panel)))
 }
 
-pub fn summary(holes: [Hole], panel: Panel, spacing: Spacing) -> Text {
+pub fn summary(holes: [Hole], panel: Panel, rules: SiteRules) -> Text {
   var text = "Test points probed: {holes.size} of {panel.test_points.size}\n"
-  if spacing.down_to is not none {
+  if rules.down_to is not none {
     n = ["P39", "P50", "P75", "P100"].map(size => holes.count(hole => hole.size == size))
     text.add("Probes: {n[0]} P39, {n[1]} P50, {n[2]} P75, {n[3]} P100; ")
     text.add("{stepped_down(holes, panel).size} stepped down\n")
   }
 
-  if spacing.step is not none {
+  if rules.step is not none {
     shifts = holes.map(hole => {
       Point { x, y } = land_of(hole, panel).at
       [(hole.x - x).abs(), (hole.y - y).abs()]
@@ -193,9 +193,9 @@ pub fn summary(holes: [Hole], panel: Panel, spacing: Spacing) -> Text {
 }
 
 // Returns the report that goes with these finished holes, which are in the netlist's order.
-pub fn report(holes: [Hole], panel: Panel, spacing: Spacing) -> Text {
-  least = at_least_sizes(holes, panel, spacing)
-  var text = summary(holes, panel, spacing)
+pub fn report(holes: [Hole], panel: Panel, rules: SiteRules) -> Text {
+  least = at_least_sizes(holes, panel, rules)
+  var text = summary(holes, panel, rules)
   for net in panel.nets {
     pads = panel.test_points.filter(pad => pad.net == net)
     probed = holes.count(hole => pads.any(pad => pad.name == hole.test_point))
@@ -209,10 +209,10 @@ pub fn report(holes: [Hole], panel: Panel, spacing: Spacing) -> Text {
 
     for pad in pads {
       if holes.any(hole => hole.test_point == pad.name) { continue }
-      lands = lands_for(pad, panel, spacing)
-      text.add("  {pad.name}: its pad {fault_of(pad, pad, least, panel, spacing)}")
+      lands = lands_for(pad, panel, rules)
+      text.add("  {pad.name}: its pad {fault_of(pad, pad, least, panel, rules)}")
       for via in lands[1..] {
-        text.add("; via {via.name} {fault_of(via, pad, least, panel, spacing)}")
+        text.add("; via {via.name} {fault_of(via, pad, least, panel, rules)}")
       }
 
       text.add(if lands.size == 1 { "; no via of its net is within reach\n" } else { "\n" })
@@ -224,10 +224,10 @@ pub fn report(holes: [Hole], panel: Panel, spacing: Spacing) -> Text {
     text.add("  {hole.test_point}: {hole.size} in place of {size_of(land_of(hole, panel))}; ")
     size = if hole.size == "P39" { "P50" } else if hole.size == "P50" { "P75" } else { "P100" }
     raised = Hole { ..hole, size }
-    if first_too_close(raised, panel, spacing.clearance) is some(name) {
+    if first_too_close(raised, panel, rules.clearance) is some(name) {
       text.add("{size} is too close to keep-out {name}\n")
     } else {
-      name = nearest_clash(raised, holes, spacing.clearance) else panic("{hole} could have grown")
+      name = nearest_clash(raised, holes, rules.clearance) else panic("{hole} could have grown")
       text.add("{size} is too close to the site of {name}\n")
     }
   }
@@ -235,14 +235,14 @@ pub fn report(holes: [Hole], panel: Panel, spacing: Spacing) -> Text {
   text
 }
 
-fn fault_of(land: Land, pad: Land, holes: [Hole], panel: Panel, spacing: Spacing) -> Text {
+fn fault_of(land: Land, pad: Land, holes: [Hole], panel: Panel, rules: SiteRules) -> Text {
   if land.diameter < 400 { return "is too small for any probe" }
-  hole = hole_on(land, pad, spacing)
-  if first_too_close(hole, panel, spacing.clearance) is some(name) {
+  hole = hole_on(land, pad, rules)
+  if first_too_close(hole, panel, rules.clearance) is some(name) {
     return "is in or too close to keep-out {name}"
   }
 
-  name = nearest_clash(hole, holes, spacing.clearance) else return "could have been probed"
+  name = nearest_clash(hole, holes, rules.clearance) else return "could have been probed"
   "is too close to the site of {name}"
 }
 
@@ -264,7 +264,7 @@ pub fn random_layout(edit rng: random.Rng, most_reach: Int) -> Layout {
   tile_side = max(clearance, 2540) + 2 * reach + rng.below(2)
   down_to = ProbeSize.all.get(rng.below(6))
   step: Step? = if rng.below(2) == 0 { rng.between(1, 100) } else { none }
-  Layout { spacing: Spacing { clearance, reach, down_to, step }, tile_side }
+  Layout { rules: SiteRules { clearance, reach, down_to, step }, tile_side }
 }
 
 // Returns a panel that reaches `extent` steps each way from the origin, where four tiles meet.

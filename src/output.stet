@@ -27,19 +27,18 @@ pub fn drill_file(panel: Panel, plan: Plan) -> Text {
   proved require plan.outcomes.size == panel.test_points.size
   proved require every i, outcome in plan.outcomes {
     if outcome is :probed(probe) {
-      survey.can_land_on(probe.target, panel.test_points[i], panel, plan.spacing)
-        and probe.at == plan.spacing.hole_for(survey.land_of(panel, i, probe.target))
+      survey.can_land_on(probe.target, panel.test_points[i], panel, plan.rules)
+        and probe.at == plan.rules.hole_for(survey.land_of(panel, i, probe.target))
     }
   }
 
-  claim result.bytes == drill_text(panel, plan, plan.spacing.clearance, plan.spacing.step)
+  claim result.bytes == drill_text(panel, plan, plan.rules.clearance, plan.rules.step)
 
-  var text = "PROBE-PLATE\t1\nUNITS\tum\nCLEARANCE\t{plan.spacing.clearance}\n"
+  var text = "PROBE-PLATE\t1\nUNITS\tum\nCLEARANCE\t{plan.rules.clearance}\n"
   for test_point, outcome in plan.outcomes {
     invariant text.bytes
-      == "PROBE-PLATE\t1\nUNITS\tum\nCLEARANCE\t{plan.spacing.clearance}\n".bytes
-        + range_list(0, test_point)
-          .flat_map(done => hole_text(panel, plan, done, plan.spacing.step))
+      == "PROBE-PLATE\t1\nUNITS\tum\nCLEARANCE\t{plan.rules.clearance}\n".bytes
+        + range_list(0, test_point).flat_map(done => hole_text(panel, plan, done, plan.rules.step))
 
     :probed(GrownProbe { target, at, final_size, .. }) = outcome else continue
     pad = panel.test_points[test_point]
@@ -53,8 +52,8 @@ pub fn drill_file(panel: Panel, plan: Plan) -> Text {
 
 pub fn summary(panel: Panel, plan: Plan) -> Text {
   var text = "Test points probed: {plan.probe_count} of {plan.outcomes.size}"
-  if plan.spacing.down_to is not none { text.add("\n{describe_sizes(plan)}") }
-  if plan.spacing.step is not none { text.add("\n{describe_moves(panel, plan)}") }
+  if plan.rules.down_to is not none { text.add("\n{describe_sizes(plan)}") }
+  if plan.rules.step is not none { text.add("\n{describe_moves(panel, plan)}") }
 
   text
 }

@@ -3,11 +3,11 @@ import ./example
 import ./input
 import ./model
 import ./samples { land_at }
-import ./survey { Spacing }
+import ./survey { SiteRules }
 import ./tiles { Layout }
 
 fn layout_with(clearance: Int) -> Layout {
-  Layout { spacing: Spacing { clearance, reach: 2500 }, tile_side: 50_000 }
+  Layout { rules: SiteRules { clearance, reach: 2500 }, tile_side: 50_000 }
 }
 
 test "the example's drill file and report" {
@@ -52,5 +52,5 @@ test "one worker gives the model's report, word for word" (seed: Int) {
   (board, layout) = model.crowded_panel(seed, 16)
   cores.at_most(1)
   holes = model.plate_by_rows(board, layout)
-  expect report(board, plan.make(board, layout)) == model.report(holes, board, layout.spacing)
+  expect report(board, plan.make(board, layout)) == model.report(holes, board, layout.rules)
 }

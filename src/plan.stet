@@ -6,7 +6,7 @@ import ./panel { Land, Panel }
 import ./plate { Plate, all_have_room, has_room, is_in_the_way }
 import ./probes { ProbeSize }
 import ./room { Obstacle, Site }
-import ./survey { Spacing, Spot, Target, can_land_on, land_of }
+import ./survey { SiteRules, Spot, Target, can_land_on, land_of }
 import ./tiles { Layout }
 import ./workers { Assignment }
 
@@ -22,11 +22,11 @@ pub fn Outcome.probe(self) -> GrownProbe? {
 }
 
 pub type Plan {
-  pub readonly spacing: Spacing,
+  pub readonly rules: SiteRules,
   pub readonly outcomes: List<Outcome>,  // One for each test point, in the netlist's order.
   pub readonly probe_count: Size,
 }
-  claim all_have_room(final_sites(@outcomes), @spacing.clearance)
+  claim all_have_room(final_sites(@outcomes), @rules.clearance)
   claim @probe_count == @outcomes.count(outcome => outcome is :probed(_))
 
 pub fn Plan.probes_every_test_point(self) -> Bool {
@@ -45,12 +45,12 @@ pub spec fn final_sites(outcomes: [Outcome]) -> [Site?] {
 
 // Whether the probe is at the land's hole, is between its least size and the table's, and is clear
 // of every keep-out.
-pub spec fn suits(probe: GrownProbe, land: Land, panel: Panel, spacing: Spacing) -> Bool {
-  probe.at == spacing.hole_for(land)
-    and spacing.least_size(land) == probe.least_size
+pub spec fn suits(probe: GrownProbe, land: Land, panel: Panel, rules: SiteRules) -> Bool {
+  probe.at == rules.hole_for(land)
+    and rules.least_size(land) == probe.least_size
     and probes.size_for(land.diameter) is some(full)
     and probe.least_size.pitch <= probe.final_size.pitch <= full.pitch
-    and survey.is_clear_of_all(probe.final_site(), panel.keep_outs, spacing.clearance)
+    and survey.is_clear_of_all(probe.final_site(), panel.keep_outs, rules.clearance)
 }
 
 // Whether the obstacle is the first keep-out that's too close to the site that the test point
@@ -84,8 +84,7 @@ pub spec fn explains_size(
   obstacle = probe.stepped_down_by else return is_full_size
   size = probes.next_size(probe.final_size) else return false
   (larger, sites) = (Site { at: probe.at, size }, final_sites(plan.outcomes))
-  not is_full_size
-    and is_to_blame(obstacle, test_point, larger, sites, panel, plan.spacing.clearance)
+  not is_full_size and is_to_blame(obstacle, test_point, larger, sites, panel, plan.rules.clearance)
 }
 
 // Whether the reason is true of the land, with every probe at its least size.
@@ -96,10 +95,10 @@ pub spec fn explains_refusal(
   plan: Plan,
   panel: Panel,
 ) -> Bool {
-  size = plan.spacing.least_size(land) else return reason is :too_small
-  (wanted, sites) = (Site { at: plan.spacing.hole_for(land), size }, least_sites(plan.outcomes))
+  size = plan.rules.least_size(land) else return reason is :too_small
+  (wanted, sites) = (Site { at: plan.rules.hole_for(land), size }, least_sites(plan.outcomes))
   reason is :too_close_to(obstacle)
-    and is_to_blame(obstacle, test_point, wanted, sites, panel, plan.spacing.clearance)
+    and is_to_blame(obstacle, test_point, wanted, sites, panel, plan.rules.clearance)
 }
 
 // Whether the refusals leave out neither the pad nor any via that can stand in for it.
@@ -107,10 +106,10 @@ pub spec fn refuses_every_land(
   refusals: [Refusal],
   pad: Land,
   panel: Panel,
-  spacing: Spacing,
+  rules: SiteRules,
 ) -> Bool {
   refusals.size > 0 and refusals[0].target is :pad and every index, via in panel.vias {
-    if survey.can_stand_in(via, pad, spacing) {
+    if survey.can_stand_in(via, pad, rules) {
       any refusal in refusals { refusal.target is :via(i) and i == index }
     }
   }
@@ -118,27 +117,27 @@ pub spec fn refuses_every_land(
 
 // Whether one more probe could go on the land, with no other being moved and all at their least.
 pub spec fn is_free(land: Land, plan: Plan, panel: Panel) -> Bool {
-  size = plan.spacing.least_size(land) else return false
-  site = Site { at: plan.spacing.hole_for(land), size }
-  survey.is_clear_of_all(site, panel.keep_outs, plan.spacing.clearance)
-    and has_room(site, least_sites(plan.outcomes), plan.spacing.clearance)
+  size = plan.rules.least_size(land) else return false
+  site = Site { at: plan.rules.hole_for(land), size }
+  survey.is_clear_of_all(site, panel.keep_outs, plan.rules.clearance)
+    and has_room(site, least_sites(plan.outcomes), plan.rules.clearance)
 }
 
 pub fn make(panel: Panel, layout: Layout) -> Plan {
-  claim result.spacing == layout.spacing and result.outcomes.size == panel.test_points.size
+  claim result.rules == layout.rules and result.outcomes.size == panel.test_points.size
   claim every i, outcome in result.outcomes {
     if outcome is :probed(probe) {
-      can_land_on(probe.target, panel.test_points[i], panel, layout.spacing)
-        and suits(probe, land_of(panel, i, probe.target), panel, layout.spacing)
+      can_land_on(probe.target, panel.test_points[i], panel, layout.rules)
+        and suits(probe, land_of(panel, i, probe.target), panel, layout.rules)
         and explains_size(probe, i, land_of(panel, i, probe.target), result, panel)
     }
   }
 
   claim every i, outcome in result.outcomes {
     if outcome is :missed(refusals) {
-      refuses_every_land(refusals, panel.test_points[i], panel, layout.spacing)
+      refuses_every_land(refusals, panel.test_points[i], panel, layout.rules)
         and every refusal in refusals {
-          can_land_on(refusal.target, panel.test_points[i], panel, layout.spacing)
+          can_land_on(refusal.target, panel.test_points[i], panel, layout.rules)
             and explains_refusal(
               refusal.reason,
               i,
@@ -168,7 +167,7 @@ pub fn make(panel: Panel, layout: Layout) -> Plan {
   claim every i, pad in panel.test_points {
     if result.outcomes[i] is :missed(_) {
       not is_free(pad, result, panel) and every via in panel.vias {
-        if survey.can_stand_in(via, pad, layout.spacing) { not is_free(via, result, panel) }
+        if survey.can_stand_in(via, pad, layout.rules) { not is_free(via, result, panel) }
       }
     }
   }
@@ -176,12 +175,12 @@ pub fn make(panel: Panel, layout: Layout) -> Plan {
   var assignments = workers.assign(panel, layout)
   if assignments.size != panel.test_points.size { panic("each test point is in one tile") }
   assignments.sort_by_int(assignment => assignment.survey.test_point)
-  Plan.of(assignments, layout.spacing)
+  Plan.of(assignments, layout.rules)
 }
 
 // Checks the assignments, finds why each miss has no probe, and then grows the probes.
-fn Plan.of(assignments: [Assignment], spacing: Spacing) -> Plan {
-  var placed = checked_plate(assignments, spacing.clearance)
+fn Plan.of(assignments: [Assignment], rules: SiteRules) -> Plan {
+  var placed = checked_plate(assignments, rules.clearance)
   refusals = assignments.map(assignment => refusals_of(assignment, placed))
   growth.grow(edit placed, assignments)
   outcomes = List.filled_by(assignments.size, i => {
@@ -189,7 +188,7 @@ fn Plan.of(assignments: [Assignment], spacing: Spacing) -> Plan {
     :probed(GrownProbe.of(i, probe, placed))
   })
 
-  Plan { spacing, outcomes, probe_count: outcomes.count(outcome => outcome is :probed(_)) }
+  Plan { rules, outcomes, probe_count: outcomes.count(outcome => outcome is :probed(_)) }
 }
 
 // Returns the plate with every probe at its least size. It panics unless each test point has one

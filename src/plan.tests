@@ -3,7 +3,7 @@ import tasks
 import ./geometry { PositiveLength }
 import ./model
 import ./samples { land_at, probed, site_at }
-import ./survey { Ceiling, Spacing, Survey }
+import ./survey { Ceiling, SiteRules, Survey }
 
 test "each test point has a probe, or a true reason against each of its spots" (seed: Int) {
   (panel, layout) = model.crowded_panel(seed, 16)
@@ -16,13 +16,13 @@ test "each test point has a probe, or a true reason against each of its spots" (
     expect refusals[0].target == :pad
     for refusal in refusals {
       land = survey.land_of(panel, test_point, refusal.target)
-      hole = model.hole_on(land, panel.test_points[test_point], layout.spacing)
+      hole = model.hole_on(land, panel.test_points[test_point], layout.rules)
       match refusal.reason {
         :too_small => expect land.diameter < 400
         :too_close_to(:keep_out(index)) =>
-          expect model.is_too_close(hole, panel.keep_outs[index], plan.spacing.clearance)
+          expect model.is_too_close(hole, panel.keep_outs[index], plan.rules.clearance)
         :too_close_to(:site_of(other)) => expect plan.outcomes[other] is :probed(probe)
-          and model.clash(hole, model.hole_at(probe.least_site()), plan.spacing.clearance)
+          and model.clash(hole, model.hole_at(probe.least_site()), plan.rules.clearance)
       }
     }
   }
@@ -32,7 +32,7 @@ test "the nearest site is the one that's blamed" {
   test_points = [0, 3000, 1501, 1500].map(x => land_at(x))
   plan = make(
     Panel { test_points },
-    Layout { spacing: Spacing { clearance: 3000, reach: 1 }, tile_side: 10_000 },
+    Layout { rules: SiteRules { clearance: 3000, reach: 1 }, tile_side: 10_000 },
   )
   expect plan.outcomes[2] == :missed([Refusal { target: :pad, reason: :too_close_to(:site_of(1)) }])
   expect plan.outcomes[3] == :missed([Refusal { target: :pad, reason: :too_close_to(:site_of(0)) }])
@@ -46,7 +46,9 @@ fn missed(test_point: Size, usable: [Site]) -> Assignment {
 
 // Returns the number of probes, or none if the check stops the plan.
 fn count_if_passed(assignments: [Assignment], clearance: PositiveLength = 10_000) -> Int? {
-  tasks.isolated(() => Plan.of(assignments, Spacing { clearance, reach: 1 }).probe_count) catch _ {
+  tasks.isolated(
+    () => Plan.of(assignments, SiteRules { clearance, reach: 1 }).probe_count
+  ) catch _ {
     none
   }
 }
@@ -78,8 +80,7 @@ test "the last check stops a plan that leaves out a test point which had room" {
 
 test "whichever tile goes first, probes grow in the netlist's order" {
   test_points = [land_at(1000), land_at(-1300)]
-  spacing = Spacing { clearance: 1000, reach: 1, down_to: :p39 }
-  plan =
-    simulate(only: [], () => make(Panel { test_points }, Layout { spacing, tile_side: 10_000 }))
+  rules = SiteRules { clearance: 1000, reach: 1, down_to: :p39 }
+  plan = simulate(only: [], () => make(Panel { test_points }, Layout { rules, tile_side: 10_000 }))
   expect plan.outcomes.filter_map(outcome => outcome.probe()?.final_size) == [:p100, :p75]
 }

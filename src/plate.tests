@@ -22,7 +22,7 @@ fn random_site(edit rng: random.Rng) -> Site {
 
 test "a plate finds what a search of every site finds" (seed: Int) {
   var rng = random.new(seed)
-  clearance = model.random_layout(edit rng, 1).spacing.clearance
+  clearance = model.random_layout(edit rng, 1).rules.clearance
   wanted = random_site(edit rng)
   var plate = Plate.of([], clearance), in_the_way = List<(Int, Int)>()
   for i in 0..rng.below(20) {

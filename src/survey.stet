@@ -8,7 +8,8 @@ import ./panel { KeepOut, Land, Panel }
 import ./probes { ProbeSize }
 import ./room { Site, stays_clear }
 
-pub data Spacing {
+// What the options say about where a site may be, and how small its probe.
+pub data SiteRules {
   clearance: PositiveLength,  // From a site to another site, or to a keep-out.
   // The farthest that a via may be from the test point that it stands in for.
   reach: PositiveLength,
@@ -18,7 +19,7 @@ pub data Spacing {
 
 // Returns where the land's hole would be drilled. Room is judged there, since rounding a finished
 // plan could bring a hole too close to another, or to a keep-out.
-pub fn Spacing.hole_for(self, land: Land) -> Point {
+pub fn SiteRules.hole_for(self, land: Land) -> Point {
   claim geometry.is_nearest_multiple(result.x, land.at.x, @step else 1)
     and geometry.is_nearest_multiple(result.y, land.at.y, @step else 1)
 
@@ -28,29 +29,29 @@ pub fn Spacing.hole_for(self, land: Land) -> Point {
   if @step is some(step) { geometry.on_step(land.at, step) } else { land.at }
 }
 
-pub fn Spacing.least_size(self, land: Land) -> ProbeSize? {
+pub fn SiteRules.least_size(self, land: Land) -> ProbeSize? {
   probes.least_size(land.diameter, @down_to)
 }
 
-pub fn Spacing.widest_gap(self) -> PositiveLength { room.widest_gap(@clearance) }
+pub fn SiteRules.widest_gap(self) -> PositiveLength { room.widest_gap(@clearance) }
 
 // The farthest that a site can be from its test point, in x or y.
-pub fn Spacing.leeway(self) -> Int { @reach + (@step else 0) / 2 }
+pub fn SiteRules.leeway(self) -> Int { @reach + (@step else 0) / 2 }
 
-pub spec fn is_in_leeway(pad: Point, site: Point, spacing: Spacing) -> Bool {
-  are_within_on_each_axis(pad, site, spacing.leeway())
+pub spec fn is_in_leeway(pad: Point, site: Point, rules: SiteRules) -> Bool {
+  are_within_on_each_axis(pad, site, rules.leeway())
 }
 
-pub proof fn hole_is_in_leeway(pad: Land, land: Land, spacing: Spacing) {
-  require are_within(pad.at, land.at, spacing.reach)
-  claim is_in_leeway(pad.at, spacing.hole_for(land), spacing)
+pub proof fn hole_is_in_leeway(pad: Land, land: Land, rules: SiteRules) {
+  require are_within(pad.at, land.at, rules.reach)
+  claim is_in_leeway(pad.at, rules.hole_for(land), rules)
 
-  geometry.within_on_each_axis(pad.at, land.at, spacing.reach)
+  geometry.within_on_each_axis(pad.at, land.at, rules.reach)
 }
 
 // Something at least this far from a test point, in x or y, can't be in the way of any of its
 // sites.
-pub fn Spacing.influence(self) -> Int { @leeway() + @widest_gap() }
+pub fn SiteRules.influence(self) -> Int { @leeway() + @widest_gap() }
 
 // The test point's own pad, or a via by its index in the panel.
 pub type Target = pad | via(Size)
@@ -75,14 +76,14 @@ pub fn land_of(panel: Panel, test_point: Size, target: Target) -> read Land {
 }
 
 // A via has to be joined to the pad, and N/C is the net of all copper that's joined to nothing.
-pub spec fn can_stand_in(via: Land, pad: Land, spacing: Spacing) -> Bool {
-  via.net == pad.net and via.net != "N/C" and are_within(pad.at, via.at, spacing.reach)
+pub spec fn can_stand_in(via: Land, pad: Land, rules: SiteRules) -> Bool {
+  via.net == pad.net and via.net != "N/C" and are_within(pad.at, via.at, rules.reach)
 }
 
 // Whether the target is the test point's own pad, or a via that can stand in for it.
-pub spec fn can_land_on(target: Target, pad: Land, panel: Panel, spacing: Spacing) -> Bool {
+pub spec fn can_land_on(target: Target, pad: Land, panel: Panel, rules: SiteRules) -> Bool {
   if target is :via(index) {
-    index < panel.vias.size and can_stand_in(panel.vias[index], pad, spacing)
+    index < panel.vias.size and can_stand_in(panel.vias[index], pad, rules)
   }
 }
 
@@ -106,15 +107,15 @@ pub spec fn is_ceiling_of(
   ceiling: Ceiling,
   land: Land,
   keep_outs: [KeepOut],
-  spacing: Spacing,
+  rules: SiteRules,
 ) -> Bool {
   full = probes.size_for(land.diameter) else return false
-  at = spacing.hole_for(land)
-  is_clear_of_all(Site { at, size: ceiling.size }, keep_outs, spacing.clearance)
+  at = rules.hole_for(land)
+  is_clear_of_all(Site { at, size: ceiling.size }, keep_outs, rules.clearance)
     and if ceiling.keep_out is some(index) {
       ceiling.size.pitch < full.pitch
         and probes.next_size(ceiling.size) is some(size)
-        and is_first_too_close(index, keep_outs, Site { at, size }, spacing.clearance)
+        and is_first_too_close(index, keep_outs, Site { at, size }, rules.clearance)
     } else {
       ceiling.size == full
     }
@@ -125,18 +126,18 @@ pub spec fn is_true_verdict(
   verdict: Verdict,
   land: Land,
   keep_outs: [KeepOut],
-  spacing: Spacing,
+  rules: SiteRules,
 ) -> Bool {
-  at = spacing.hole_for(land)
+  at = rules.hole_for(land)
   match verdict {
     :usable(site, ceiling) => site.at == at
-      and spacing.least_size(land) == site.size
-      and is_clear_of_all(site, keep_outs, spacing.clearance)
+      and rules.least_size(land) == site.size
+      and is_clear_of_all(site, keep_outs, rules.clearance)
       and site.size.pitch <= ceiling.size.pitch
-      and is_ceiling_of(ceiling, land, keep_outs, spacing)
-    :too_small => spacing.least_size(land) is none
-    :kept_out(index) => spacing.least_size(land) is some(size)
-      and is_first_too_close(index, keep_outs, Site { at, size }, spacing.clearance)
+      and is_ceiling_of(ceiling, land, keep_outs, rules)
+    :too_small => rules.least_size(land) is none
+    :kept_out(index) => rules.least_size(land) is some(size)
+      and is_first_too_close(index, keep_outs, Site { at, size }, rules.clearance)
   }
 }
 
@@ -145,39 +146,39 @@ pub spec fn is_allowed_and_true_spot(
   spot: Spot,
   pad: Land,
   panel: Panel,
-  spacing: Spacing,
+  rules: SiteRules,
 ) -> Bool {
   match spot.target {
-    :pad => is_true_verdict(spot.verdict, pad, panel.keep_outs, spacing)
+    :pad => is_true_verdict(spot.verdict, pad, panel.keep_outs, rules)
     :via(index) => index < panel.vias.size
-      and can_stand_in(panel.vias[index], pad, spacing)
-      and is_true_verdict(spot.verdict, panel.vias[index], panel.keep_outs, spacing)
+      and can_stand_in(panel.vias[index], pad, rules)
+      and is_true_verdict(spot.verdict, panel.vias[index], panel.keep_outs, rules)
   }
 }
 
 // Whether the spots leave out neither the pad nor any via that can stand in for it.
-pub spec fn omits_no_land(spots: [Spot], pad: Land, panel: Panel, spacing: Spacing) -> Bool {
+pub spec fn omits_no_land(spots: [Spot], pad: Land, panel: Panel, rules: SiteRules) -> Bool {
   spots.size > 0 and spots[0].target is :pad and every index, via in panel.vias {
-    if can_stand_in(via, pad, spacing) {
+    if can_stand_in(via, pad, rules) {
       any spot in spots { spot.target is :via(i) and i == index }
     }
   }
 }
 
-pub type Surveyor { pub readonly panel: read Panel, pub readonly spacing: Spacing, vias: Grid }
-  claim @vias.radius == @spacing.reach and @vias.points == @panel.vias.map(via => via.at)
+pub type Surveyor { pub readonly panel: read Panel, pub readonly rules: SiteRules, vias: Grid }
+  claim @vias.radius == @rules.reach and @vias.points == @panel.vias.map(via => via.at)
 
-pub fn Surveyor.new(panel: Panel, spacing: Spacing) -> Surveyor {
-  Surveyor { panel, spacing, vias: Grid.of(panel.vias.map(via => via.at), spacing.reach) }
+pub fn Surveyor.new(panel: Panel, rules: SiteRules) -> Surveyor {
+  Surveyor { panel, rules, vias: Grid.of(panel.vias.map(via => via.at), rules.reach) }
 }
 
 // Whether the survey has every spot that its test point is allowed and no other, each with a true
 // verdict.
-pub spec fn is_full_and_true_survey(survey: Survey, panel: Panel, spacing: Spacing) -> Bool {
+pub spec fn is_full_and_true_survey(survey: Survey, panel: Panel, rules: SiteRules) -> Bool {
   survey.test_point < panel.test_points.size
-    and omits_no_land(survey.spots, panel.test_points[survey.test_point], panel, spacing)
+    and omits_no_land(survey.spots, panel.test_points[survey.test_point], panel, rules)
     and every spot in survey.spots {
-      is_allowed_and_true_spot(spot, panel.test_points[survey.test_point], panel, spacing)
+      is_allowed_and_true_spot(spot, panel.test_points[survey.test_point], panel, rules)
     }
 }
 
@@ -186,7 +187,7 @@ pub fn Surveyor.survey(self, test_points: [Size]) -> List<Survey> {
   require not test_points.is_empty()
   claim result.size == test_points.size
   claim every i, survey in result {
-    survey.test_point == test_points[i] and is_full_and_true_survey(survey, @panel, @spacing)
+    survey.test_point == test_points[i] and is_full_and_true_survey(survey, @panel, @rules)
   }
 
   nearby = @nearby(Rect.around(test_points.map(index => @panel.test_points[index].at)))
@@ -196,23 +197,23 @@ pub fn Surveyor.survey(self, test_points: [Size]) -> List<Survey> {
 // The indexes of the only keep-outs that can matter to the test points in an area.
 data Nearby { area: Rect, keep_outs: List<Size> }
 
-spec fn is_enough(nearby: Nearby, pad: Land, panel: Panel, spacing: Spacing) -> Bool {
+spec fn is_enough(nearby: Nearby, pad: Land, panel: Panel, rules: SiteRules) -> Bool {
   is_inside(pad.at, nearby.area)
     and nearby.keep_outs.is_sorted()
     and (every index in nearby.keep_outs { index < panel.keep_outs.size })
     and every index, keep_out in panel.keep_outs {
-      if nearby.area.is_near(keep_out.area, spacing.influence()) { nearby.keep_outs.has(index) }
+      if nearby.area.is_near(keep_out.area, rules.influence()) { nearby.keep_outs.has(index) }
     }
 }
 
 fn Surveyor.nearby(self, area: Rect) -> Nearby {
   claim every pad in @panel.test_points {
-    if is_inside(pad.at, area) { is_enough(result, pad, @panel, @spacing) }
+    if is_inside(pad.at, area) { is_enough(result, pad, @panel, @rules) }
   }
 
   var keep_outs = List<Size>()
   for index, keep_out in @panel.keep_outs {
-    if area.is_near(keep_out.area, @spacing.influence()) { keep_outs.push(index) }
+    if area.is_near(keep_out.area, @rules.influence()) { keep_outs.push(index) }
   }
 
   Nearby { area, keep_outs }
@@ -220,8 +221,8 @@ fn Surveyor.nearby(self, area: Rect) -> Nearby {
 
 fn Surveyor.survey_one(self, test_point: Size, nearby: Nearby) -> Survey {
   proved require test_point < @panel.test_points.size
-  proved require is_enough(nearby, @panel.test_points[test_point], @panel, @spacing)
-  claim result.test_point == test_point and is_full_and_true_survey(result, @panel, @spacing)
+  proved require is_enough(nearby, @panel.test_points[test_point], @panel, @rules)
+  claim result.test_point == test_point and is_full_and_true_survey(result, @panel, @rules)
 
   pad = @panel.test_points[test_point]
   var spots: List<Spot> = [Spot { target: :pad, verdict: @judge(pad, pad, nearby) }]
@@ -236,11 +237,11 @@ fn Surveyor.survey_one(self, test_point: Size, nearby: Nearby) -> Survey {
 // Returns the nearest via first, and breaks ties by the netlist's order.
 fn Surveyor.vias_for(self, pad: Land) -> List<Size> {
   claim every i in result {
-    i < @panel.vias.size and can_stand_in(@panel.vias[i], pad, @spacing)
+    i < @panel.vias.size and can_stand_in(@panel.vias[i], pad, @rules)
   }
 
   claim every i, via in @panel.vias {
-    if can_stand_in(via, pad, @spacing) { result.has(i) }
+    if can_stand_in(via, pad, @rules) { result.has(i) }
   }
 
   if pad.net == "N/C" { return [] }
@@ -251,31 +252,30 @@ fn Surveyor.vias_for(self, pad: Land) -> List<Size> {
 }
 
 fn Surveyor.judge(self, land: Land, pad: Land, nearby: Nearby) -> Verdict {
-  proved require is_enough(nearby, pad, @panel, @spacing),
-    are_within(pad.at, land.at, @spacing.reach)
-  claim is_true_verdict(result, land, @panel.keep_outs, @spacing)
+  proved require is_enough(nearby, pad, @panel, @rules), are_within(pad.at, land.at, @rules.reach)
+  claim is_true_verdict(result, land, @panel.keep_outs, @rules)
 
-  proof hole_is_in_leeway(pad, land, @spacing)
-  size = @spacing.least_size(land) else return :too_small
-  site = Site { at: @spacing.hole_for(land), size }
+  proof hole_is_in_leeway(pad, land, @rules)
+  size = @rules.least_size(land) else return :too_small
+  site = Site { at: @rules.hole_for(land), size }
   if @first_too_close(site, pad, nearby) is some(index) { return :kept_out(index) }
 
   :usable(site, @ceiling(land, size, pad, nearby))
 }
 
 fn Surveyor.ceiling(self, land: Land, least: ProbeSize, pad: Land, nearby: Nearby) -> Ceiling {
-  proved require is_enough(nearby, pad, @panel, @spacing),
-    is_in_leeway(pad.at, @spacing.hole_for(land), @spacing)
-  proved require @spacing.least_size(land) == least
+  proved require is_enough(nearby, pad, @panel, @rules),
+    is_in_leeway(pad.at, @rules.hole_for(land), @rules)
+  proved require @rules.least_size(land) == least
   proved require is_clear_of_all(
-    Site { at: @spacing.hole_for(land), size: least },
+    Site { at: @rules.hole_for(land), size: least },
     @panel.keep_outs,
-    @spacing.clearance,
+    @rules.clearance,
   )
   claim least.pitch <= result.size.pitch
-  claim is_ceiling_of(result, land, @panel.keep_outs, @spacing)
+  claim is_ceiling_of(result, land, @panel.keep_outs, @rules)
 
-  at = @spacing.hole_for(land)
+  at = @rules.hole_for(land)
   var size = least
   while size != probes.size_for(land.diameter) and probes.next_size(size) is some(larger) {
     keep_out = @first_too_close(Site { at, size: larger }, pad, nearby)
@@ -288,16 +288,16 @@ fn Surveyor.ceiling(self, land: Land, least: ProbeSize, pad: Land, nearby: Nearb
 
 // Returns the index of the first keep-out in the file that's too close to a site for this pad.
 fn Surveyor.first_too_close(self, site: Site, pad: Land, nearby: Nearby) -> Size? {
-  proved require is_enough(nearby, pad, @panel, @spacing), is_in_leeway(pad.at, site.at, @spacing)
+  proved require is_enough(nearby, pad, @panel, @rules), is_in_leeway(pad.at, site.at, @rules)
   claim if result is some(index) {
-    is_first_too_close(index, @panel.keep_outs, site, @spacing.clearance)
+    is_first_too_close(index, @panel.keep_outs, site, @rules.clearance)
   } else {
-    is_clear_of_all(site, @panel.keep_outs, @spacing.clearance)
+    is_clear_of_all(site, @panel.keep_outs, @rules.clearance)
   }
 
   prove every keep_out in @panel.keep_outs {
-    if not nearby.area.is_near(keep_out.area, @spacing.influence()) {
-      stays_clear(site, keep_out.area, @spacing.clearance)
+    if not nearby.area.is_near(keep_out.area, @rules.influence()) {
+      stays_clear(site, keep_out.area, @rules.clearance)
     }
   } by {
     geometry.far_is_clear(
@@ -305,12 +305,12 @@ fn Surveyor.first_too_close(self, site: Site, pad: Land, nearby: Nearby) -> Size
       pad.at,
       site.at,
       keep_out.area,
-      @spacing.leeway(),
-      @spacing.widest_gap(),
+      @rules.leeway(),
+      @rules.widest_gap(),
     )
   }
 
   nearby.keep_outs.first_where(
-    index => site.is_too_close_to(@panel.keep_outs[index].area, @spacing.clearance)
+    index => site.is_too_close_to(@panel.keep_outs[index].area, @rules.clearance)
   )
 }

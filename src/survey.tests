@@ -1,12 +1,12 @@
 import ./samples { land_at, site_at }
 
-const spacing = Spacing { clearance: 1000, reach: 500 }
+const rules = SiteRules { clearance: 1000, reach: 500 }
 
 fn wall_from(x: Int) -> KeepOut {
   KeepOut { name: "wall", area: Rect.between(Point { x, y: -9000 }, Point { x: 9000, y: 9000 }) }
 }
 
-fn first_spots(panel: Panel) -> List<Spot> { Surveyor.new(panel, spacing).survey([0])[0].spots }
+fn first_spots(panel: Panel) -> List<Spot> { Surveyor.new(panel, rules).survey([0])[0].spots }
 
 test "the pad comes first, and then its net's vias within reach, nearest first" {
   panel = Panel {
@@ -63,7 +63,7 @@ test "a spot is judged at its least size" {
   }
 
   expect first_spots(panel)[0].verdict == :kept_out(0)
-  spots = Surveyor.new(panel, Spacing { ..spacing, down_to: :p75 }).survey([0])[0].spots
+  spots = Surveyor.new(panel, SiteRules { ..rules, down_to: :p75 }).survey([0])[0].spots
   expect spots[0].verdict is :usable(Site { size: :p75, .. }, _)
   expect spots[1].verdict is :usable(Site { size: :p39, .. }, _)
   expect spots[2].verdict is :too_small
@@ -78,12 +78,12 @@ test "a spot's ceiling is set by the table, or by the first keep-out that stops 
     (1000, [9000, 634, 500], Ceiling { size: :p39, keep_out: 1 }),
   )
   panel = Panel { test_points: [land_at(0, 0, diameter)], keep_outs: walls.map(wall_from) }
-  surveyor = Surveyor.new(panel, Spacing { clearance: 1, reach: 1, down_to: :p39 })
+  surveyor = Surveyor.new(panel, SiteRules { clearance: 1, reach: 1, down_to: :p39 })
   expect surveyor.survey([0])[0].spots[0].verdict is :usable(_, ceiling) and ceiling == expected
 }
 
 fn spots_on_step(panel: Panel, step: Step, reach: PositiveLength = 500) -> List<Spot> {
-  Surveyor.new(panel, Spacing { ..spacing, reach, step }).survey([0])[0].spots
+  Surveyor.new(panel, SiteRules { ..rules, reach, step }).survey([0])[0].spots
 }
 
 test "a spot is judged where its hole would be" {
@@ -100,7 +100,7 @@ test "a spot is judged where its hole would be" {
 test "a keep-out is found though only rounding brings it near" {
   var panel = Panel { test_points: [land_at(50, 0)], vias: [land_at(550, 0)] }
   panel.keep_outs = [wall_from(3599)]
-  surveyor = Surveyor.new(panel, Spacing { clearance: 3000, reach: 500, step: 100 })
+  surveyor = Surveyor.new(panel, SiteRules { clearance: 3000, reach: 500, step: 100 })
   expect surveyor.survey([0])[0].spots[1].verdict == :kept_out(0)
 }
 

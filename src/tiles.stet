@@ -2,16 +2,16 @@
 // site may be on a via just over the seam.
 import ./geometry { Cell, Point, PositiveLength, are_apart, are_within_rings }
 import ./panel { Panel }
-import ./survey { Spacing, is_in_leeway }
+import ./survey { SiteRules, is_in_leeway }
 
 // With tiles this wide, only tiles that touch can want pads or vias that clash.
-pub data Layout { spacing: Spacing, tile_side: PositiveLength }
-  where tile_side >= spacing.widest_gap() + 2 * spacing.reach
+pub data Layout { rules: SiteRules, tile_side: PositiveLength }
+  where tile_side >= rules.widest_gap() + 2 * rules.reach
 
 // How many tiles away a site that clashes can come from. If tiles are about as narrow as they may
 // be, rounding to a step can bring together the holes of two that have another between them.
 fn Layout.rings(self) -> Size {
-  if @tile_side >= @spacing.widest_gap() + 2 * @spacing.leeway() { 1 } else { 2 }
+  if @tile_side >= @rules.widest_gap() + 2 * @rules.leeway() { 1 } else { 2 }
 }
 
 spec fn are_neighbours(a: Cell, b: Cell, layout: Layout) -> Bool {
@@ -25,17 +25,16 @@ proof fn only_neighbours_clash(
   other_pad: Point,
   other_site: Point,
 ) {
-  require is_in_leeway(pad, site, layout.spacing),
-    is_in_leeway(other_pad, other_site, layout.spacing)
+  require is_in_leeway(pad, site, layout.rules), is_in_leeway(other_pad, other_site, layout.rules)
   require not are_neighbours(pad.cell(layout.tile_side), other_pad.cell(layout.tile_side), layout)
-  claim are_apart(site, other_site, layout.spacing.widest_gap())
+  claim are_apart(site, other_site, layout.rules.widest_gap())
 
   side = layout.tile_side
   if geometry.are_within_on_each_axis(pad, other_pad, layout.rings() * side) {
     geometry.near_points_have_near_cells(pad, other_pad, side, layout.rings())
   }
 
-  geometry.apart_on_one_axis(site, other_site, layout.spacing.widest_gap())
+  geometry.apart_on_one_axis(site, other_site, layout.rules.widest_gap())
 }
 
 pub data Tile {
@@ -46,19 +45,19 @@ pub data Tile {
 }
 
 // Whether the point is in the leeway of one of the tile's test points, as all of its sites are.
-pub spec fn Tile.reaches(self, site: Point, panel: Panel, spacing: Spacing) -> Bool {
+pub spec fn Tile.reaches(self, site: Point, panel: Panel, rules: SiteRules) -> Bool {
   any index in @test_points {
-    index < panel.test_points.size and is_in_leeway(panel.test_points[index].at, site, spacing)
+    index < panel.test_points.size and is_in_leeway(panel.test_points[index].at, site, rules)
   }
 }
 
 // Whether the tile's neighbourhood has every tile that could want a site in the way of one of its
 // own.
-pub spec fn Tile.knows_its_rivals(self, tiles: [Tile], panel: Panel, spacing: Spacing) -> Bool {
+pub spec fn Tile.knows_its_rivals(self, tiles: [Tile], panel: Panel, rules: SiteRules) -> Bool {
   every index, other in tiles {
     @neighbourhood.has(index) or every site: Point, other_site: Point {
-      if @reaches(site, panel, spacing) and other.reaches(other_site, panel, spacing) {
-        are_apart(site, other_site, spacing.widest_gap())
+      if @reaches(site, panel, rules) and other.reaches(other_site, panel, rules) {
+        are_apart(site, other_site, rules.widest_gap())
       }
     }
   }
@@ -67,7 +66,7 @@ pub spec fn Tile.knows_its_rivals(self, tiles: [Tile], panel: Panel, spacing: Sp
 // Returns the tiles that have test points, row by row from the lowest y and x.
 pub fn split(panel: Panel, layout: Layout) -> List<Tile> {
   claim every i, tile in result { tile.index == i and tile.neighbourhood.has(i) }
-  claim every tile in result { tile.knows_its_rivals(result, panel, layout.spacing) }
+  claim every tile in result { tile.knows_its_rivals(result, panel, layout.rules) }
 
   // No test point is left out, or is in two tiles.
   claim every index in 0..panel.test_points.size {
@@ -102,7 +101,7 @@ pub fn split(panel: Panel, layout: Layout) -> List<Tile> {
     }
   }
 
-  prove every i, tile in tiles { tile.knows_its_rivals(tiles, panel, layout.spacing) } by {
+  prove every i, tile in tiles { tile.knows_its_rivals(tiles, panel, layout.rules) } by {
     neighbours_are_enough(i, tiles, cells, panel, layout)
   }
 
@@ -149,17 +148,17 @@ proof fn neighbours_are_enough(i: Int, tiles: [Tile], cells: [Cell], panel: Pane
     if are_neighbours(cells[i], cells[j], layout) { tiles[i].neighbourhood.has(j) }
   }
 
-  claim tiles[i].knows_its_rivals(tiles, panel, layout.spacing)
+  claim tiles[i].knows_its_rivals(tiles, panel, layout.rules)
 
   prove every pad: Point, site: Point, other_pad: Point, other_site: Point {
-    if is_in_leeway(pad, site, layout.spacing)
-        and is_in_leeway(other_pad, other_site, layout.spacing)
+    if is_in_leeway(pad, site, layout.rules)
+        and is_in_leeway(other_pad, other_site, layout.rules)
         and not are_neighbours(
           pad.cell(layout.tile_side),
           other_pad.cell(layout.tile_side),
           layout,
         ) {
-      are_apart(site, other_site, layout.spacing.widest_gap())
+      are_apart(site, other_site, layout.rules.widest_gap())
     }
   } by {
     only_neighbours_clash(layout, pad, site, other_pad, other_site)

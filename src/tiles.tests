@@ -6,7 +6,7 @@ fn split_pads(pads: [(Int, Int)], step: Step? = none, reach: PositiveLength = 30
   test_points = pads.map(((x, y)) => land_at(x * mm, y * mm))
   split(
     Panel { test_points },
-    Layout { spacing: Spacing { clearance: 4000, reach, step }, tile_side: 10_000 },
+    Layout { rules: SiteRules { clearance: 4000, reach, step }, tile_side: 10_000 },
   )
 }
 

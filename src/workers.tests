@@ -2,7 +2,7 @@ import concurrency_check
 import sim
 import ./model { Hole }
 import ./samples { land_at }
-import ./survey { Spacing }
+import ./survey { SiteRules }
 
 fn holes_of(assignments: [Assignment], panel: Panel) -> List<Hole> {
   assignments.filter_map(assignment => {
@@ -27,7 +27,7 @@ test "one worker gives the model's plan for the tiles in rows" (seed: Int) {
 
 fn claimed_sites_are_apart(tile_count: Int, clearance: Int) -> Bool {
   origin = Point { x: 0, y: 0 }
-  far = Spacing { clearance: 1_000_000, reach: 1 }
+  far = SiteRules { clearance: 1_000_000, reach: 1 }
   var seen = List<Hole>()
   for tile in 0..tile_count {
     for site in Claims.sites_near(tile, Rect { low: origin, high: origin }, far) {
@@ -46,10 +46,10 @@ fn race_tiles(panel: Panel, layout: Layout) {
   all_tiles = tiles.split(panel, layout)
   if all_tiles.is_empty() { return }
 
-  surveyor = Surveyor.new(panel, layout.spacing)
+  surveyor = Surveyor.new(panel, layout.rules)
   with Claims = List.filled_by(all_tiles.size, _ => TileClaims {}) {
     calls = always(
-      () => claimed_sites_are_apart(all_tiles.size, layout.spacing.clearance),
+      () => claimed_sites_are_apart(all_tiles.size, layout.rules.clearance),
       () => {
         simulate(only: [], () => cores.map(all_tiles, tile => {
           square = model.square_of(panel.test_points[tile.test_points[0]], layout)
@@ -79,7 +79,7 @@ fn pads_at(places: [(Int, Int)]) -> Panel {
   Panel { test_points: places.map(((x, y)) => land_at(x, y)) }
 }
 
-const wide_tiles = Layout { spacing: Spacing { clearance: 10, reach: 1 }, tile_side: 10_000 }
+const wide_tiles = Layout { rules: SiteRules { clearance: 10, reach: 1 }, tile_side: 10_000 }
 
 test "four tiles race for their shared corner" {
   race_tiles(pads_at([(0, 0), (-1, 0), (0, -1), (-1, -1)]), wide_tiles)
@@ -104,7 +104,7 @@ test "two tiles that don't touch race for sites that rounding brings together" {
     vias: [land_at(999), land_at(3540)],
   }
 
-  layout = Layout { spacing: Spacing { clearance: 10, reach: 1000, step: 100 }, tile_side: 4540 }
+  layout = Layout { rules: SiteRules { clearance: 10, reach: 1000, step: 100 }, tile_side: 4540 }
   race_tiles(panel, layout)
   expect holes_of(assign(panel, layout), panel).size == 1
 }

@@ -3,7 +3,7 @@ import server/scenarios { CommandResult, run_command }
 import ../drawing { Drawing }
 import ../geometry { Point }
 import ../model { Hole }
-import ../survey { Spacing }
+import ../survey { SiteRules }
 import ./harness { Files, command, saved_drill_file, saved_report, with_files }
 
 with scenarios
@@ -12,7 +12,7 @@ with scenarios
 fn read_holes(drill_file: Str, drawn: Drawing) -> List<Hole> {
   lines = drill_file.lines()
   expect lines[..3].join("\n")
-    == "PROBE-PLATE\t1\nUNITS\tum\nCLEARANCE\t{drawn.layout.spacing.clearance}"
+    == "PROBE-PLATE\t1\nUNITS\tum\nCLEARANCE\t{drawn.layout.rules.clearance}"
   expect drill_file.ends_with("\nEND\t{lines.size - 4}\n")
   lines[3..lines.size - 1].map(line => {
     ["HOLE", x, y, size, net, test_point, target] =
@@ -34,13 +34,12 @@ fn with_holes(drawn: Drawing, workers: Int, check: fn([Hole])) {
     holes = read_holes(saved_drill_file(), drawn)
     board = drawn.panel()
     expect holes == model.in_netlist_order(holes, board)
-    spacing = drawn.layout.spacing
-    expect holes
-      == model.grow(model.at_least_sizes(holes, board, spacing), board, spacing.clearance)
-    expect saved_report() == model.report(holes, board, spacing)
+    rules = drawn.layout.rules
+    expect holes == model.grow(model.at_least_sizes(holes, board, rules), board, rules.clearance)
+    expect saved_report() == model.report(holes, board, rules)
     expect ran == CommandResult {
       exit_code: if holes.size == board.test_points.size { 0 } else { 1 },
-      stdout: model.summary(holes, board, spacing),
+      stdout: model.summary(holes, board, rules),
     }
 
     check(holes)
@@ -51,8 +50,8 @@ test "each saved hole is on the pad or via that it names, and clear of parts and
   seed: Int,
 ) {
   drawn = Drawing.new(seed)
-  Spacing { clearance, reach, .. } = drawn.layout.spacing
-  step = drawn.layout.spacing.step else 1
+  SiteRules { clearance, reach, .. } = drawn.layout.rules
+  step = drawn.layout.rules.step else 1
   with_holes(
     drawn,
     3,
@@ -62,7 +61,7 @@ test "each saved hole is on the pad or via that it names, and clear of parts and
       expect hole.x % step == 0 and 2 * (hole.x - x).abs() <= step
       expect hole.y % step == 0 and 2 * (hole.y - y).abs() <= step
       expect target.land.diameter >= 400
-        and model.pitch_of(model.least_size_of(target.land, drawn.layout.spacing))
+        and model.pitch_of(model.least_size_of(target.land, drawn.layout.rules))
           <= model.pitch_of(hole.size)
           <= model.pitch_of(model.size_of(target.land))
       expect pad.role == "test"

@@ -1,21 +1,21 @@
 // Why a tile can leave out the sites that aren't near it.
 part of workers
 
-proof fn spot_is_in_leeway(spot: Spot, pad: Land, panel: Panel, spacing: Spacing) {
-  require survey.is_allowed_and_true_spot(spot, pad, panel, spacing)
-  claim if spot.verdict is :usable(site, _) { is_in_leeway(pad.at, site.at, spacing) }
+proof fn spot_is_in_leeway(spot: Spot, pad: Land, panel: Panel, rules: SiteRules) {
+  require survey.is_allowed_and_true_spot(spot, pad, panel, rules)
+  claim if spot.verdict is :usable(site, _) { is_in_leeway(pad.at, site.at, rules) }
 
   land = if spot.target is :via(index) { panel.vias[index] } else { pad }
-  survey.hole_is_in_leeway(pad, land, spacing)
+  survey.hole_is_in_leeway(pad, land, rules)
 }
 
-proof fn far_is_out_of_the_way(site: Point, area: Rect, spacing: Spacing) {
-  require not area.is_near(Rect { low: site, high: site }, spacing.influence())
-  claim is_out_of_the_way(site, area, spacing)
+proof fn far_is_out_of_the_way(site: Point, area: Rect, rules: SiteRules) {
+  require not area.is_near(Rect { low: site, high: site }, rules.influence())
+  claim is_out_of_the_way(site, area, rules)
 
   prove every pad: Point, own_site: Point {
-    if is_inside(pad, area) and is_in_leeway(pad, own_site, spacing) {
-      are_apart(own_site, site, spacing.widest_gap())
+    if is_inside(pad, area) and is_in_leeway(pad, own_site, rules) {
+      are_apart(own_site, site, rules.widest_gap())
     }
   } by {
     geometry.far_is_clear(
@@ -23,8 +23,8 @@ proof fn far_is_out_of_the_way(site: Point, area: Rect, spacing: Spacing) {
       pad,
       own_site,
       Rect { low: site, high: site },
-      spacing.leeway(),
-      spacing.widest_gap(),
+      rules.leeway(),
+      rules.widest_gap(),
     )
   }
 }
@@ -36,14 +36,14 @@ spec fn has_all_around(
   claimed: [List<Site>],
   neighbourhood: [Int],
   area: Rect,
-  spacing: Spacing,
+  rules: SiteRules,
 ) -> Bool {
   (every site in taken {
     any sites in claimed { sites.has(site) }
   })
     and every other in neighbourhood {
       0 <= other < claimed.size and every site in claimed[other] {
-        taken.has(site) or is_out_of_the_way(site.at, area, spacing)
+        taken.has(site) or is_out_of_the_way(site.at, area, rules)
       }
     }
 }
@@ -61,33 +61,33 @@ proof fn nearby_sites_are_enough(
   surveyor: Surveyor,
 ) {
   spec panel = surveyor.panel
-  spec spacing = surveyor.spacing
+  spec rules = surveyor.rules
 
   require every candidates in wanted {
-    every probe in candidates { tile.reaches(probe.least_site.at, panel, spacing) }
+    every probe in candidates { tile.reaches(probe.least_site.at, panel, rules) }
   }
 
   require every index in tile.test_points {
     index < panel.test_points.size and is_inside(panel.test_points[index].at, area)
   }
 
-  require tile.knows_its_rivals(all_tiles, panel, spacing)
+  require tile.knows_its_rivals(all_tiles, panel, rules)
   require are_in_reach(claimed, all_tiles, surveyor)
-  require has_all_around(taken, claimed, tile.neighbourhood, area, spacing)
-  require draft.follows_rule(choices, wanted, taken, spacing.clearance)
+  require has_all_around(taken, claimed, tile.neighbourhood, area, rules)
+  require draft.follows_rule(choices, wanted, taken, rules.clearance)
 
-  claim draft.follows_rule(choices, wanted, claimed.flatten(), spacing.clearance)
+  claim draft.follows_rule(choices, wanted, claimed.flatten(), rules.clearance)
 
   prove every site: Site, other: Site {
-    if are_apart(site.at, other.at, spacing.widest_gap()) {
-      room.leave_room(site, other, spacing.clearance)
+    if are_apart(site.at, other.at, rules.widest_gap()) {
+      room.leave_room(site, other, rules.clearance)
     }
   }
 
   prove every site: Site {
-    if tile.reaches(site.at, panel, spacing) {
-      draft.leaves_room_for_each(site, taken, spacing.clearance)
-        == draft.leaves_room_for_each(site, claimed.flatten(), spacing.clearance)
+    if tile.reaches(site.at, panel, rules) {
+      draft.leaves_room_for_each(site, taken, rules.clearance)
+        == draft.leaves_room_for_each(site, claimed.flatten(), rules.clearance)
     }
   }
 }
