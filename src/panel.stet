@@ -9,6 +9,9 @@ pub type Name = Text
 // Copper that a probe could land on: a test point's pad, or a via.
 pub data Land { name: Name, net: Name, at: GivenPoint, diameter: PositiveLength }
 
+// N/C is the net of all copper that's joined to nothing, so two lands on it aren't connected.
+pub fn Land.is_unconnected(self) -> Bool { @net == "N/C" }
+
 // The outline of a tall part.
 pub data KeepOut { name: Name, area: Rect }
 

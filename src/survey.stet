@@ -244,7 +244,8 @@ fn Surveyor.vias_for(self, pad: Land) -> List<Size> {
     if can_stand_in(via, pad, @rules) { result.has(i) }
   }
 
-  if pad.net == "N/C" { return [] }
+  // A via that only shares the pad's net by name would carry none of its signal.
+  if pad.is_unconnected() { return [] }
 
   var found = @vias.within_radius(pad.at).filter(i => @panel.vias[i].net == pad.net)
   found.sort_by(i => (pad.at.squared_distance(@panel.vias[i].at), i))
