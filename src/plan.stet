@@ -1,5 +1,8 @@
 // Gathers the tiles' assignments into one plan. That's also a check of the whole panel, which knows
 // nothing of tiles or locks, so a slip in those stops the program before it writes a wrong plan.
+part proofs/plan
+
+import ./draft
 import ./geometry { PositiveLength }
 import ./growth { GrownProbe }
 import ./panel { Land, Panel }
@@ -34,6 +37,114 @@ pub fn Plan.probes_every_test_point(self) -> Bool {
 
   @probe_count == @outcomes.size
 }
+
+pub fn make(panel: Panel, layout: Layout) -> Plan {
+  claim result.rules == layout.rules and result.outcomes.size == panel.test_points.size
+  claim every i, outcome in result.outcomes {
+    if outcome is :probed(probe) {
+      can_land_on(probe.target, panel.test_points[i], panel, layout.rules)
+        and suits(probe, land_of(panel, i, probe.target), panel, layout.rules)
+        and explains_size(probe, i, land_of(panel, i, probe.target), result, panel)
+    }
+  }
+
+  claim every i, outcome in result.outcomes {
+    if outcome is :missed(refusals) {
+      explains_miss(refusals, i, panel.test_points[i], result, panel)
+    }
+  }
+
+  // Unconnected copper is never probed for a test point, or named among its reasons.
+  claim every outcome in result.outcomes {
+    if outcome is :probed(probe) and probe.target is :via(index) { panel.vias[index].net != "N/C" }
+  }
+
+  claim every outcome in result.outcomes {
+    if outcome is :missed(refusals) {
+      every refusal in refusals {
+        if refusal.target is :via(index) { panel.vias[index].net != "N/C" }
+      }
+    }
+  }
+
+  // No test point goes without while its pad, or a via that could stand in for it, is free.
+  // This rests on the check in `reason_against`.
+  claim every i, pad in panel.test_points {
+    if result.outcomes[i] is :missed(_) { has_no_free_land(pad, result, panel) }
+  }
+
+  var assignments = workers.assign(panel, layout)
+  if assignments.size != panel.test_points.size { panic("each test point is in one tile") }
+  assignments.sort_by_int(assignment => assignment.survey.test_point)
+  made = Plan.of(assignments, layout.rules)
+  proof probes_are_true(made, assignments, panel)
+  proof misses_are_true(made, assignments, panel)
+  made
+}
+
+// Checks the assignments, finds why each miss has no probe, and then grows the probes.
+fn Plan.of(assignments: [Assignment], rules: SiteRules) -> Plan {
+  claim result.rules == rules and result.outcomes.size == assignments.size
+  claim every i, assignment in assignments {
+    assignment.survey.test_point == i and comes_from(result.outcomes[i], assignment, result)
+  }
+
+  var placed = checked_plate(assignments, rules.clearance)
+  refusals = assignments.map(assignment => refusals_of(assignment, placed))
+  growth.grow(edit placed, assignments)
+  outcomes = List.filled_by(assignments.size, i => {
+    probe = assignments[i].probe else return Outcome.missed(refusals[i])
+    :probed(GrownProbe.of(i, probe, placed))
+  })
+
+  prove least_sites(outcomes) == chosen_sites(assignments) and final_sites(outcomes) == placed.sites
+  Plan { rules, outcomes, probe_count: outcomes.count(outcome => outcome is :probed(_)) }
+}
+
+// Returns the plate with every probe at its least size. It panics unless each test point has one
+// assignment and each probe has room.
+fn checked_plate(assignments: [Assignment], clearance: PositiveLength) -> Plate {
+  claim result.clearance == clearance and result.sites == chosen_sites(assignments)
+  claim all_have_room(result.sites, clearance)
+  claim every i, assignment in assignments { assignment.survey.test_point == i }
+
+  var placed = Plate.of([], clearance)
+  for i, assignment in assignments {
+    invariant placed.clearance == clearance and placed.sites == chosen_sites(assignments[..i])
+    invariant all_have_room(placed.sites, clearance)
+
+    if assignment.survey.test_point != i { panic("each test point has one assignment") }
+    if assignment.probe is some(probe) and not placed.has_room_for(probe.least_site) {
+      panic("the tiles' sites leave each other room")
+    }
+
+    placed.add(assignment.probe?.least_site)
+  }
+
+  placed
+}
+
+fn refusals_of(assignment: Assignment, placed: Plate) -> List<Refusal> {
+  if assignment.probe is not none { return [] }
+  assignment.survey.spots.map(spot => Refusal {
+    target: spot.target,
+    reason: reason_against(spot, assignment.survey.test_point, placed),
+  })
+}
+
+fn reason_against(spot: Spot, test_point: Size, placed: Plate) -> Reason {
+  match spot.verdict {
+    :too_small => :too_small
+    :kept_out(index) => :too_close_to(:keep_out(index))
+    :usable(site, _) => {
+      other = placed.nearest_in_the_way(test_point, site)
+        else panic("a usable spot is only passed over if a site is in its way")
+      :too_close_to(:site_of(other))
+    }
+  }
+}
+
+// The rest of this file defines the terms of the claims above.
 
 pub spec fn least_sites(outcomes: [Outcome]) -> [Site?] {
   outcomes.map(outcome => outcome.probe()?.least_site())
@@ -101,18 +212,32 @@ pub spec fn explains_refusal(
     and is_to_blame(obstacle, test_point, wanted, sites, panel, plan.rules.clearance)
 }
 
-// Whether the refusals leave out neither the pad nor any via that can stand in for it.
-pub spec fn refuses_every_land(
+// Whether there's a true reason against the pad and each via that can stand in for it, and against
+// nothing else.
+pub spec fn explains_miss(
   refusals: [Refusal],
+  test_point: Int,
   pad: Land,
+  plan: Plan,
   panel: Panel,
-  rules: SiteRules,
 ) -> Bool {
-  refusals.size > 0 and refusals[0].target is :pad and every index, via in panel.vias {
-    if survey.can_stand_in(via, pad, rules) {
-      any refusal in refusals { refusal.target is :via(i) and i == index }
+  refusals.size > 0
+    and refusals[0].target is :pad
+    and (every index, via in panel.vias {
+      if survey.can_stand_in(via, pad, plan.rules) {
+        any refusal in refusals { refusal.target is :via(i) and i == index }
+      }
+    })
+    and every refusal in refusals {
+      can_land_on(refusal.target, pad, panel, plan.rules)
+        and explains_refusal(
+          refusal.reason,
+          test_point,
+          if refusal.target is :via(index) { panel.vias[index] } else { pad },
+          plan,
+          panel,
+        )
     }
-  }
 }
 
 // Whether one more probe could go on the land, with no other being moved and all at their least.
@@ -123,106 +248,8 @@ pub spec fn is_free(land: Land, plan: Plan, panel: Panel) -> Bool {
     and has_room(site, least_sites(plan.outcomes), plan.rules.clearance)
 }
 
-pub fn make(panel: Panel, layout: Layout) -> Plan {
-  claim result.rules == layout.rules and result.outcomes.size == panel.test_points.size
-  claim every i, outcome in result.outcomes {
-    if outcome is :probed(probe) {
-      can_land_on(probe.target, panel.test_points[i], panel, layout.rules)
-        and suits(probe, land_of(panel, i, probe.target), panel, layout.rules)
-        and explains_size(probe, i, land_of(panel, i, probe.target), result, panel)
-    }
-  }
-
-  claim every i, outcome in result.outcomes {
-    if outcome is :missed(refusals) {
-      refuses_every_land(refusals, panel.test_points[i], panel, layout.rules)
-        and every refusal in refusals {
-          can_land_on(refusal.target, panel.test_points[i], panel, layout.rules)
-            and explains_refusal(
-              refusal.reason,
-              i,
-              land_of(panel, i, refusal.target),
-              result,
-              panel,
-            )
-        }
-    }
-  }
-
-  // Unconnected copper is never probed for a test point, or named among its reasons.
-  claim every outcome in result.outcomes {
-    if outcome is :probed(probe) and probe.target is :via(index) { panel.vias[index].net != "N/C" }
-  }
-
-  claim every outcome in result.outcomes {
-    if outcome is :missed(refusals) {
-      every refusal in refusals {
-        if refusal.target is :via(index) { panel.vias[index].net != "N/C" }
-      }
-    }
-  }
-
-  // No test point goes without while its pad, or a via that could stand in for it, is free.
-  // This rests on the check in `reason_against`.
-  claim every i, pad in panel.test_points {
-    if result.outcomes[i] is :missed(_) {
-      not is_free(pad, result, panel) and every via in panel.vias {
-        if survey.can_stand_in(via, pad, layout.rules) { not is_free(via, result, panel) }
-      }
-    }
-  }
-
-  var assignments = workers.assign(panel, layout)
-  if assignments.size != panel.test_points.size { panic("each test point is in one tile") }
-  assignments.sort_by_int(assignment => assignment.survey.test_point)
-  Plan.of(assignments, layout.rules)
-}
-
-// Checks the assignments, finds why each miss has no probe, and then grows the probes.
-fn Plan.of(assignments: [Assignment], rules: SiteRules) -> Plan {
-  var placed = checked_plate(assignments, rules.clearance)
-  refusals = assignments.map(assignment => refusals_of(assignment, placed))
-  growth.grow(edit placed, assignments)
-  outcomes = List.filled_by(assignments.size, i => {
-    probe = assignments[i].probe else return Outcome.missed(refusals[i])
-    :probed(GrownProbe.of(i, probe, placed))
-  })
-
-  Plan { rules, outcomes, probe_count: outcomes.count(outcome => outcome is :probed(_)) }
-}
-
-// Returns the plate with every probe at its least size. It panics unless each test point has one
-// assignment and each probe has room.
-fn checked_plate(assignments: [Assignment], clearance: PositiveLength) -> Plate {
-  var placed = Plate.of([], clearance)
-  for i, assignment in assignments {
-    if assignment.survey.test_point != i { panic("each test point has one assignment") }
-    if assignment.probe is some(probe) and not placed.has_room_for(probe.least_site) {
-      panic("the tiles' sites leave each other room")
-    }
-
-    placed.add(assignment.probe?.least_site)
-  }
-
-  placed
-}
-
-fn refusals_of(assignment: Assignment, placed: Plate) -> List<Refusal> {
-  if assignment.probe is not none { return [] }
-  assignment.survey.spots.map(spot => Refusal {
-    target: spot.target,
-    reason: reason_against(spot, assignment.survey.test_point, placed),
-  })
-}
-
-fn reason_against(spot: Spot, test_point: Size, placed: Plate) -> Reason {
-  match spot.verdict {
-    :too_small => :too_small
-    :kept_out(index) => :too_close_to(:keep_out(index))
-    :usable(site, _) => {
-      other = placed.nearest_in_the_way(test_point, site)
-        else panic("a usable spot is only passed over if a site is in its way")
-      :too_close_to(:site_of(other))
-    }
+pub spec fn has_no_free_land(pad: Land, plan: Plan, panel: Panel) -> Bool {
+  not is_free(pad, plan, panel) and every via in panel.vias {
+    if survey.can_stand_in(via, pad, plan.rules) { not is_free(via, plan, panel) }
   }
 }
