@@ -1,4 +1,6 @@
 // Grows the probes from their least sizes, once the whole panel has its sites.
+part proofs/growth
+
 import ./draft { Probe }
 import ./geometry { Point }
 import ./plate { Plate, all_have_room, has_room_in_place, is_in_the_way }
@@ -109,24 +111,6 @@ fn grow_round(edit placed: Plate, assignments: [Assignment], size: ProbeSize, la
       }
     }
   }
-}
-
-proof fn growing_frees_no_room(
-  other: Int,
-  grown: Int,
-  before: [Site?],
-  after: [Site?],
-  assignments: [Assignment],
-  clearance: Int,
-) {
-  require before.size == after.size, 0 <= grown < before.size, other != grown
-  require every i in 0..before.size { i == grown or before[i] == after[i] }
-  require before[grown] is some(a)
-    and after[grown] is some(b)
-    and a.at == b.at
-    and a.size.pitch <= b.size.pitch
-  require can_grow(other, after, assignments, clearance)
-  claim can_grow(other, before, assignments, clearance)
 }
 
 // Whether `grown` is what became of the probe at `index`. Its obstacle has to be the keep-out that

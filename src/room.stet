@@ -1,4 +1,6 @@
 // How much room a probe needs, from other probes and from keep-outs.
+part proofs/room
+
 import ./geometry {
   Point, PositiveLength, Rect, are_apart, are_apart_by_half, is_clear_by_half, is_clear_of,
 }
@@ -36,13 +38,4 @@ pub fn Site.is_too_close_to(self, area: Rect, clearance: PositiveLength) -> Bool
 // Returns a distance that's room enough for probes of any size.
 pub fn widest_gap(clearance: PositiveLength) -> PositiveLength {
   max(clearance, probes.largest_pitch)
-}
-
-pub proof fn widest_gap_is_enough(a: Site, b: Site, clearance: PositiveLength) {
-  claim if are_apart(a.at, b.at, widest_gap(clearance)) { leave_room(a, b, clearance) }
-}
-
-pub proof fn smaller_stays_clear(smaller: Site, larger: Site, area: Rect, clearance: Int) {
-  require smaller.at == larger.at, smaller.size.pitch <= larger.size.pitch
-  claim if stays_clear(larger, area, clearance) { stays_clear(smaller, area, clearance) }
 }

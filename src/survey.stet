@@ -1,5 +1,7 @@
 // Finds where each test point could be probed, by a probe of its least size, leaving aside the
 // other probes.
+part proofs/survey
+
 import ./geometry {
   Point, PositiveLength, Rect, Step, are_within, are_within_on_each_axis, is_inside,
 }
@@ -40,13 +42,6 @@ pub fn SiteRules.leeway(self) -> Int { @reach + (@step else 0) / 2 }
 
 pub spec fn is_in_leeway(pad: Point, site: Point, rules: SiteRules) -> Bool {
   are_within_on_each_axis(pad, site, rules.leeway())
-}
-
-pub proof fn hole_is_in_leeway(pad: Land, land: Land, rules: SiteRules) {
-  require are_within(pad.at, land.at, rules.reach)
-  claim is_in_leeway(pad.at, rules.hole_for(land), rules)
-
-  geometry.within_on_each_axis(pad.at, land.at, rules.reach)
 }
 
 // Something at least this far from a test point, in x or y, can't be in the way of any of its

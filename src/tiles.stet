@@ -1,5 +1,7 @@
 // Splits a panel into square tiles. A test point belongs to the tile that its pad is in, though its
 // site may be on a via just over the seam.
+part proofs/tiles
+
 import ./geometry { Cell, Point, PositiveLength, are_apart, are_within_rings }
 import ./panel { Panel }
 import ./survey { SiteRules, is_in_leeway }
@@ -12,29 +14,6 @@ pub data Layout { rules: SiteRules, tile_side: PositiveLength }
 // be, rounding to a step can bring together the holes of two that have another between them.
 fn Layout.rings(self) -> Size {
   if @tile_side >= @rules.widest_gap() + 2 * @rules.leeway() { 1 } else { 2 }
-}
-
-spec fn are_neighbours(a: Cell, b: Cell, layout: Layout) -> Bool {
-  are_within_rings(a, b, layout.rings())
-}
-
-proof fn only_neighbours_clash(
-  layout: Layout,
-  pad: Point,
-  site: Point,
-  other_pad: Point,
-  other_site: Point,
-) {
-  require is_in_leeway(pad, site, layout.rules), is_in_leeway(other_pad, other_site, layout.rules)
-  require not are_neighbours(pad.cell(layout.tile_side), other_pad.cell(layout.tile_side), layout)
-  claim are_apart(site, other_site, layout.rules.widest_gap())
-
-  side = layout.tile_side
-  if geometry.are_within_on_each_axis(pad, other_pad, layout.rings() * side) {
-    geometry.near_points_have_near_cells(pad, other_pad, side, layout.rings())
-  }
-
-  geometry.apart_on_one_axis(site, other_site, layout.rules.widest_gap())
 }
 
 pub data Tile {
@@ -133,34 +112,4 @@ fn index_by_cell(cells: [Cell]) -> Map<Cell, Int> {
   for index, cell in cells { indexes[cell] = index }
 
   indexes
-}
-
-proof fn neighbours_are_enough(i: Int, tiles: [Tile], cells: [Cell], panel: Panel, layout: Layout) {
-  require 0 <= i < tiles.size, cells.size == tiles.size
-  require every j, tile in tiles {
-    every index in tile.test_points {
-      index < panel.test_points.size
-        and panel.test_points[index].at.cell(layout.tile_side) == cells[j]
-    }
-  }
-
-  require every j in 0..tiles.size {
-    if are_neighbours(cells[i], cells[j], layout) { tiles[i].neighbourhood.has(j) }
-  }
-
-  claim tiles[i].knows_its_rivals(tiles, panel, layout.rules)
-
-  prove every pad: Point, site: Point, other_pad: Point, other_site: Point {
-    if is_in_leeway(pad, site, layout.rules)
-        and is_in_leeway(other_pad, other_site, layout.rules)
-        and not are_neighbours(
-          pad.cell(layout.tile_side),
-          other_pad.cell(layout.tile_side),
-          layout,
-        ) {
-      are_apart(site, other_site, layout.rules.widest_gap())
-    }
-  } by {
-    only_neighbours_clash(layout, pad, site, other_pad, other_site)
-  }
 }
