@@ -6,7 +6,7 @@
 part proofs/workers
 
 import cores
-import ./draft { Draft, Candidates, Probe }
+import ./draft { Candidates, Draft, Probe }
 import ./geometry { Point, Rect, are_apart, is_inside }
 import ./panel { Land, Panel }
 import ./room { Site }
@@ -31,35 +31,13 @@ port Claims {
   claim_sites(tile: Int, take sites: List<Site>)
 }
 
-// Whether `found` has only claimed sites, and has all that could be in the way of a test point in
-// the area.
-spec fn has_all_near(found: [Site], claimed: [Site], area: Rect, rules: SiteRules) -> Bool {
-  (every site in found { claimed.has(site) })
-    and every site in claimed { found.has(site) or is_out_of_the_way(site.at, area, rules) }
-}
-
-spec fn is_out_of_the_way(site: Point, area: Rect, rules: SiteRules) -> Bool {
-  every pad: Point, own_site: Point {
-    if is_inside(pad, area) and is_in_leeway(pad, own_site, rules) {
-      are_apart(own_site, site, rules.widest_gap())
-    }
-  }
-}
-
 locked type TileClaims { sites: List<Site> = [] }
 
 TileClaims is Claims {
   fn sites_near(self, _tile: Int, area: Rect, rules: SiteRules) -> List<Site> {
     claim has_all_near(result, @sites, area, rules)
 
-    prove every site in @sites {
-      if not area.is_near(Rect { low: site.at, high: site.at }, rules.influence()) {
-        is_out_of_the_way(site.at, area, rules)
-      }
-    } by {
-      far_is_out_of_the_way(site.at, area, rules)
-    }
-
+    proof far_sites_are_out_of_the_way(area, rules)
     @sites.filter(site => area.is_near(Rect { low: site.at, high: site.at }, rules.influence()))
   }
 
@@ -83,76 +61,24 @@ pub fn assign(panel: Panel, layout: Layout) -> List<Assignment> {
   }
 }
 
-// Whether each tile's claimed sites are in the leeway of its test points.
-spec fn are_in_reach(claimed: [List<Site>], all_tiles: [Tile], surveyor: Surveyor) -> Bool {
-  claimed.size == all_tiles.size and every i, sites in claimed {
-    every site in sites {
-      all_tiles[i].reaches(site.at, surveyor.panel, surveyor.rules)
-    }
-  }
-}
-
-// Whether every read so far was answered from `claimed`, which has each tile's sites.
-spec fn was_read_from(claimed: [List<Site>]) -> Bool {
-  every Claims.sites_near(tile, area, rules) returned found {
-    0 <= tile < claimed.size and has_all_near(found, claimed[tile], area, rules)
-  }
-}
-
-// Only the claims read `_all_tiles`. They take `claimed` to be every tile's sites while the atomic
-// block runs. That no worker changes the neighbourhood's meanwhile is only tested.
+// Only the claims read `_all_tiles`.
 fn assign_tile(surveyor: Surveyor, tile: Tile, _all_tiles: [Tile]) -> List<Assignment> {
-  proved require _all_tiles.get(tile.index) == tile
-  proved require tile.knows_its_rivals(_all_tiles, surveyor.panel, surveyor.rules)
-  claim every assignment in result {
-    follows_true_survey(assignment, surveyor.panel, surveyor.rules)
-  }
-
-  // The test points' turns don't depend on what other workers do.
-  claim result.map(assignment => assignment.survey) == survey_in_turn(surveyor, tile)
-
-  // It looks only at nearby sites, but chooses as if it had seen every site on the panel.
-  claim every claimed: List<List<Site>> {
-    if was_read_from(claimed) and are_in_reach(claimed, _all_tiles, surveyor) {
-      draft.follows_rule(
-        result.map(assignment => assignment.probe),
-        result.map(assignment => candidates_of(assignment.survey)),
-        claimed.flatten(),
-        surveyor.rules.clearance,
-      )
-    }
-  }
-
-  // It then claims just the sites that it chose, once, which keeps `are_in_reach` true.
+  proved require is_one_of(tile, _all_tiles, surveyor)
+  claim every one in result { follows_true_survey(one, surveyor.panel, surveyor.rules) }
+  claim result.map(one => one.survey) == survey_in_turn(surveyor, tile)
+  claim chose_as_if_it_saw_every_site(result, _all_tiles, surveyor)
   claim before Claims.sites_near(_, _, _) { Claims.claim_sites never called }
-  claim Claims.claim_sites.calls.size == 1
-  claim every Claims.claim_sites(index, sites) returned _ {
-    index == tile.index
-      and sites == result.map(assignment => assignment.probe).filter_map(probe => probe?.least_site)
-      and every site in sites { tile.reaches(site.at, surveyor.panel, surveyor.rules) }
-  }
+  claim Claims.claim_sites.calls.size == 1 and claimed_just_its_choices(result, tile, surveyor)
 
-  rules = surveyor.rules
   area = Rect.around(tile.test_points.map(index => surveyor.panel.test_points[index].at))
-
   surveys = survey_in_turn(surveyor, tile)
-  tile_draft = Draft.new(surveys.map(candidates_of), rules.clearance)
-  prove every surveyed in surveys {
-    every spot in surveyed.spots {
-      if spot.verdict is :usable(site, _) { tile.reaches(site.at, surveyor.panel, rules) }
-    }
-  } by {
-    spot_is_in_leeway(spot, surveyor.panel.test_points[surveyed.test_point], surveyor.panel, rules)
-  }
-
-  prove every candidates in tile_draft.wanted {
-    every probe in candidates { tile.reaches(probe.least_site.at, surveyor.panel, rules) }
-  }
+  tile_draft = Draft.new(surveys.map(candidates_of), surveyor.rules.clearance)
+  proof candidates_are_in_reach(tile_draft.wanted, surveys, tile, surveyor)
 
   // Claiming the sites one by one would keep them apart too. But two tiles could then each win
   // a different clash, which no order of the tiles would give.
   (probes, _taken) = atomic Claims[..tile.neighbourhood] {
-    taken = sites_around(tile, area, rules)
+    taken = sites_around(tile, area, surveyor.rules)
     settled = tile_draft.settle(taken)
 
     // allow(slow-guard): it looks for this tile among the 25 at most that are held.
@@ -160,24 +86,19 @@ fn assign_tile(surveyor: Surveyor, tile: Tile, _all_tiles: [Tile]) -> List<Assig
     (settled, taken)
   }
 
-  prove every claimed: List<List<Site>> {
-    if was_read_from(claimed) and are_in_reach(claimed, _all_tiles, surveyor) {
-      draft.follows_rule(probes, tile_draft.wanted, claimed.flatten(), rules.clearance)
-    }
-  } by {
-    nearby_sites_are_enough(
-      probes, tile_draft.wanted, _taken, claimed, tile, _all_tiles, area, surveyor,
-    )
-  }
-
-  assignments =
-    List.filled_by(surveys.size, i => Assignment { survey: surveys[i], probe: probes[i] })
-  prove assignments.map(assignment => assignment.probe) == probes
-  prove assignments.map(assignment => candidates_of(assignment.survey)) == tile_draft.wanted
-  assignments
+  proof nearby_sites_are_enough(probes, tile_draft.wanted, _taken, tile, _all_tiles, area, surveyor)
+  pair_up(surveys, probes)
 }
 
-// Test points with the fewest candidates go first, so that one with a via to spare gives way.
+fn pair_up(surveys: [Survey], probes: [Probe?]) -> List<Assignment> {
+  proved require surveys.size == probes.size
+  claim result.map(one => one.survey) == surveys and result.map(one => one.probe) == probes
+
+  List.filled_by(surveys.size, i => Assignment { survey: surveys[i], probe: probes[i] })
+}
+
+// Test points with the fewest candidates go first, so that one with a via to spare gives way. Their
+// turns don't depend on what other workers do.
 fn survey_in_turn(surveyor: Surveyor, tile: Tile) -> List<Survey> {
   claim is_permutation(result.map(surveyed => surveyed.test_point), tile.test_points)
   claim every surveyed in result {
