@@ -52,20 +52,6 @@ pub spec fn can_grow(
     and has_room_in_place(index, Site { ..site, size }, sites, clearance)
 }
 
-// Whether none of the probes that are smaller than `size` can grow.
-spec fn is_done_below(
-  size: ProbeSize,
-  sites: [Site?],
-  assignments: [Assignment],
-  clearance: Int,
-) -> Bool {
-  every i, grown in sites {
-    if grown is some(site) and site.size.pitch < size.pitch {
-      not can_grow(i, sites, assignments, clearance)
-    }
-  }
-}
-
 pub fn grow(edit placed: Plate, assignments: [Assignment]) {
   proved require are_grown_from(placed.sites, assignments),
     all_have_room(placed.sites, placed.clearance)
@@ -102,13 +88,7 @@ fn grow_round(edit placed: Plate, assignments: [Assignment], size: ProbeSize, la
     if placed.sites[test_point]?.size == size and larger.pitch <= probe.ceiling.size.pitch {
       spec before = placed.sites
       placed.resize_if_room(test_point, larger)
-      prove every i in 0..assignments.size {
-        if i != test_point and can_grow(i, placed.sites, assignments, placed.clearance) {
-          can_grow(i, before, assignments, placed.clearance)
-        }
-      } by {
-        growing_frees_no_room(i, test_point, before, placed.sites, assignments, placed.clearance)
-      }
+      proof growing_frees_no_room(test_point, before, placed.sites, assignments, placed.clearance)
     }
   }
 }

@@ -291,21 +291,7 @@ fn Surveyor.first_too_close(self, site: Site, pad: Land, nearby: Nearby) -> Size
     is_clear_of_all(site, @panel.keep_outs, @rules.clearance)
   }
 
-  prove every keep_out in @panel.keep_outs {
-    if not nearby.area.is_near(keep_out.area, @rules.influence()) {
-      stays_clear(site, keep_out.area, @rules.clearance)
-    }
-  } by {
-    geometry.far_is_clear(
-      nearby.area,
-      pad.at,
-      site.at,
-      keep_out.area,
-      @rules.leeway(),
-      @rules.widest_gap(),
-    )
-  }
-
+  proof far_keep_outs_are_clear(site, pad, nearby.area, @panel.keep_outs, @rules)
   nearby.keep_outs.first_where(
     index => site.is_too_close_to(@panel.keep_outs[index].area, @rules.clearance)
   )

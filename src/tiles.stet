@@ -68,22 +68,9 @@ pub fn split(panel: Panel, layout: Layout) -> List<Tile> {
     neighbourhood: cells[index].neighbourhood(layout.rings()).filter_map(cell => indexes.get(cell)),
   })
 
-  prove every i, tile in tiles {
-    every index in tile.test_points {
-      index < panel.test_points.size and panel.test_points[index].at.cell(side) == cells[i]
-    }
-  }
-
-  prove every i, tile in tiles {
-    every j in 0..tiles.size {
-      if are_neighbours(cells[i], cells[j], layout) { tile.neighbourhood.has(j) }
-    }
-  }
-
-  prove every i, tile in tiles { tile.knows_its_rivals(tiles, panel, layout.rules) } by {
-    neighbours_are_enough(i, tiles, cells, panel, layout)
-  }
-
+  prove are_in_their_cells(tiles, cells, panel, side)
+    and list_their_neighbours(tiles, cells, layout)
+  proof neighbours_are_enough(tiles, cells, panel, layout)
   tiles
 }
 

@@ -24,20 +24,31 @@ proof fn only_neighbours_clash(
   geometry.apart_on_one_axis(site, other_site, layout.rules.widest_gap())
 }
 
-proof fn neighbours_are_enough(i: Int, tiles: [Tile], cells: [Cell], panel: Panel, layout: Layout) {
-  require 0 <= i < tiles.size, cells.size == tiles.size
-  require every j, tile in tiles {
+spec fn are_in_their_cells(
+  tiles: [Tile],
+  cells: [Cell],
+  panel: Panel,
+  side: PositiveLength,
+) -> Bool {
+  cells.size == tiles.size and every i, tile in tiles {
     every index in tile.test_points {
-      index < panel.test_points.size
-        and panel.test_points[index].at.cell(layout.tile_side) == cells[j]
+      index < panel.test_points.size and panel.test_points[index].at.cell(side) == cells[i]
     }
   }
+}
 
-  require every j in 0..tiles.size {
-    if are_neighbours(cells[i], cells[j], layout) { tiles[i].neighbourhood.has(j) }
+spec fn list_their_neighbours(tiles: [Tile], cells: [Cell], layout: Layout) -> Bool {
+  cells.size == tiles.size and every i, tile in tiles {
+    every j in 0..tiles.size {
+      if are_neighbours(cells[i], cells[j], layout) { tile.neighbourhood.has(j) }
+    }
   }
+}
 
-  claim tiles[i].knows_its_rivals(tiles, panel, layout.rules)
+proof fn neighbours_are_enough(tiles: [Tile], cells: [Cell], panel: Panel, layout: Layout) {
+  require are_in_their_cells(tiles, cells, panel, layout.tile_side)
+  require list_their_neighbours(tiles, cells, layout)
+  claim every tile in tiles { tile.knows_its_rivals(tiles, panel, layout.rules) }
 
   prove every pad: Point, site: Point, other_pad: Point, other_site: Point {
     if is_in_leeway(pad, site, layout.rules)
