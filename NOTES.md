@@ -40,15 +40,14 @@
   room is too little, even by half a micrometre on a diagonal.
 - With `--down-to`, a place that only a smaller probe can use counts like any other.
 - Tiles are laid out from the origin, and one worker takes them row by row from the lowest y and x.
-- A test point's tile, a via's reach and which via is nearest go by the pad file, and not by where a
-  site ends up or `--step` puts its hole.
+- A test point's tile, a via's reach and which via is nearest go by the pad file, and not by where
+  `--step` puts the holes.
 - Ties between test points, or between vias, go to the one that's first in the netlist.
 
 ### Output
-- Holes and the report follow the netlist's order. A hole on a via has its test point's place in that
-  order, and so does its turn to grow.
+- The report follows the netlist's order. A hole on a via has its test point's place in that order,
+  both in the drill file and in its turn to grow.
 - The report gives one reason for each pad or via: too small, or else the first keep-out in the file
   that's too close, or else the nearest site that's in the way.
-- A net with no test point is in the report, but doesn't change the exit code.
 - `--down-to` and `--step` add their lines to the summary even if they change nothing, as with `P100`
   or a step of 1.

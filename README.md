@@ -1,18 +1,79 @@
 # probeplan
 
-Chooses the probe sites for a panel's bed-of-nails fixture. It splits the panel into tiles, assigns
-them in parallel and settles the conflicts at their seams. It then writes a drill file, and a report
-of what was left without a probe and why. Each probe gets the room that its size needs, and can step
-down to a smaller size where it's crowded.
+probeplan is for an engineer who builds a bed-of-nails fixture to test a panel of circuit boards. It
+reads the panel's netlist, the positions of its pads and the outlines of its tall parts. It then
+writes a drill file for the fixture's plate, and a report of what was left without a probe and why.
+
+This page uses a few words in its own way:
+
+- A *test point* is a pad that needs a probe.
+- A *site* is the place where its probe lands, and so where the plate has a hole. It's on the test
+  point's own pad, or on a nearby via of the same net.
+- A *keep-out* is a rectangle around a tall part, which every site has to stay clear of.
+- A *tile* is one of the squares that the program cuts the panel into, so that it can choose the
+  sites of several at once. A test point belongs to the tile that its pad is in.
+- A *seam* is where two tiles meet. Both may want sites there that are too close together, and then
+  one of them has to give way.
+
+All lengths are in whole micrometres.
 
 ## Running it
+
+The folder example/ has a small panel with six test points. Its netlist.csv says what each pad is
+for, and begins like this:
+
+    net,name,role
+    GND,TP1,test
+    GND,TP2,test
+    CLK,TP3,test
+    CLK,V1,via
+    RESET,TP4,test
+    RESET,V2,via
+
+Its pads.csv gives each one's centre and diameter, and begins like this:
+
+    name,x,y,diameter
+    TP1,10000,10000,1000
+    TP2,20000,10000,300
+    TP3,11000,10000,1000
+    V1,13000,10000,600
+    TP4,31000,20000,1000
+    V2,29000,20000,600
+
+Its keep-outs.csv has one tall part:
+
+    name,x1,y1,x2,y2
+    U1,30000,15000,40000,25000
+
+From the top of the project, build the program and run it on those files:
 
     stet release -o out/probeplan
     out/probeplan example/netlist.csv example/pads.csv example/keep-outs.csv \
       --clearance 2000 --out plate
 
-That creates the folder plate/, with drill.txt and report.txt. They match the two expected files in
-example/. All lengths are in whole micrometres.
+It prints this summary:
+
+    Test points probed: 4 of 6
+
+It also creates the folder plate/, which mustn't exist yet, with two files. One is drill.txt, which
+is shown under [Output](#output). The other is report.txt:
+
+    Test points probed: 4 of 6
+
+    Net GND is probed at 1 of its 2 test points.
+      TP2: its pad is too small for any probe; no via of its net is within reach
+
+    Net RESET has no probe.
+      TP4: its pad is in or too close to keep-out U1; via V2 is in or too close to keep-out U1
+
+    Net XTAL has no probe, as it has no test point.
+
+**The example exits with 1,** because TP2 and TP4 have no probe. The plan is still saved, and the
+other four can be drilled. TP3 is one of them: its pad is too close to TP1's, so its site is on V1.
+
+### Options
+
+`--out` and `--clearance` are required, and the others are optional.
 
 | Option | Meaning |
 |-|-|
@@ -20,43 +81,55 @@ example/. All lengths are in whole micrometres.
 | `--clearance LENGTH` | The least distance from a site's centre to another's, or to a keep-out |
 | `--reach LENGTH` | How far a via may be from its test point. 2500 by default |
 | `--tile LENGTH` | A tile's side, at least twice the reach plus the larger of the clearance and 2540. 50000 by default |
-| `--down-to SIZE` | Lets probes step down from the table's size, as far as `P39`, `P50`, `P75` or `P100` |
+| `--down-to SIZE` | Lets a crowded probe be smaller than its pad allows, as small as `P39`, `P50`, `P75` or `P100` |
 | `--step LENGTH` | Rounds each hole's x and y to a multiple of the drill's step, from 1 to 100 |
 | `--workers N` | The most tiles to work on at once. By default, and at most, one for each core |
 
 With several workers, two runs may settle a seam differently. `--workers 1` always gives the same
 plan.
 
-It exits with 0 if every test point has a probe, 1 if the plan was saved but some have none, 2 for a
-bad option or input, and 3 if the plan couldn't be saved. 101 means that one of its own checks
-failed, or that it saved the plan but couldn't print the summary. A probe that's stepped down, or
-a hole that has moved, doesn't affect the exit code.
+### Exit codes
+
+| Code | Meaning |
+|-|-|
+| 0 | The plan was saved, and every test point has a probe |
+| 1 | The plan was saved, but some test points have no probe |
+| 2 | An option or an input file was refused, and nothing was saved |
+| 3 | The plan couldn't be saved |
+| 101 | One of the program's own checks failed, or it saved the plan but couldn't print the summary |
+
+A net with no test point doesn't affect the exit code. Nor does a probe that `--down-to` left
+smaller, or a hole that `--step` moved.
 
 ## Input
 
-Three CSV files in UTF-8 for the whole panel, each with a header row. No two columns may have the
-same heading. Extra columns are ignored, except as this section says.
-
-Each row has a line of its own. A cell or heading with a CR or LF inside it is refused, and the
-message gives the line. That's what two stray quotes, such as ditto marks, make of the rows between
-them. A real note of several lines is refused too.
-
-A heading that's a whole number, such as `500` or `-400`, is refused, with or without spaces around
-it. That's what a lost line break makes of a row. A netlist's rows needn't have a number, so one
-that's all on one line can still pass for a header, and give an empty plate.
-
-Give each board's pads, vias and nets a prefix of their own. If two boards share a net's name, a via
-on one could be probed in place of a test point on the other.
-
-**A file that's cut short, or is in other units, can't be detected.** Valid files are taken at their
-word, so a keep-out that's missing or in millimetres can leave a hole under a tall part. A netlist
-with no `test` row gives an empty plate, and exits with 0.
+The program reads three CSV files in UTF-8, which cover the whole panel. Each begins with a header
+row that names its columns, in any order. Other columns are ignored, except as this section says.
 
 | File | Columns | Each row is |
 |-|-|-|
 | Netlist | `net,name,role` | A pad or via on a net. Its role is `test` if it needs a probe, `via` if it may stand in for a test point, or else `other` |
 | Pads | `name,x,y,diameter` | The centre and diameter of a pad or via |
 | Keep-outs | `name,x1,y1,x2,y2` | Two opposite corners of a tall part. Use several rows for other shapes |
+
+Give each board's pads, vias and nets a prefix of their own. If two boards share a net's name, a via
+on one could be probed in place of a test point on the other.
+
+**An `N/C` via is never probed.** The net `N/C`, written exactly so, is copper that's joined to
+nothing. A via on it never stands in for a test point, and is never in the report. An `N/C` test
+point still gets its own pad if it can. Other names for unconnected copper, such as `NC` or `n/c`,
+aren't noticed, and are nets like any other.
+
+### What's refused
+
+**No two columns may have the same heading,** though any number of headings may be left empty.
+
+**Each row has a line of its own.** A cell or heading with a CR or LF inside it is refused, and the
+message gives the line. That's what two stray quotes, such as ditto marks, make of the rows between
+them. A real note of several lines is refused too.
+
+**A heading can't be a whole number,** such as `500` or `-400`, with or without spaces around it.
+That's what a lost line break makes of a row.
 
 **A plate reaches one side of the board.** If the pad file has a `side` column, it's refused when the
 pads of the netlist's `test` and `via` rows include both a `top` and a `bottom`, and the message names
@@ -69,16 +142,23 @@ that isn't in the netlist. Other headings for a side, such as `layer`, aren't no
 capitals or not, and spaces around them don't count. Other headings for a shape, such as `angle`,
 aren't noticed.
 
-**An `N/C` via is never probed.** The net `N/C`, written exactly so, is copper that's joined to
-nothing. A via on it never stands in for a test point, and is never in the report. An `N/C` test
-point still gets its own pad if it can. Other names for unconnected copper, such as `NC` or `n/c`,
-aren't noticed, and are nets like any other.
+### What can't be detected
+
+**A file that's cut short, or is in other units, can't be detected.** Valid files are taken at their
+word, so a keep-out that's missing or in millimetres can leave a hole under a tall part.
+
+**A netlist with no rows, or no `test` row, is accepted.** It gives the summary `0 of 0` and an empty
+plate, and the program exits with 0. A netlist that has lost its line breaks can do the same, since
+its rows needn't have a number, and so one long line can pass for a header.
 
 ## How sites are chosen
 
 In each tile, the test points with the fewest usable places go first. Each takes its own pad if it
-can, or else the nearest via of its net that has room. It doesn't search for the plan with the most
-probes, so a test point in the report might have fitted if others had moved.
+can, or else the nearest via of its net that has room. The program doesn't search for the plan with
+the most probes, so a test point in the report might have fitted if others had moved.
+
+A probe's size comes from this table. Its *pitch* is the distance that two such probes need between
+their centres.
 
 | Diameter of the pad or via | under 400 | 400 to 599 | 600 to 799 | 800 to 999 | 1000 or more |
 |-|-|-|-|-|-|
@@ -117,6 +197,7 @@ reported. Rounding can also make room. Don't round a drill file by hand, since t
 
 drill.txt has a record on each line, with tabs between its fields. A `HOLE` has its x, y, final probe
 size, net and test point, and the pad or via that it lands on. `END` has the number of holes.
+This is the example's, with its fields lined up:
 
     PROBE-PLATE  1
     UNITS        um
@@ -146,14 +227,17 @@ or via, and the largest difference in any one x or y.
 
     Holes moved: 2 of 3, by at most 12 in x or y
 
-## How sure it is
+## What's proved, and what's only tested
+
+What's *proved* holds for every plan that the program makes, as `stet prove` shows. What's only
+*tested* has been tried on chosen and random inputs, by `stet test --scripts`.
 
 The proofs start at the panel as it was loaded, and stop at the text that's handed over to be saved
 as drill.txt. Reading the files, saving them and writing the report are only tested. So are the
 numbers in the table of sizes and pitches. With `--step`, all that's said of room is about the
 rounded positions.
 
-**Proved,** of the drill file:
+**These things are proved of the drill file:**
 - It has one `HOLE` for each probe of the plan, in the netlist's order, and `END` counts them.
 - Each hole names its test point's own pad, or a via of the same net within `--reach`. No hole is on
   an `N/C` via.
@@ -165,25 +249,25 @@ rounded positions.
 - Each hole's probe is no larger than the table gives for its pad or via, and no smaller than its
   least size. In the table, a larger pad never gets a smaller probe.
 
-**Checked on every run,** before the probes grow. These checks are proved to let no breach through.
-If one failed, the program would stop and save nothing.
+**These things are checked on every run,** before the probes grow. The checks are proved to let no
+breach through. If one failed, the program would stop and save nothing.
 - No two sites on the panel are closer than the clearance or their pitches allow, even across a seam.
 - Each test point has either one site, or the reasons why it has none.
 - A test point goes without only if its pad, and each via that could stand in for it, is too small,
   is too close to a keep-out or has a site in the way. A site that's blamed really is in the way.
 
-**Proved,** of growing the probes:
+**These things are proved of growing the probes:**
 - No site moves, and the probes still have room at their final sizes.
 - No probe that's stepped down has room for the next size.
 
-**Proved,** of the reasons that the report is written from:
+**These things are proved of the reasons that the report is written from:**
 - A test point with no probe has a reason for its pad, and for each via of its net within reach,
   except that none is about an `N/C` via. One that's called too small really is.
 - Each probe that's stepped down has a reason, and no other probe does. It's a keep-out that's too
   close for the next size, or if there's none, a site that's in that size's way.
 - A keep-out that's blamed is the first in the file that's too close.
 
-**Proved,** of each tile by itself:
+**These things are proved of each tile by itself:**
 - No test point is in two tiles, or in none.
 - A tile's test points go in an order that doesn't depend on other workers. Each gets its first usable
   place that has room among all the sites taken so far, anywhere on the panel. The tile then takes
@@ -191,19 +275,18 @@ If one failed, the program would stop and save nothing.
 - That supposes that the tiles around it take no sites while it chooses. The lock that sees to that
   is only tested.
 
-**Only tested:**
+**These things are only tested:**
 - The whole plan is one that assigning the tiles one at a time, and then growing the probes, could
   give. The sites are compared with a plain model under simulated races, where no two may clash at
   any step. The finished plate is compared too, with real threads on 10,000 test points.
-- Reading the three files. The command is run on random ones, and each saved `HOLE` is checked
-  against their rows. Random files with stray quotes, short rows and lone CRs have to be refused, or
-  else have every row read. So do keep-out files that have lost line breaks.
-- That a plate has only one side of the board, and that headings for a shape, or that are numbers,
-  are refused.
-- Which test point goes first, which place it prefers and the order in which probes grow.
-- That the site that's blamed is the nearest of those in the way.
-- The report's text, its counts for each net and size, the line about moved holes and the exit code,
-  which are compared with a plain model's on those random files.
+- The three files are read as they're written. The command is run on random ones, and each saved
+  `HOLE` is checked against their rows. Random files with stray quotes, short rows and lone CRs have
+  to be refused, or else have every row read. So do keep-out files that have lost line breaks.
+- A plate has only one side of the board. Headings that give a shape, or are numbers, are refused.
+- Test points take their turns, prefer their places and grow in the order that this page gives.
+- The site that's blamed is the nearest of those in the way.
+- The report's text, its counts for each net and size, the line about moved holes and the exit code
+  match a plain model's on those random files.
 - Both files are saved or neither is, despite a kill, a power cut, a failing disk or a second run.
 
 On four cores, a million test points take about 9 seconds and 1 GB, or 11 with `--down-to`. Most of

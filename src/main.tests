@@ -13,6 +13,11 @@ with scenarios
 const narrow_tile =
   "--tile must be at least twice --reach plus the larger of --clearance and 2540 (see --help)"
 
+// Drops each line's indent, and puts one space between its words.
+fn squeezed(text: Str) -> Text {
+  text.lines().map(line => line.words().list().join(" ")).join("\n")
+}
+
 test "the example, with any number of workers" {
   workers = each("", " --workers 1", " --workers 3")
   with_files(example_files, () => {
@@ -32,6 +37,15 @@ test "the command in README.md works in a fresh checkout" {
     expect read_file("{folder}/drill.txt") == example.drill_file
     expect read_file("{folder}/report.txt") == example.report
   })
+}
+
+test "README.md shows the example's real input and output" {
+  starts = [example.netlist, example.pads].map(file => file.lines()[..7].join("\n"))
+  shown =
+    starts + [example.keep_outs, example.report.lines()[0], example.report, example.drill_file]
+  for text in shown {
+    expect squeezed(example.readme).contains("\n\n{squeezed(text)}\n\n")
+  }
 }
 
 test "it exits with 0 if every test point has a probe" {
