@@ -65,13 +65,24 @@ pub fn split(panel: Panel, layout: Layout) -> List<Tile> {
   tiles = List.filled_by(cells.size, index => Tile {
     index,
     test_points: members[cells[index]],
-    neighbourhood: cells[index].neighbourhood(layout.rings()).filter_map(cell => indexes.get(cell)),
+    neighbourhood: tiles_around(cells[index], layout, indexes),
   })
 
   prove are_in_their_cells(tiles, cells, panel, side)
     and list_their_neighbours(tiles, cells, layout)
   proof neighbours_are_enough(tiles, cells, panel, layout)
   tiles
+}
+
+// Returns the indexes of the tiles in the cell's neighbourhood. A cell with no test point has none.
+fn tiles_around(cell: Cell, layout: Layout, indexes: Map<Cell, Int>) -> List<Int> {
+  claim every other: Cell {
+    if are_neighbours(cell, other, layout) and indexes.get(other) is some(index) {
+      result.has(index)
+    }
+  }
+
+  cell.neighbourhood(layout.rings()).filter_map(other => indexes.get(other))
 }
 
 fn group_by_cell(panel: Panel, side: PositiveLength) -> Map<Cell, List<Size>> {
