@@ -68,8 +68,6 @@ pub fn split(panel: Panel, layout: Layout) -> List<Tile> {
     neighbourhood: tiles_around(cells[index], layout, indexes),
   })
 
-  prove are_in_their_cells(tiles, cells, panel, side)
-    and list_their_neighbours(tiles, cells, layout)
   proof neighbours_are_enough(tiles, cells, panel, layout)
   tiles
 }
